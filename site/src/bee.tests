@@ -1,0 +1,39 @@
+const hornet_alone = Senses { hornet: 600, neighbors: 0 }
+const neighbor_alone = Senses { hornet: 0, neighbors: 400 }
+
+fn fed(energy: Energy, is_watchful: Bool = false) -> Bee {
+  var bee = Bee.new(0, is_watchful)
+  _ = bee.eat(energy)
+  bee
+}
+
+test "only a watchful bee flips at the hornet alone, but any bee copies a neighbor" {
+  expect fed(1000, is_watchful: true).will_flip(hornet_alone, 0)
+  expect not fed(1000).will_flip(hornet_alone, 0)
+  expect fed(1000).will_flip(neighbor_alone, 0)
+}
+
+test "a tired bee ignores a faint alarm, but answers a strong one" {
+  expect not fed(300).will_flip(neighbor_alone, 0)
+  expect fed(300).will_flip(Senses { hornet: 0, neighbors: 900 }, 0)
+}
+
+test "a bee who can't pay for a flip stays still, however great the threat" {
+  terror = Senses { hornet: full_alarm, neighbors: full_alarm }
+  expect not fed(flip_cost(terror) - 1).will_flip(terror, 0)
+  expect fed(flip_cost(terror)).will_flip(terror, 0)
+}
+
+test "the greatest threat moves a bee again as soon as her pause is over, and no sooner" {
+  terror = Senses { hornet: full_alarm, neighbors: full_alarm }
+  var bee = fed(1000)
+  _ = bee.react(terror, 100)
+  expect not bee.will_flip(terror, 114)
+  expect bee.will_flip(terror, 115)
+}
+
+test "a flip is signaled for two ticks, a little weaker each time" {
+  var bee = fed(1000)
+  expect bee.react(neighbor_alone, 10) == 8
+  expect [10, 11, 12, 13].map(now => bee.signal(now)) == [0, 397, 394, 0]
+}
