@@ -1,0 +1,89 @@
+// The colony: a curtain of bees, two deep, and the honey that feeds them. Other modules can only
+// change it through these methods, so its rules hold whatever they do.
+import ./bee { Alarm, Bee, Senses }
+import ./layout { Layout }
+import ./sighting { Sighting }
+
+// The comb holds this much honey for each place in the curtain. Honey is measured by the energy
+// that it gives.
+const comb_per_place = 4000
+const first_honey_per_place = 2 * bee.full_energy + comb_per_place * 3 / 4
+
+// A bee beneath the surface eats this much in a tick.
+const mouthful = 1
+
+// Each place has a bee on the surface and another beneath her. `gathered` is all the honey that the
+// comb has ever been given, and `spent` is all the energy that has gone into flips.
+pub type Colony {
+  pub readonly layout: Layout,
+  pub readonly surface: List<Bee>,
+  pub readonly beneath: List<Bee>,
+  pub readonly honey: Int,
+  pub readonly gathered: Int,
+  pub readonly spent: Int = 0,
+  pub readonly now: Int = 0,
+} where surface.size == layout.points.size and beneath.size == layout.points.size
+  // All the honey ever gathered is still in the comb, is in a bee, or was spent on flips.
+  claim @honey + energy_of(@surface) + energy_of(@beneath) + @spent == @gathered
+  claim @honey >= 0 and @spent >= 0
+
+pub fn energy_of(bees: [Bee]) -> Int { bees.sum(bee => bee.energy) }
+
+// `is_watchful` is asked about each bee's id. The bees begin by eating their fill.
+pub fn Colony.new(take curtain: Layout, is_watchful: fn(Int) -> Bool) -> Colony {
+  size = curtain.size()
+  var surface = List.filled_by(size, id => Bee.new(id, is_watchful(id)))
+  var beneath = List.filled_by(size, k => Bee.new(size + k, is_watchful(size + k)))
+  gathered = size * first_honey_per_place
+  var honey = gathered
+  feed(edit surface, edit honey, bee.full_energy)
+  feed(edit beneath, edit honey, bee.full_energy)
+  Colony { layout: curtain, surface, beneath, honey, gathered }
+}
+
+pub fn Colony.size(self) -> Size { @layout.size() }
+
+pub fn Colony.capacity(self) -> Int { @size() * comb_per_place }
+
+// Adds a forager's load to the comb, or as much of it as fits.
+pub fn Colony.store(edit self, load: Size) {
+  spec added = max(min(load, old @capacity() - old @honey), 0)
+  claim identical(self, Colony {
+    ..old self,
+    honey: old @honey + added,
+    gathered: old @gathered + added,
+  })
+
+  fits = max(min(load, @capacity() - @honey), 0)
+  @honey += fits
+  @gathered += fits
+}
+
+// Moves on by one tick, in which the bees on the surface may flip and those beneath them eat.
+pub fn Colony.tick(edit self, hornet: Sighting?) {
+  claim @now == old @now + 1 and @gathered == old @gathered
+
+  @now += 1
+
+  // Every bee looks before any moves, so the order of the places doesn't matter.
+  senses = List.filled_by(@surface.size, place => Senses {
+    hornet: sighting.threat(hornet, @layout.points[place]),
+    neighbors: strongest_signal(@surface, @layout.neighbors[place], @now),
+  })
+
+  for place, edit bee in @surface { @spent += bee.react(senses[place], @now) }
+  feed(edit @beneath, edit @honey, mouthful)
+}
+
+fn strongest_signal(surface: [Bee], neighbors: [Int], now: Int) -> Alarm {
+  var strongest: Alarm = 0
+  for other in neighbors { strongest = max(strongest, surface[other].signal(now)) }
+  strongest
+}
+
+// If the honey runs short, it goes to the first bees, who hang nearest to it at the top.
+fn feed(edit bees: [Bee], edit honey: Int, portion: Size) {
+  require honey >= 0
+
+  for edit bee in bees { honey -= bee.eat(min(portion, honey)) }
+}
