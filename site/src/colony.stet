@@ -63,27 +63,86 @@ pub fn Colony.store(edit self, load: Size) {
 pub fn Colony.tick(edit self, hornet: Sighting?) {
   claim @now == old @now + 1 and @gathered == old @gathered
 
-  @now += 1
+  // A bee on the surface either stays just as she was, or flips as the rules allow.
+  claim every place, after in @surface {
+    identical(after, (old @surface)[place])
+      or (had_cause(old self, place, hornet) and is_fair_flip((old @surface)[place], after, @now))
+  }
+
+  // She does flip if she's able and willing.
+  claim every place, before in old @surface {
+    if before.will_flip((old self).senses(place, hornet), @now) {
+      @surface[place].flipped_at == @now
+    }
+  }
+
+  // A bee beneath it only eats.
+  claim every place, after in @beneath { has_only_eaten((old @beneath)[place], after) }
 
   // Every bee looks before any moves, so the order of the places doesn't matter.
-  senses = List.filled_by(@surface.size, place => Senses {
-    hornet: sighting.threat(hornet, @layout.points[place]),
-    neighbors: strongest_signal(@surface, @layout.neighbors[place], @now),
-  })
-
-  for place, edit bee in @surface { @spent += bee.react(senses[place], @now) }
+  senses = List.filled_by(@size(), place => @senses(place, hornet))
+  @now += 1
+  @spent += react(edit @surface, senses, @now)
   feed(edit @beneath, edit @honey, mouthful)
 }
 
-fn strongest_signal(surface: [Bee], neighbors: [Int], now: Int) -> Alarm {
+// What the bee on the surface of this place will notice in the next tick.
+fn Colony.senses(self, place: Int, hornet: Sighting?) -> Senses {
+  require 0 <= place < @size()
+  claim if result.hornet > 0 or result.neighbors > 0 { had_cause(self, place, hornet) }
+
   var strongest: Alarm = 0
-  for other in neighbors { strongest = max(strongest, surface[other].signal(now)) }
-  strongest
+  for other in @layout.neighbors[place] {
+    invariant if strongest > 0 { had_cause(self, place, hornet) }
+
+    strongest = max(strongest, @surface[other].signal(@now + 1))
+  }
+
+  Senses { hornet: sighting.threat(hornet, @layout.points[place]), neighbors: strongest }
+}
+
+// Returns the energy that the flips cost.
+fn react(edit bees: [Bee], senses: [Senses], now: Int) -> Int {
+  require senses.size == bees.size
+  claim result >= 0 and result == energy_of(old bees) - energy_of(bees)
+  claim every k, before in old bees {
+    if before.will_flip(senses[k], now) {
+      is_fair_flip(before, bees[k], now)
+    } else {
+      identical(bees[k], before)
+    }
+  }
+
+  var cost = 0
+  for k, edit bee in bees { cost += bee.react(senses[k], now) }
+  cost
 }
 
 // If the honey runs short, it goes to the first bees, who hang nearest to it at the top.
 fn feed(edit bees: [Bee], edit honey: Int, portion: Size) {
   require honey >= 0
+  claim honey >= 0 and honey + energy_of(bees) == old honey + energy_of(old bees)
+  claim every k, before in old bees { has_only_eaten(before, bees[k]) }
 
   for edit bee in bees { honey -= bee.eat(min(portion, honey)) }
+}
+
+// The bee at this place can see the hornet, or a neighbor who flipped in the last two ticks.
+spec fn had_cause(colony: Colony, place: Int, hornet: Sighting?) -> Bool {
+  sighting.is_seen(hornet, colony.layout.points[place]) or any other, neighbor in colony.surface {
+    layout.are_neighbors(colony.layout.points, place, other)
+      and colony.now - 1 <= neighbor.flipped_at <= colony.now
+  }
+}
+
+// She waited out her pause of half a second, and paid for the flip.
+spec fn is_fair_flip(before: Bee, after: Bee, now: Int) -> Bool {
+  after.id == before.id
+    and after.flipped_at == now
+    and now - before.flipped_at >= bee.ticks_per_second / 2
+    and after.energy < before.energy
+}
+
+spec fn has_only_eaten(before: Bee, after: Bee) -> Bool {
+  after.id == before.id and after.flipped_at == before.flipped_at and after.energy >= before.energy
 }
