@@ -19,6 +19,13 @@ pub const alarm_fade = 3
 pub const least_flip_cost = 8
 const greatest_extra_cost = 90
 
+// A bee gives up her place in the thick of an attack only when she's exhausted. In a lull, she goes
+// as soon as she's peckish. Either way, the one who relieves her has to be rested.
+const exhausted_energy = 300
+const peckish_energy = 850
+const rested_energy = 900
+const lull = 6 * ticks_per_second
+
 const long_ago = -1000
 
 pub type Energy = Int where 0 <= it <= full_energy
@@ -107,3 +114,9 @@ pub fn Bee.react(edit self, senses: Senses, now: Int) -> Energy {
   @flipped_at = now
   cost
 }
+
+pub fn Bee.wants_relief(self, now: Int) -> Bool {
+  @energy < (if now - @flipped_at > lull { peckish_energy } else { exhausted_energy })
+}
+
+pub fn Bee.is_rested(self) -> Bool { @energy >= rested_energy }

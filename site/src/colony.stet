@@ -26,19 +26,34 @@ pub type Colony {
   // All the honey ever gathered is still in the comb, is in a bee, or was spent on flips.
   claim @honey + energy_of(@surface) + energy_of(@beneath) + @spent == @gathered
   claim @honey >= 0 and @spent >= 0
+  // Every bee is in exactly one place. None is ever lost, and none is ever copied.
+  claim every id in 0..2 * @surface.size { count_of(@surface, id) + count_of(@beneath, id) == 1 }
+
+spec fn count_of(bees: [Bee], id: Int) -> Int { bees.count(bee => bee.id == id) }
 
 pub fn energy_of(bees: [Bee]) -> Int { bees.sum(bee => bee.energy) }
 
 // `is_watchful` is asked about each bee's id. The bees begin by eating their fill.
 pub fn Colony.new(take curtain: Layout, is_watchful: fn(Int) -> Bool) -> Colony {
   size = curtain.size()
-  var surface = List.filled_by(size, id => Bee.new(id, is_watchful(id)))
-  var beneath = List.filled_by(size, k => Bee.new(size + k, is_watchful(size + k)))
+  var surface = hatch(0, size, is_watchful)
+  var beneath = hatch(size, size, is_watchful)
   gathered = size * first_honey_per_place
   var honey = gathered
   feed(edit surface, edit honey, bee.full_energy)
   feed(edit beneath, edit honey, bee.full_energy)
   Colony { layout: curtain, surface, beneath, honey, gathered }
+}
+
+fn hatch(first_id: Size, count: Size, is_watchful: fn(Int) -> Bool) -> List<Bee> {
+  claim result.size == count and energy_of(result) == 0
+  claim every id: Int {
+    count_of(result, id) == (if first_id <= id < first_id + count { 1 } else { 0 })
+  }
+
+  var bees = List<Bee>()
+  for id in first_id..first_id + count { bees.push(Bee.new(id, is_watchful(id))) }
+  bees
 }
 
 pub fn Colony.size(self) -> Size { @layout.size() }
@@ -57,6 +72,35 @@ pub fn Colony.store(edit self, load: Size) {
   fits = max(min(load, @capacity() - @honey), 0)
   @honey += fits
   @gathered += fits
+}
+
+// Has a tired bee on the surface change places with the one beneath her, if that one is rested.
+// Returns whether they did.
+pub fn Colony.trade(edit self, place: Int) -> Bool {
+  require 0 <= place < @size()
+  spec outer = old @surface[place]
+  spec inner = old @beneath[place]
+  claim result == (outer.wants_relief(@now) and inner.is_rested())
+  claim if result {
+    identical(@surface[place], inner) and identical(@beneath[place], outer)
+  } else {
+    identical(self, old self)
+  }
+
+  claim every other in 0..@size() {
+    other == place
+      or (identical(@surface[other], (old @surface)[other])
+        and identical(@beneath[other], (old @beneath)[other]))
+  }
+
+  claim @honey == old @honey and @spent == old @spent and @now == old @now
+
+  // A trade never leaves the surface weaker.
+  claim if result { @surface[place].energy > outer.energy }
+
+  if not (@surface[place].wants_relief(@now) and @beneath[place].is_rested()) { return false }
+  swap(edit @surface[place], edit @beneath[place])
+  true
 }
 
 // Moves on by one tick, in which the bees on the surface may flip and those beneath them eat.

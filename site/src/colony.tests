@@ -47,3 +47,37 @@ test "the comb takes a load, until it's full" {
   colony.store(99_000)
   expect colony.honey == 40_000 and colony.gathered == 60_000
 }
+
+// Keeps the hornet over the first bee until she's below this much energy.
+fn wear_down(edit colony: Colony, energy: Int) {
+  while colony.surface[0].energy >= energy { colony.tick(hornet_over(0, 1000)) }
+}
+
+test "an exhausted bee trades places with the rested one beneath her, and feeds there" {
+  var colony = row_of(3)
+  wear_down(edit colony, 300)
+  expect colony.trade(0)
+  expect colony.surface[0].id == 3 and colony.beneath[0].id == 0
+
+  (energy, honey) = (colony.beneath[0].energy, colony.honey)
+  run(edit colony, 50)
+  expect colony.beneath[0].energy == energy + 50 and colony.honey == honey - 50
+}
+
+test "a slightly tired bee keeps her place until there's a lull" {
+  var colony = row_of(3)
+  wear_down(edit colony, 800)
+  expect not colony.trade(0)
+  run(edit colony, 7 * 30)
+  expect colony.trade(0)
+}
+
+test "nobody relieves a tired bee while the one beneath her is still feeding" {
+  var colony = Colony.new(Layout.new([Point { x: 0, y: 0 }]), _ => true)
+  wear_down(edit colony, 300)
+  expect colony.trade(0)
+  wear_down(edit colony, 300)
+  expect not colony.trade(0)
+  run(edit colony, 30 * 30)
+  expect colony.trade(0)
+}
