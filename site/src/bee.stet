@@ -1,13 +1,16 @@
 // One bee: what she signals to her neighbors, and how she weighs a threat against her fatigue.
 // Time is counted in ticks of the colony's clock.
 
-pub const ticks_per_second = 30
+pub const ticks_per_second = 20
 
 pub const full_energy = 1000
 pub const full_alarm = 1000
 
-// After a flip, a bee can't flip again for this many ticks.
-pub const recovery_pause = 15
+// After a flip, a bee can't flip again for this many ticks. It's never under half a second.
+pub type Pause = Int where ticks_per_second / 2 <= it <= ticks_per_second
+
+// What sets one bee apart from another.
+pub data Temper { is_watchful: Bool, pause: Pause }
 
 // Her neighbors can copy a flip for this many ticks after it begins.
 pub const flip_visible_for = 2
@@ -26,6 +29,9 @@ const peckish_energy = 850
 const rested_energy = 900
 const lull = 6 * ticks_per_second
 
+// A watchful bee who sees a threat this great flips again as soon as she can.
+const urgent_threat = 800
+
 const long_ago = -1000
 
 pub type Energy = Int where 0 <= it <= full_energy
@@ -38,17 +44,17 @@ pub data Senses { hornet: Alarm, neighbors: Alarm }
 // `alarm` is how alarmed she was at her last flip.
 pub type Bee {
   pub readonly id: Int,
-  pub readonly is_watchful: Bool,
+  pub readonly temper: Temper,
   pub readonly energy: Energy = 0,
   pub readonly alarm: Alarm = 0,
   pub readonly flipped_at: Int = long_ago,
 }
 
 // A new bee has no energy, so all that she ever spends is what she has eaten.
-pub fn Bee.new(id: Int, is_watchful: Bool) -> Bee {
+pub fn Bee.new(id: Int, temper: Temper) -> Bee {
   claim result.id == id and result.energy == 0 and result.alarm == 0 and result.flipped_at < 0
 
-  Bee { id, is_watchful }
+  Bee { id, temper }
 }
 
 pub fn Bee.fatigue(self) -> Energy { full_energy - @energy }
@@ -69,22 +75,18 @@ pub fn Bee.signal(self, now: Int) -> Alarm {
   if 1 <= age <= flip_visible_for { max(@alarm - alarm_fade * age, 0) } else { 0 }
 }
 
-pub fn Bee.is_recovering(self, now: Int) -> Bool { now - @flipped_at < recovery_pause }
+pub fn Bee.is_recovering(self, now: Int) -> Bool { now - @flipped_at < @temper.pause }
 
-// Only a watchful bee starts a wave. The others pay the hornet no heed until a neighbor flips.
-pub fn Bee.threat(self, senses: Senses) -> Alarm {
-  if @is_watchful or senses.neighbors > 0 { max(senses.hornet, senses.neighbors) } else { 0 }
+// Only a watchful bee starts a wave, and the others pay the hornet no heed until a neighbor flips.
+// She lets the last wave get clear first, for less time the worse the hornet looks.
+pub fn Bee.threat(self, senses: Senses, now: Int) -> Alarm {
+  if senses.neighbors > 0 { return max(senses.hornet, senses.neighbors) }
+  patience = @temper.pause + max(urgent_threat - senses.hornet, 0) / 25
+  if @temper.is_watchful and now - @flipped_at >= patience { senses.hornet } else { 0 }
 }
 
-// The threat that it takes to move her. It grows with her fatigue, and is higher for a moment after
-// her pause. So a wave that follows too closely on another breaks, and its loose ends curl into
-// spirals.
-pub fn Bee.reluctance(self, now: Int) -> Int {
-  claim result >= 0
-
-  stiffness = max(recovery_pause + 12 - (now - @flipped_at), 0) * 60
-  @fatigue() * 2 / 3 + stiffness
-}
+// The threat that it takes to move her.
+pub fn Bee.reluctance(self) -> Alarm { @fatigue() * 2 / 3 }
 
 pub fn flip_cost(senses: Senses) -> Energy {
   claim result >= least_flip_cost
@@ -93,24 +95,24 @@ pub fn flip_cost(senses: Senses) -> Energy {
 }
 
 pub fn Bee.will_flip(self, senses: Senses, now: Int) -> Bool {
-  not @is_recovering(now) and @energy >= flip_cost(senses) and @threat(senses) > @reluctance(now)
+  not @is_recovering(now) and @energy >= flip_cost(senses) and @threat(senses, now) > @reluctance()
 }
 
 // Flips if she's able and willing, and returns the energy that it cost her.
 pub fn Bee.react(edit self, senses: Senses, now: Int) -> Energy {
   claim @energy == old @energy - result
   claim if (old self).will_flip(senses, now) {
-    result == flip_cost(senses) and @flipped_at == now and @alarm == @threat(senses)
+    result == flip_cost(senses) and @flipped_at == now and @alarm == (old self).threat(senses, now)
   } else {
     result == 0 and identical(self, old self)
   }
 
-  claim @id == old @id and @is_watchful == old @is_watchful
+  claim @id == old @id and @temper == old @temper
 
   if not @will_flip(senses, now) { return 0 }
   cost = flip_cost(senses)
   @energy -= cost
-  @alarm = @threat(senses)
+  @alarm = @threat(senses, now)
   @flipped_at = now
   cost
 }

@@ -2,7 +2,7 @@ const hornet_alone = Senses { hornet: 600, neighbors: 0 }
 const neighbor_alone = Senses { hornet: 0, neighbors: 400 }
 
 fn fed(energy: Energy, is_watchful: Bool = false) -> Bee {
-  var bee = Bee.new(0, is_watchful)
+  var bee = Bee.new(0, Temper { is_watchful, pause: 15 })
   _ = bee.eat(energy)
   bee
 }
@@ -24,7 +24,7 @@ test "a bee who can't pay for a flip stays still, however great the threat" {
   expect fed(flip_cost(terror)).will_flip(terror, 0)
 }
 
-test "the greatest threat moves a bee again as soon as her pause is over, and no sooner" {
+test "a neighbor can move a bee again as soon as her pause is over, and no sooner" {
   terror = Senses { hornet: full_alarm, neighbors: full_alarm }
   var bee = fed(1000)
   _ = bee.react(terror, 100)
@@ -36,4 +36,11 @@ test "a flip is signaled for two ticks, a little weaker each time" {
   var bee = fed(1000)
   expect bee.react(neighbor_alone, 10) == 8
   expect [10, 11, 12, 13].map(now => bee.signal(now)) == [0, 397, 394, 0]
+}
+
+test "a watchful bee starts her next wave sooner if the hornet looks worse" {
+  var bee = fed(1000, is_watchful: true)
+  _ = bee.react(hornet_alone, 100)
+  expect bee.will_flip(Senses { hornet: 1000, neighbors: 0 }, 115)
+  expect not bee.will_flip(hornet_alone, 122) and bee.will_flip(hornet_alone, 123)
 }

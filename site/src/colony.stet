@@ -1,6 +1,6 @@
 // The colony: a curtain of bees, two deep, and the honey that feeds them. Other modules can only
 // change it through these methods, so its rules hold whatever they do.
-import ./bee { Alarm, Bee, Senses }
+import ./bee { Alarm, Bee, Senses, Temper }
 import ./layout { Layout }
 import ./sighting { Sighting }
 
@@ -33,11 +33,11 @@ spec fn count_of(bees: [Bee], id: Int) -> Int { bees.count(bee => bee.id == id) 
 
 pub fn energy_of(bees: [Bee]) -> Int { bees.sum(bee => bee.energy) }
 
-// `is_watchful` is asked about each bee's id. The bees begin by eating their fill.
-pub fn Colony.new(take curtain: Layout, is_watchful: fn(Int) -> Bool) -> Colony {
+// `temper_at` gives the temper of the two bees at each place. The bees begin by eating their fill.
+pub fn Colony.new(take curtain: Layout, temper_at: fn(Size) -> Temper) -> Colony {
   size = curtain.size()
-  var surface = hatch(0, size, is_watchful)
-  var beneath = hatch(size, size, is_watchful)
+  var surface = hatch(0, size, temper_at)
+  var beneath = hatch(size, size, temper_at)
   gathered = size * first_honey_per_place
   var honey = gathered
   feed(edit surface, edit honey, bee.full_energy)
@@ -45,14 +45,14 @@ pub fn Colony.new(take curtain: Layout, is_watchful: fn(Int) -> Bool) -> Colony 
   Colony { layout: curtain, surface, beneath, honey, gathered }
 }
 
-fn hatch(first_id: Size, count: Size, is_watchful: fn(Int) -> Bool) -> List<Bee> {
+fn hatch(first_id: Size, count: Size, temper_at: fn(Size) -> Temper) -> List<Bee> {
   claim result.size == count and energy_of(result) == 0
   claim every id: Int {
     count_of(result, id) == (if first_id <= id < first_id + count { 1 } else { 0 })
   }
 
   var bees = List<Bee>()
-  for id in first_id..first_id + count { bees.push(Bee.new(id, is_watchful(id))) }
+  for place in 0..count { bees.push(Bee.new(first_id + place, temper_at(place))) }
   bees
 }
 

@@ -1,9 +1,10 @@
 import ./layout { Point }
 
-// A row of bees, each of whom can see only the next on either side. The first alone is watchful.
+// A row of bees, each of whom can see only the next on either side. Only those at the first place
+// are watchful.
 fn row_of(size: Size) -> Colony {
   points = List.filled_by(size, k => Point { x: k * 150, y: 0 })
-  Colony.new(Layout.new(points), id => id == 0)
+  Colony.new(Layout.new(points), place => Temper { is_watchful: place == 0, pause: 10 })
 }
 
 fn hornet_over(place: Int, menace: Alarm) -> Sighting {
@@ -68,16 +69,16 @@ test "a slightly tired bee keeps her place until there's a lull" {
   var colony = row_of(3)
   wear_down(edit colony, 800)
   expect not colony.trade(0)
-  run(edit colony, 7 * 30)
+  run(edit colony, 7 * bee.ticks_per_second)
   expect colony.trade(0)
 }
 
 test "nobody relieves a tired bee while the one beneath her is still feeding" {
-  var colony = Colony.new(Layout.new([Point { x: 0, y: 0 }]), _ => true)
+  var colony = row_of(1)
   wear_down(edit colony, 300)
   expect colony.trade(0)
   wear_down(edit colony, 300)
   expect not colony.trade(0)
-  run(edit colony, 30 * 30)
+  run(edit colony, 45 * bee.ticks_per_second)
   expect colony.trade(0)
 }
