@@ -22,12 +22,26 @@ pub type Colony {
   pub readonly gathered: Int,
   pub readonly spent: Int = 0,
   pub readonly now: Int = 0,
+  pub readonly hornet_last_near: Int = 0,
 } where surface.size == layout.points.size and beneath.size == layout.points.size
   // All the honey ever gathered is still in the comb, is in a bee, or was spent on flips.
   claim @honey + energy_of(@surface) + energy_of(@beneath) + @spent == @gathered
   claim @honey >= 0 and @spent >= 0
   // Every bee is in exactly one place. None is ever lost, and none is ever copied.
   claim every id in 0..2 * @surface.size { count_of(@surface, id) + count_of(@beneath, id) == 1 }
+  // The bees can't keep each other alarmed for ever. None flips over 17 seconds after the hornet
+  // left.
+  claim every outer in @surface {
+    outer.flipped_at <= @hornet_last_near + 17 * bee.ticks_per_second
+  }
+  claim every outer in @surface { has_faded(outer.alarm, outer.flipped_at, @hornet_last_near) }
+  claim every inner in @beneath { has_faded(inner.alarm, inner.flipped_at, @hornet_last_near) }
+  claim 0 <= @hornet_last_near <= @now
+
+// An alarm has lost at least its fade for each tick since the hornet was there to raise it.
+spec fn has_faded(alarm: Int, at: Int, hornet_last_near: Int) -> Bool {
+  alarm <= bee.full_alarm - bee.alarm_fade * (at - hornet_last_near)
+}
 
 spec fn count_of(bees: [Bee], id: Int) -> Int { bees.count(bee => bee.id == id) }
 
@@ -47,6 +61,7 @@ pub fn Colony.new(take curtain: Layout, temper_at: fn(Size) -> Temper) -> Colony
 
 fn hatch(first_id: Size, count: Size, temper_at: fn(Size) -> Temper) -> List<Bee> {
   claim result.size == count and energy_of(result) == 0
+  claim every new in result { new.flipped_at < 0 }
   claim every id: Int {
     count_of(result, id) == (if first_id <= id < first_id + count { 1 } else { 0 })
   }
@@ -106,6 +121,7 @@ pub fn Colony.trade(edit self, place: Int) -> Bool {
 // Moves on by one tick, in which the bees on the surface may flip and those beneath them eat.
 pub fn Colony.tick(edit self, hornet: Sighting?) {
   claim @now == old @now + 1 and @gathered == old @gathered
+  claim @hornet_last_near == (if hornet is none { old @hornet_last_near } else { @now })
 
   // A bee on the surface either stays just as she was, or flips as the rules allow.
   claim every place, after in @surface {
@@ -126,6 +142,7 @@ pub fn Colony.tick(edit self, hornet: Sighting?) {
   // Every bee looks before any moves, so the order of the places doesn't matter.
   senses = List.filled_by(@size(), place => @senses(place, hornet))
   @now += 1
+  if hornet is not none { @hornet_last_near = @now }
   @spent += react(edit @surface, senses, @now)
   feed(edit @beneath, edit @honey, mouthful)
 }
@@ -134,10 +151,14 @@ pub fn Colony.tick(edit self, hornet: Sighting?) {
 fn Colony.senses(self, place: Int, hornet: Sighting?) -> Senses {
   require 0 <= place < @size()
   claim if result.hornet > 0 or result.neighbors > 0 { had_cause(self, place, hornet) }
+  claim result.neighbors == 0 or has_faded(result.neighbors, @now + 1, @hornet_last_near)
+  claim result.hornet == sighting.threat(hornet, @layout.points[place])
 
   var strongest: Alarm = 0
   for other in @layout.neighbors[place] {
     invariant if strongest > 0 { had_cause(self, place, hornet) }
+
+    invariant strongest == 0 or has_faded(strongest, @now + 1, @hornet_last_near)
 
     strongest = max(strongest, @surface[other].signal(@now + 1))
   }
@@ -151,7 +172,7 @@ fn react(edit bees: [Bee], senses: [Senses], now: Int) -> Int {
   claim result >= 0 and result == energy_of(old bees) - energy_of(bees)
   claim every k, before in old bees {
     if before.will_flip(senses[k], now) {
-      is_fair_flip(before, bees[k], now)
+      is_fair_flip(before, bees[k], now) and bees[k].alarm == before.threat(senses[k], now)
     } else {
       identical(bees[k], before)
     }
@@ -188,5 +209,8 @@ spec fn is_fair_flip(before: Bee, after: Bee, now: Int) -> Bool {
 }
 
 spec fn has_only_eaten(before: Bee, after: Bee) -> Bool {
-  after.id == before.id and after.flipped_at == before.flipped_at and after.energy >= before.energy
+  after.id == before.id
+    and after.flipped_at == before.flipped_at
+    and after.alarm == before.alarm
+    and after.energy >= before.energy
 }
