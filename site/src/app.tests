@@ -1,0 +1,86 @@
+// The GPU here is drawn in software, so these tests use a small window and only draw when they
+// look.
+import shading { Rgb }
+import test_tabs { BrowserTab, css, open_blank_tab, open_tab, wait }
+
+with test_tabs
+
+const width = 480
+const height = 300
+
+fn open_world() -> BrowserTab {
+  tab = open_blank_tab()
+  tab.add_gpu()
+  tab.resize(width, height)
+  tab.visit("/")
+  tab.set_gpu_drawing(false)
+  tab.set_frame_rate(10)
+  tab
+}
+
+// The pixel that shows a place in the world.
+fn pixel_of(at: Vec2) -> Vec2 {
+  camera = scene.whole_nest(F32(width) / height)
+  (at - camera.top_left) / camera.size * vec2(width, height)
+}
+
+fn point_at(tab: BrowserTab, at: Vec2) {
+  tab.point_at(css("canvas"), pixel_of(at).x, pixel_of(at).y)
+}
+
+// Draws one frame, which stays on the canvas for `color_near` to read.
+fn look(tab: BrowserTab) {
+  tab.set_gpu_drawing(true)
+  wait(100ms)
+}
+
+fn look_away(tab: BrowserTab) { tab.set_gpu_drawing(false) }
+
+// The average color round a place in the world, with channels from 0 to 255.
+fn color_near(tab: BrowserTab, at: Vec2, radius: F32 = 1.5) -> Rgb {
+  var sum = shading.black
+  for k in 0..8 {
+    pixel = pixel_of(at + shading.direction(F32(k) * 2.4) * (radius * F32(k + 1) / 8))
+    color = tab.color_at(css("canvas"), pixel.x, pixel.y)
+    sum += shading.rgb(F32(color.r), F32(color.g), F32(color.b))
+  }
+
+  sum / 8
+}
+
+fn is_amber(color: Rgb) -> Bool {
+  color.r > 60 and color.r > color.g * 1.15 and color.g > color.b * 1.3
+}
+
+test "the curtain is amber, and a bright ring spreads from the hornet" {
+  set_time_limit(3m)
+  tab = open_world()
+  look(tab)
+  expect [vec2(-30, 15), vec2(0, 25), vec2(30, 15), vec2(0, 48)].all(
+    at => is_amber(color_near(tab, at))
+  )
+  expect not is_amber(color_near(tab, vec2(40, 52)))
+  expect brightest_on_right(tab).1 < 140
+
+  look_away(tab)
+  point_at(tab, vec2(0, 25))
+  wait(300ms)
+  look(tab)
+  (first_x, first_green) = brightest_on_right(tab)
+  look_away(tab)
+  wait(200ms)
+  look(tab)
+  (later_x, later_green) = brightest_on_right(tab)
+  expect first_green > 150 and later_green > 150 and later_x >= first_x + 6
+}
+
+// Where the row from the nest's middle to its right edge is brightest, and how green it is there.
+fn brightest_on_right(tab: BrowserTab) -> (Int, F32) {
+  row = List.filled_by(19, k => (k * 2, color_near(tab, vec2(F32(k * 2), 25)).g))
+  row.max_by(((_, green)) => green) else panic("the row isn't empty")
+}
+
+test "a browser with no GPU is told so" {
+  tab = open_tab("/")
+  expect tab.is_visible("This page needs WebGPU.")
+}

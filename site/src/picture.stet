@@ -1,0 +1,81 @@
+// Draws the world from far to near, and then adds the glow of the flips.
+import browser
+import gpu
+import graphics { Frame, RenderPass, Texture }
+import shading {
+  Camera2d, Rgb, Vec2, black, direction, exp, rgb, smoothstep, sqrt, transparent, vec2,
+}
+import ./curtain
+import ./figure { Figure }
+import ./paint
+import ./scene { Scene }
+import ./world { World }
+
+const glow_size = 200
+const glow_samples = 20
+
+// Turning by this much each time spreads samples evenly around a point.
+const golden_angle: F32 = 2.39996
+
+pub fn draw(canvas: HTMLCanvasElement, world: World, camera: Camera2d) {
+  var frame = Frame.new(canvas)
+  scene = Scene.new(world.time(), camera, frame.height)
+  sharp = frame.render_to_texture(
+    frame.width,
+    frame.height,
+    rgb(0.01, 0.03, 0.03).opaque(),
+    (edit pass) => {
+      pass.camera = camera
+      draw_nest(edit pass, world, scene)
+    },
+  )
+
+  // Blurring twice, the second time more widely, leaves no trace of the single samples.
+  near_glow = blurred(edit frame, sharp, vec2(0.7, 0.7) / camera.size, 0.7)
+  glow = blurred(edit frame, near_glow, vec2(2.6, 2.6) / camera.size, 0)
+  frame.render_to_screen(black, (edit pass) => pass.fill(pixel => {
+    vignette = 1 - (pixel.uv - vec2(0.5, 0.45)).length_squared() * 0.8
+    light = pixel.sample(sharp, pixel.uv).rgb() + pixel.sample(glow, pixel.uv).rgb() * 0.7
+    (light * vignette).map(amount => 1 - exp(amount * -1.35))
+  }))
+}
+
+fn draw_nest(edit pass: RenderPass, world: World, scene: Scene) {
+  draw_bees(edit pass, curtain.figures(world.colony, world.into_tick(), scene.time), scene)
+}
+
+// The corners of a quad's two triangles.
+const corners = [vec2(-1, -1), vec2(1, -1), vec2(-1, 1), vec2(-1, 1), vec2(1, -1), vec2(1, 1)]
+
+// draw_quads would make each bee an instance, and a GPU that's run in software takes three times
+// as long over those. So the bees are one list of triangles.
+fn draw_bees(edit pass: RenderPass, figures: [Figure], scene: Scene) {
+  buffer = gpu.Buffer.of(figures)
+  pass.draw(
+    :triangles,
+    figures.size * 6,
+    1,
+    :premultiplied,
+    (vertex, _) => {
+      figure = try buffer.items().get(vertex / 6)
+      (quad, corner) = (figure.quad(), corners[vertex % 6])
+      at = quad.center + quad.across * corner.x + quad.down * corner.y
+      (scene.camera.project(at), (at, figure))
+    },
+    (_, (at, figure), _) => figure.color_at(at, scene),
+  )
+}
+
+// A small, blurred copy of the light in a picture that's brighter than `floor`.
+fn blurred(edit frame: Frame, source: Texture, radius: Vec2, floor: F32) -> Texture {
+  frame.render_to_texture(glow_size, glow_size, transparent, (edit pass) => pass.fill(pixel => {
+    var sum = black
+    for k in 0..glow_samples {
+      offset = direction(F32(k) * golden_angle) * ((F32(k) + 0.5) / glow_samples)
+      color = pixel.sample(source, pixel.uv + offset * radius).rgb()
+      sum += color * smoothstep(floor * 0.5, floor + 0.001, paint.brightness(color))
+    }
+
+    sum / glow_samples
+  }))
+}

@@ -1,0 +1,22 @@
+// What all the shaders share in one frame.
+import shading { Camera2d, Vec2, rgb, vec2, vec3 }
+import ./paint { Light }
+
+// `blur` is about half of a pixel, in the world's units, which is how far an edge should fade.
+pub data Scene { time: F32, camera: Camera2d, blur: F32, light: Light }
+
+const light = Light {
+  toward: vec3(0.5, -0.45, 0.74),
+  direct: rgb(1.5, 1.15, 0.75),
+  ambient: rgb(0.4, 0.45, 0.5),
+}
+
+pub fn Scene.new(time: F32, camera: Camera2d, pixels_high: Int) -> Scene {
+  Scene { time, camera, blur: camera.size.y / F32(pixels_high) * 0.6, light }
+}
+
+// The smallest view with this width over height that shows the whole nest.
+pub fn whole_nest(aspect: F32) -> Camera2d {
+  size = vec2(aspect, 1) * max(82, 94 / aspect)
+  Camera2d { top_left: vec2(0, 27) - size / 2, size }
+}
