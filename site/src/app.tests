@@ -84,3 +84,19 @@ test "a browser with no GPU is told so" {
   tab = open_tab("/")
   expect tab.is_visible("This page needs WebGPU.")
 }
+
+test "the nest hangs from a leafy tree, with blue sky beside it and green forest below" {
+  set_time_limit(3m)
+  tab = open_world()
+  look(tab)
+  (sky, forest) = (color_near(tab, vec2(-47, 14)), color_near(tab, vec2(30, 63)))
+  expect sky.b > 120 and sky.b > sky.r + 30
+  expect forest.g < 110 and forest.g > forest.r + 15 and forest.g > forest.b + 5
+
+  for wood in [color_near(tab, vec2(-10, -2)), color_near(tab, vec2(-63, 20))] {
+    expect wood.r > wood.b + 5 and wood.r < 150
+  }
+
+  leaves = color_near(tab, vec2(57, 3))
+  expect leaves.g > leaves.b + 10 and leaves.r < 90
+}

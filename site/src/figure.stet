@@ -34,7 +34,7 @@ pub fn Figure.quad(self) -> Quad {
 pub fn Figure.color_at(self, place: Vec2, scene: Scene) -> Rgba {
   at = (place - @at).rotate(direction(-@angle)) / @size
   blur = scene.blur / @size
-  light = Light { ..scene.light.turned(@angle), direct: scene.light.direct * @exposure }
+  light = Light { ..scene.hour.light.turned(@angle), direct: scene.hour.light.direct * @exposure }
 
   // A resting bee's wings lie over her abdomen, and a flipping bee's abdomen rises between them.
   (abdomen, wings) = (@abdomen(at, blur, light), @wings(at, blur, light))

@@ -7,8 +7,11 @@ import shading {
 }
 import ./curtain
 import ./figure { Figure }
+import ./forest
 import ./paint
-import ./scene { Scene }
+import ./scene { Scene, whole_nest }
+import ./tree
+import ./wax
 import ./world { World }
 
 const glow_size = 200
@@ -20,15 +23,13 @@ const golden_angle: F32 = 2.39996
 pub fn draw(canvas: HTMLCanvasElement, world: World, camera: Camera2d) {
   var frame = Frame.new(canvas)
   scene = Scene.new(world.time(), camera, frame.height)
-  sharp = frame.render_to_texture(
-    frame.width,
-    frame.height,
-    rgb(0.01, 0.03, 0.03).opaque(),
-    (edit pass) => {
-      pass.camera = camera
-      draw_nest(edit pass, world, scene)
-    },
-  )
+  backdrop = draw_backdrop(edit frame, scene)
+  sharp = frame.render_to_texture(frame.width, frame.height, transparent, (edit pass) => {
+    pass.camera = camera
+    pass.fill(pixel => pixel.sample(backdrop, pixel.uv).rgb())
+    draw_tree(edit pass, scene)
+    draw_nest(edit pass, world, scene)
+  })
 
   // Blurring twice, the second time more widely, leaves no trace of the single samples.
   near_glow = blurred(edit frame, sharp, vec2(0.7, 0.7) / camera.size, 0.7)
@@ -36,8 +37,29 @@ pub fn draw(canvas: HTMLCanvasElement, world: World, camera: Camera2d) {
   frame.render_to_screen(black, (edit pass) => pass.fill(pixel => {
     vignette = 1 - (pixel.uv - vec2(0.5, 0.45)).length_squared() * 0.8
     light = pixel.sample(sharp, pixel.uv).rgb() + pixel.sample(glow, pixel.uv).rgb() * 0.7
-    (light * vignette).map(amount => 1 - exp(amount * -1.35))
+    (light * vignette).map(film_curve)
   }))
+}
+
+// Half the resolution is cheaper, and leaves the distance a little out of focus.
+fn draw_backdrop(edit frame: Frame, scene: Scene) -> Texture {
+  (width, height) = (frame.width.ceil_div(2), frame.height.ceil_div(2))
+  frame.render_to_texture(width, height, transparent, (edit pass) => {
+    pass.camera = whole_nest(F32(width) / F32(height))
+    pass.fill(pixel => forest.color_at(pixel.position_2d(), scene.hour, scene.time))
+  })
+}
+
+fn draw_tree(edit pass: RenderPass, scene: Scene) {
+  pass.draw_quads(
+    gpu.Buffer.of(tree.leaves(scene.time)),
+    :premultiplied,
+    leaf => leaf.quad(),
+    (pixel, leaf) => leaf.color_at(pixel.uv, scene),
+  )
+  pass.fill_with_alpha(:premultiplied, pixel => {
+    paint.over(tree.wood_at(pixel.position_2d(), scene), wax.color_at(pixel.position_2d(), scene))
+  })
 }
 
 fn draw_nest(edit pass: RenderPass, world: World, scene: Scene) {
@@ -79,3 +101,6 @@ fn blurred(edit frame: Frame, source: Texture, radius: Vec2, floor: F32) -> Text
     sum / glow_samples
   }))
 }
+
+// Deepens the shadows, and lets bright colors fade gently to white.
+fn film_curve(amount: F32) -> F32 { (1 - exp(max(amount, 0) * -1.7)).pow(1.2) }

@@ -1,18 +1,12 @@
 // What all the shaders share in one frame.
-import shading { Camera2d, Vec2, rgb, vec2, vec3 }
-import ./paint { Light }
+import shading { Camera2d, vec2 }
+import ./daylight { Daylight }
 
 // `blur` is about half of a pixel, in the world's units, which is how far an edge should fade.
-pub data Scene { time: F32, camera: Camera2d, blur: F32, light: Light }
-
-const light = Light {
-  toward: vec3(0.5, -0.45, 0.74),
-  direct: rgb(1.5, 1.15, 0.75),
-  ambient: rgb(0.4, 0.45, 0.5),
-}
+pub data Scene { time: F32, camera: Camera2d, blur: F32, hour: Daylight }
 
 pub fn Scene.new(time: F32, camera: Camera2d, pixels_high: Int) -> Scene {
-  Scene { time, camera, blur: camera.size.y / F32(pixels_high) * 0.6, light }
+  Scene { time, camera, blur: camera.size.y / F32(pixels_high) * 0.6, hour: Daylight.at(time) }
 }
 
 // The smallest view with this width over height that shows the whole nest.
