@@ -3,6 +3,7 @@ import browser
 import gpu
 import graphics
 import shading { Vec2, vec2 }
+import ./hornet { Steering }
 import ./picture
 import ./scene
 import ./world { World }
@@ -12,8 +13,15 @@ const step_ms = 1000.0 / world.steps_per_second
 var screen: HTMLCanvasElement? = none
 var has_gpu: Bool? = none
 
-// This runs from (0, 0) to (1, 1) across the window.
-var pointer: Vec2? = none
+var pointer: Pointer? = none
+
+// `at` runs from (0, 0) to (1, 1) across the window.
+data Pointer { at: Vec2, is_pressed: Bool }
+
+fn follow(event: PointerEvent, is_pressed: Bool) {
+  at = vec2(F32(event.x / max(event.width, 1.0)), F32(event.y / max(event.height, 1.0)))
+  @pointer = Pointer { at, is_pressed }
+}
 
 // A browser may take its GPU away, as after a long sleep, and then have none for a while.
 task find_gpu {
@@ -45,7 +53,11 @@ task play {
     // Steps are all the same length. A hidden tab gets no frames, so the gap is limited.
     unspent_ms = min(unspent_ms + elapsed_ms, 6.25 * step_ms)
     while unspent_ms >= step_ms {
-      world.step(@pointer.map(uv => camera.top_left + uv * camera.size))
+      world.step(@pointer.map(seen => Steering {
+        target: camera.top_left + seen.at * camera.size,
+        is_diving: seen.is_pressed,
+      }))
+
       unspent_ms -= step_ms
     }
 
@@ -59,9 +71,11 @@ view Page() {
       role="img"
       aria-label="A curtain of giant honeybees hangs from a branch."
       on.mount={@screen = element}
-      on.pointermove={
-        @pointer = vec2(F32(event.x / max(event.width, 1.0)), F32(event.y / max(event.height, 1.0)))
-      }
+      on.pointerdown={follow(event, true)}
+      on.pointermove={follow(event, @pointer?.is_pressed == true)}
+      on.pointerup={follow(event, false)}
+      on.pointercancel={@pointer = none}
+      on.pointerleave={@pointer = none}
     ></canvas>
     if @has_gpu == false { <p>"This page needs WebGPU."</p> }
   </main>

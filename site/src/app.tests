@@ -36,13 +36,16 @@ fn look(tab: BrowserTab) {
 
 fn look_away(tab: BrowserTab) { tab.set_gpu_drawing(false) }
 
-// The average color round a place in the world, with channels from 0 to 255.
+// The color at a place in the world, with channels from 0 to 255.
+fn color_of(tab: BrowserTab, at: Vec2) -> Rgb {
+  color = tab.color_at(css("canvas"), pixel_of(at).x, pixel_of(at).y)
+  shading.rgb(F32(color.r), F32(color.g), F32(color.b))
+}
+
 fn color_near(tab: BrowserTab, at: Vec2, radius: F32 = 1.5) -> Rgb {
   var sum = shading.black
   for k in 0..8 {
-    pixel = pixel_of(at + shading.direction(F32(k) * 2.4) * (radius * F32(k + 1) / 8))
-    color = tab.color_at(css("canvas"), pixel.x, pixel.y)
-    sum += shading.rgb(F32(color.r), F32(color.g), F32(color.b))
+    sum += color_of(tab, at + shading.direction(F32(k) * 2.4) * (radius * F32(k + 1) / 8))
   }
 
   sum / 8
@@ -60,24 +63,49 @@ test "the curtain is amber, and a bright ring spreads from the hornet" {
     at => is_amber(color_near(tab, at))
   )
   expect not is_amber(color_near(tab, vec2(40, 52)))
-  expect brightest_on_right(tab).1 < 140
+  expect wave_front(tab) is none
 
   look_away(tab)
-  point_at(tab, vec2(0, 25))
-  wait(300ms)
+  point_at(tab, vec2(46, 20))
+  wait(1200ms)
   look(tab)
-  (first_x, first_green) = brightest_on_right(tab)
+  first = wave_front(tab)
   look_away(tab)
-  wait(200ms)
+  wait(900ms)
   look(tab)
-  (later_x, later_green) = brightest_on_right(tab)
-  expect first_green > 150 and later_green > 150 and later_x >= first_x + 6
+  expect first is some(x) and x > 5 and wave_front(tab) is some(later) and 20 < x - later < 34
 }
 
-// Where the row from the nest's middle to its right edge is brightest, and how green it is there.
-fn brightest_on_right(tab: BrowserTab) -> (Int, F32) {
-  row = List.filled_by(19, k => (k * 2, color_near(tab, vec2(F32(k * 2), 25)).g))
-  row.max_by(((_, green)) => green) else panic("the row isn't empty")
+// The leftmost flash on a row across the nest.
+fn wave_front(tab: BrowserTab) -> Int? {
+  for x in -36..36 by 2 {
+    if color_near(tab, vec2(F32(x), 20), radius: 1).g > 160 { return x }
+  }
+
+  none
+}
+
+// Whether any pixel round a place is the bright yellow of the hornet's bands.
+fn has_hornet(tab: BrowserTab, at: Vec2) -> Bool {
+  List
+    .filled_by(60, k => color_of(tab, at + shading.direction(F32(k) * 2.4) * (F32(k) / 12)))
+    .any(color => color.r > 170 and color.g > 140 and color.b < 90)
+}
+
+test "the hornet goes where the pointer is" {
+  set_time_limit(3m)
+  tab = open_world()
+  (left, right) = (vec2(-45, 58), vec2(45, 58))
+  point_at(tab, right)
+  wait(2s)
+  look(tab)
+  expect has_hornet(tab, right) and not has_hornet(tab, left)
+
+  look_away(tab)
+  point_at(tab, left)
+  wait(2s)
+  look(tab)
+  expect has_hornet(tab, left) and not has_hornet(tab, right)
 }
 
 test "a browser with no GPU is told so" {

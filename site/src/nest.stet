@@ -4,7 +4,7 @@ import ./bee { Pause, Temper }
 import ./colony { Colony }
 import ./comb
 
-const watchful_share: F32 = 0.02
+const watchful_share: F32 = 0.03
 const quick_pause: Pause = 10
 const slow_pause: Pause = 13
 

@@ -1,6 +1,6 @@
 // What every creature is painted with: rounded lumps, thin lines and a light to shade them by.
 // Layers are premultiplied colors, so they can be stacked with `over`.
-import shading { Rgb, Rgba, Vec2, Vec3, saturate, smoothstep, sqrt }
+import shading { Rgb, Rgba, Vec2, Vec3, abs, cos, rgb, saturate, sin, smoothstep, sqrt }
 
 // `toward` points at the sun or the moon, with z coming out of the picture.
 pub data Light { toward: Vec3, direct: Rgb, ambient: Rgb }
@@ -43,6 +43,18 @@ pub fn Lump.painted(self, color: Rgb, gloss: F32, light: Light) -> Rgba {
 pub fn line(at: Vec2, from: Vec2, to: Vec2, radius: F32, blur: F32) -> F32 {
   along = saturate((at - from).dot(to - from) / (to - from).length_squared())
   smoothstep(blur, -blur, (at - from.mix(to, along)).length() - radius) * min(radius / blur, 1)
+}
+
+// A pair of wings that beat too fast to see, as a fan on each side of the origin.
+pub fn beating_wings(at: Vec2, length: F32, time: F32, light: Light) -> Rgba {
+  angle = at.y.atan2(abs(at.x) + 0.001)
+  fan = smoothstep(1, 0.85, at.length() / length + angle * angle * 0.3)
+    * smoothstep(0.7, 0.5, abs(angle - 0.1))
+  strobe = 0.5 + 0.5 * cos(angle * 13 + sin(time * 47) * 2)
+  layer(
+    rgb(0.3, 0.22, 0.14) * (light.ambient + light.direct * 0.6) * (1.5 - strobe),
+    fan * (0.3 + strobe * 0.35),
+  )
 }
 
 pub fn layer(color: Rgb, cover: F32) -> Rgba { (color * cover).with_alpha(cover) }

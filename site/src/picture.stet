@@ -8,6 +8,7 @@ import shading {
 import ./curtain
 import ./figure { Figure }
 import ./forest
+import ./hornet_figure { HornetFigure }
 import ./paint
 import ./scene { Scene, whole_nest }
 import ./tree
@@ -29,10 +30,11 @@ pub fn draw(canvas: HTMLCanvasElement, world: World, camera: Camera2d) {
     pass.fill(pixel => pixel.sample(backdrop, pixel.uv).rgb())
     draw_tree(edit pass, scene)
     draw_nest(edit pass, world, scene)
+    draw_hornet(edit pass, world, scene)
   })
 
   // Blurring twice, the second time more widely, leaves no trace of the single samples.
-  near_glow = blurred(edit frame, sharp, vec2(0.7, 0.7) / camera.size, 0.7)
+  near_glow = blurred(edit frame, sharp, vec2(0.7, 0.7) / camera.size, 1.4)
   glow = blurred(edit frame, near_glow, vec2(2.6, 2.6) / camera.size, 0)
   frame.render_to_screen(black, (edit pass) => pass.fill(pixel => {
     vignette = 1 - (pixel.uv - vec2(0.5, 0.45)).length_squared() * 0.8
@@ -64,6 +66,15 @@ fn draw_tree(edit pass: RenderPass, scene: Scene) {
 
 fn draw_nest(edit pass: RenderPass, world: World, scene: Scene) {
   draw_bees(edit pass, curtain.figures(world.colony, world.into_tick(), scene.time), scene)
+}
+
+fn draw_hornet(edit pass: RenderPass, world: World, scene: Scene) {
+  pass.draw_quads(
+    gpu.Buffer.of([HornetFigure.of(world.hornet, scene.time)]),
+    :premultiplied,
+    hornet => hornet.quad(),
+    (pixel, hornet) => hornet.color_at(pixel.position_2d(), scene),
+  )
 }
 
 // The corners of a quad's two triangles.

@@ -1,0 +1,73 @@
+// How the hornet flies, and how the waves drive it off.
+import shading { Vec2, mix, sin, vec2 }
+import ./bee
+import ./colony { Colony }
+import ./comb
+import ./layout
+import ./sighting { Sighting }
+
+const top_speed: F32 = 90
+const hovering_menace: F32 = 720
+
+// A wave startles the hornet once this many bees are flipping within this distance of it.
+const startling_flips = 14
+const startle_range = 6 * layout.units_per_gap
+const fright_seconds: F32 = 1.3
+
+// Where the hornet is asked to go, and whether to dive at the curtain.
+pub data Steering { target: Vec2, is_diving: Bool = false }
+
+// `dive` and `fright` run from 0 to 1, and `facing` is a direction.
+pub type Hornet {
+  pub readonly at: Vec2,
+  pub readonly velocity: Vec2 = Vec2.zero(),
+  pub readonly facing: Vec2 = vec2(0, -1),
+  pub readonly dive: F32 = 0,
+  pub readonly fright: F32 = 0,
+}
+
+pub fn Hornet.new(at: Vec2) -> Hornet { Hornet { at } }
+
+pub fn Hornet.fly(edit self, steering: Steering, time: F32, seconds: F32) {
+  hover = vec2(sin(time * 2.3), sin(time * 3.1)) * (0.7 - @dive * 0.4)
+  to_target = steering.target + hover - @at
+  wanted = to_target.normalize_or_zero() * min(to_target.length() * 6, top_speed)
+  @velocity = @velocity.mix(wanted, seconds * mix(14, 4, @fright))
+  @at += @velocity * seconds
+  @dive = mix(@dive, if steering.is_diving { 1 } else { 0 }, seconds * 8)
+  @fright = max(@fright - seconds / fright_seconds, 0)
+
+  // It looks where it's going, and otherwise hangs head up and leans toward the nest.
+  interest =
+    @velocity * 0.05 * (1 - @fright) + (comb.center - @at).normalize_or_zero() * 0.6 + vec2(0, -0.8)
+  @facing = (@facing + interest * (seconds * 7)).normalize_or_zero()
+}
+
+// It's none while the hornet is too far from the nest for any bee to see.
+pub fn Hornet.sighting(self) -> Sighting? {
+  if comb.inset(@at) < -20 { return none }
+  menace = mix(hovering_menace, bee.full_alarm, @dive)
+  Sighting { at: comb.to_point(@at), menace: menace.to_int_clamped(0, bee.full_alarm) }
+}
+
+// Recoils if a wave is passing under it.
+pub fn Hornet.watch(edit self, colony: Colony) {
+  here = comb.to_point(@at)
+  var flips = 0, away = Vec2.zero()
+  for place, point in colony.layout.points {
+    is_flipping = colony.now - colony.surface[place].flipped_at <= 2
+    if is_flipping and point.distance_squared(here) < startle_range * startle_range {
+      flips += 1
+      away += @at - comb.from_point(point)
+    }
+  }
+
+  if flips < startling_flips { return }
+
+  // One wave takes several ticks to pass, and only its arrival knocks the hornet back.
+  if @fright < 0.8 {
+    @velocity += (away + (@at - comb.center)).normalize_or_zero() * (16 + @dive * 16)
+  }
+
+  @fright = 1
+}

@@ -1,0 +1,39 @@
+import ./nest
+
+fn fly_for(edit hornet: Hornet, steering: Steering, steps: Int) {
+  for k in 0..steps { hornet.fly(steering, F32(k) / 60, 1.0 / 60.0) }
+}
+
+test "the hornet flies to its target, and looks worse when it dives" {
+  var hornet = Hornet.new(vec2(-60, 0))
+  fly_for(edit hornet, Steering { target: vec2(20, 30) }, 120)
+  expect (hornet.at - vec2(20, 30)).length() < 1.5
+  expect hornet.sighting()?.menace == 720
+
+  fly_for(edit hornet, Steering { target: vec2(20, 30), is_diving: true }, 60)
+  expect hornet.sighting() is some(seen) and seen.menace > 990
+}
+
+test "a wave startles the hornet as it passes under it, and not before" {
+  var colony = nest.found_colony(), hornet = Hornet.new(vec2(30, 20))
+  colony.tick(Hornet.new(vec2(-30, 20)).sighting())
+  var startled_at: Int? = none
+  while startled_at is none and colony.now < 100 {
+    colony.tick(none)
+    hornet.watch(colony)
+    if hornet.fright > 0 { startled_at = colony.now }
+  }
+
+  expect startled_at is some(tick) and 20 < tick < 45
+  expect hornet.velocity.x > 10
+}
+
+test "a hornet that's left out of the colony's tick is one that no bee could have seen" {
+  points = comb.hang_curtain().points
+  for k in 0..2000 {
+    at = vec2(F32(k % 50) * 3 - 75, F32(k / 50) * 3 - 35)
+    if Hornet.new(at).sighting() is not none { continue }
+    unseen = Sighting { at: comb.to_point(at), menace: bee.full_alarm }
+    expect points.all(point => sighting.threat(unseen, point) == 0)
+  }
+}
