@@ -128,3 +128,19 @@ test "the nest hangs from a leafy tree, with blue sky beside it and green forest
   leaves = color_near(tab, vec2(57, 3))
   expect leaves.g > leaves.b + 10 and leaves.r < 90
 }
+
+test "a patch that the hornet has worn out is dull and gray, and the far side isn't" {
+  set_time_limit(3m)
+  tab = open_world()
+  point_at(tab, vec2(-30, 24))
+  tab.pointer_down()
+  wait(17s)
+  tab.pointer_up()
+  point_at(tab, vec2(-60, 60))
+  wait(2s)
+  look(tab)
+  patch = color_near(tab, vec2(-30, 24), radius: 3)
+  expect patch.r < 90 and patch.r < patch.b * 1.3
+  expect color_near(tab, vec2(28, 20), radius: 3).r
+    > color_near(tab, vec2(28, 20), radius: 3).b * 1.4
+}

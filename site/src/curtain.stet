@@ -1,29 +1,57 @@
 // Turns the colony's whole numbers into figures to draw. Nothing here affects the colony.
-import shading { Vec2, noise, random, saturate, sin, smoothstep, vec2 }
+import shading { Vec2, noise, random, rgb, saturate, sin, smoothstep, vec2 }
 import ./bee { Bee, full_energy }
-import ./colony { Colony }
 import ./comb
 import ./figure { Figure }
+import ./world { World }
 
 // A flip is a quick thrust and a slower fall, which is over before the bee's pause is.
 const rise_ticks: F32 = 1.6
 const flip_ticks: F32 = 7.5
 
-// `into_tick` is how much of the colony's current tick has passed, from 0 to 1.
-pub fn figures(colony: Colony, into_tick: F32, time: F32) -> List<Figure> {
-  // The bees overlap like shingles, so the lowest are drawn first. Flipping ones stand out in
-  // front.
-  var resting = List<Figure>(), flipping = List<Figure>()
-  for place, bee in reverse colony.surface {
-    figure = Figure {
-      ..hanging(bee, comb.from_point(colony.layout.points[place]), time),
-      flip: flip_of(bee, F32(colony.now - bee.flipped_at) + into_tick),
+const trade_ticks: F32 = 30
+const fresh_gleam = rgb(0.5, 0.42, 0.16)
+
+pub fn figures(world: World) -> List<Figure> {
+  // The bees overlap like shingles, so the lowest are drawn first. Those that are flipping or
+  // crawling over the others come last.
+  var hung = List<Figure>(), in_front = List<Figure>()
+  for place, bee in reverse world.colony.surface {
+    at = comb.from_point(world.colony.layout.points[place])
+    var figure = hanging(bee, at, world.time())
+    figure.flip = flip_of(bee, world.ticks_since(bee.flipped_at))
+    if world.traded_at[place] is some(tick) and world.ticks_since(tick) < trade_ticks {
+      progress = world.ticks_since(tick) / trade_ticks
+      in_front.push(retreating(hanging(world.colony.beneath[place], at, world.time()), progress))
+      figure = emerging(figure, progress)
     }
 
-    if figure.flip > 0.25 { flipping.push(figure) } else { resting.push(figure) }
+    if figure.flip > 0.25 { in_front.push(figure) } else { hung.push(figure) }
   }
 
-  resting + flipping
+  hung + in_front
+}
+
+// A tired bee crawls upward, and burrows out of sight.
+fn retreating(figure: Figure, progress: F32) -> Figure {
+  Figure {
+    ..figure,
+    at: figure.at - vec2(0, progress * 1.3),
+    angle: figure.angle + sin(progress * 16) * 0.25,
+    size: figure.size * (1 - progress * progress * 0.5),
+    opacity: smoothstep(1, 0.5, progress),
+  }
+}
+
+// Her relief climbs out from below, and gleams as she reaches the light.
+fn emerging(figure: Figure, progress: F32) -> Figure {
+  Figure {
+    ..figure,
+    at: figure.at + vec2(0, (1 - progress) * 0.8),
+    size: figure.size * (0.6 + smoothstep(0, 0.7, progress) * 0.4),
+    opacity: smoothstep(0, 0.4, progress),
+    gleam: fresh_gleam * (smoothstep(0.3, 0.6, progress) * smoothstep(1, 0.6, progress)),
+  }
 }
 
 fn hanging(bee: Bee, at: Vec2, time: F32) -> Figure {

@@ -12,8 +12,9 @@ const umber = rgb(0.04, 0.02, 0.012)
 const cream = rgb(0.6, 0.42, 0.2)
 const flash = rgb(2.8, 1.4, 0.26)
 
-// All but `at`, `angle` and `size` run from 0 to 1. `flip` is how far her abdomen is raised,
-// `vigor` is how fresh she is, and `seed` makes her differ a little from the others.
+// `flip` is how far her abdomen is raised, `vigor` is how fresh she is, and `seed` makes her differ
+// a little from the others. Those run from 0 to 1. `exposure` is how much sun she gets, and `gleam`
+// is light that she gives off.
 pub data Figure {
   at: Vec2,
   angle: F32,
@@ -23,6 +24,7 @@ pub data Figure {
   vigor: F32 = 1,
   exposure: F32 = 1,
   opacity: F32 = 1,
+  gleam: Rgb = shading.black,
 }
 
 pub fn Figure.quad(self) -> Quad {
@@ -43,6 +45,7 @@ pub fn Figure.color_at(self, place: Vec2, scene: Scene) -> Rgba {
   raised = over(abdomen, over(front, wings))
   body = over(resting.mix(raised, smoothstep(0.2, 0.5, @flip)), legs_and_shadow(at, blur))
   halo = flash * (@flip * @flip * smoothstep(1.35, 0, at.length()) * 0.12)
+    + @gleam * smoothstep(0.9, 0, (at - vec2(0, 0.4)).length())
   (@dulled(body) + halo.with_alpha(0)) * @opacity
 }
 

@@ -65,7 +65,7 @@ fn draw_tree(edit pass: RenderPass, scene: Scene) {
 }
 
 fn draw_nest(edit pass: RenderPass, world: World, scene: Scene) {
-  draw_bees(edit pass, curtain.figures(world.colony, world.into_tick(), scene.time), scene)
+  draw_bees(edit pass, curtain.figures(world), scene)
 }
 
 fn draw_hornet(edit pass: RenderPass, world: World, scene: Scene) {

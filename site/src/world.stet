@@ -15,21 +15,27 @@ const offers_per_tick = 130
 
 const offstage = vec2(110, 20)
 
+// `traded_at` is the tick of each place's last trade.
 pub type World {
   pub readonly colony: Colony,
   pub readonly hornet: Hornet,
+  pub readonly traded_at: List<Int?>,
   rng: Rng,
   steps: Int = 0,
 }
 
 pub fn World.new(seed: Int) -> World {
-  World { colony: nest.found_colony(), hornet: Hornet.new(offstage), rng: random.new(seed) }
+  colony = nest.found_colony()
+  traded_at = List<Int?>.filled(colony.size(), none)
+  World { colony, hornet: Hornet.new(offstage), traded_at, rng: random.new(seed) }
 }
 
 pub fn World.time(self) -> F32 { F32(@steps) / steps_per_second }
 
-// How much of the colony's current tick has passed, from 0 to 1.
-pub fn World.into_tick(self) -> F32 { F32(@steps % steps_per_tick) / steps_per_tick }
+// How long ago a tick began, which includes the part of the current one that has passed.
+pub fn World.ticks_since(self, tick: Int) -> F32 {
+  F32(@colony.now - tick) + F32(@steps % steps_per_tick) / steps_per_tick
+}
 
 // `steering` is none while the viewer leaves the hornet alone.
 pub fn World.step(edit self, steering: Steering?) {
@@ -41,5 +47,8 @@ pub fn World.step(edit self, steering: Steering?) {
 fn World.tick(edit self) {
   @colony.tick(@hornet.sighting())
   @hornet.watch(@colony)
-  for _ in 0..offers_per_tick { _ = @colony.trade(@rng.below(@colony.size())) }
+  for _ in 0..offers_per_tick {
+    place = @rng.below(@colony.size())
+    if @colony.trade(place) { @traded_at[place] = @colony.now }
+  }
 }
