@@ -8,6 +8,7 @@ import ./picture
 import ./scene
 import ./world { World }
 
+const first_seed = 1
 const step_ms = 1000.0 / world.steps_per_second
 
 var screen: HTMLCanvasElement? = none
@@ -40,7 +41,7 @@ task find_gpu {
 task play {
   run while @screen is some(canvas)
 
-  var world = World.new(1)
+  var world = World.new(first_seed)
   var last_frame = await Window.next_frame(), unspent_ms = step_ms / 4.0
   loop {
     now = await Window.next_frame()

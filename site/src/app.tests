@@ -76,20 +76,29 @@ test "the curtain is amber, and a bright ring spreads from the hornet" {
   expect first is some(x) and x > 5 and wave_front(tab) is some(later) and 20 < x - later < 34
 }
 
-// The leftmost flash on a row across the nest.
+// The leftmost golden flash on a row across the nest.
 fn wave_front(tab: BrowserTab) -> Int? {
   for x in -36..36 by 2 {
-    if color_near(tab, vec2(F32(x), 20), radius: 1).g > 160 { return x }
+    color = color_near(tab, vec2(F32(x), 20), radius: 1)
+    if color.g > 160 and color.b < color.g * 0.8 { return x }
   }
 
   none
 }
 
-// Whether any pixel round a place is the bright yellow of the hornet's bands.
+// Whether any of a scattering of pixels round a place has this kind of color.
+fn shows_near(tab: BrowserTab, at: Vec2, radius: F32, matches: fn(Rgb) -> Bool) -> Bool {
+  for k in 0..100 {
+    offset = shading.direction(F32(k) * 2.4) * (shading.sqrt(F32(k) / 100) * radius)
+    if matches(color_of(tab, at + offset)) { return true }
+  }
+
+  false
+}
+
+// The hornet's bands are a purer yellow than any bee's.
 fn has_hornet(tab: BrowserTab, at: Vec2) -> Bool {
-  List
-    .filled_by(60, k => color_of(tab, at + shading.direction(F32(k) * 2.4) * (F32(k) / 12)))
-    .any(color => color.r > 170 and color.g > 140 and color.b < 90)
+  shows_near(tab, at, 5, color => color.r > 170 and color.g > color.r * 0.85 and color.b < 90)
 }
 
 test "the hornet goes where the pointer is" {
@@ -143,4 +152,26 @@ test "a patch that the hornet has worn out is dull and gray, and the far side is
   expect patch.r < 90 and patch.r < patch.b * 1.3
   expect color_near(tab, vec2(28, 20), radius: 3).r
     > color_near(tab, vec2(28, 20), radius: 3).b * 1.4
+}
+
+fn is_nectar(color: Rgb) -> Bool { color.r > 235 and color.b > 190 and color.b > color.g }
+
+// A world of the test's own, which has had as long as the page's and so has its foragers in the
+// same places.
+fn twin_after(seconds: Int, steering: Steering) -> World {
+  var twin = World.new(first_seed)
+  for _ in 0..seconds * world.steps_per_second { twin.step(steering) }
+  twin
+}
+
+test "a forager who's dancing on the curtain carries a bead of nectar" {
+  set_time_limit(3m)
+  tab = open_world()
+  point_at(tab, vec2(-60, 60))
+  wait(4900ms)
+  look(tab)
+  dancers = twin_after(5, Steering { target: vec2(-60, 60) }).foragers
+    .filter(bee => bee.errand is :dancing(seconds) and 1 < seconds < 3)
+  expect dancers.size >= 3
+  for dancer in dancers { expect shows_near(tab, dancer.at, 1.8, is_nectar) }
 }

@@ -7,7 +7,7 @@ import ./world { World }
 
 // A flip is a quick thrust and a slower fall, which is over before the bee's pause is.
 const rise_ticks: F32 = 1.6
-const flip_ticks: F32 = 7.5
+const flip_ticks: F32 = 6.5
 
 const trade_ticks: F32 = 30
 const fresh_gleam = rgb(0.5, 0.42, 0.16)
@@ -72,7 +72,7 @@ fn hanging(bee: Bee, at: Vec2, time: F32) -> Figure {
 // How far a bee's abdomen is raised, this many ticks after her flip began.
 fn flip_of(bee: Bee, age: F32) -> F32 {
   strength = 0.9 + 0.1 * saturate(F32(bee.alarm) / 500)
-  smoothstep(0, rise_ticks, age) * smoothstep(flip_ticks, rise_ticks, age) * strength
+  smoothstep(0, rise_ticks, age) * smoothstep(flip_ticks, rise_ticks + 0.6, age) * strength
 }
 
 // The nest is shaded under the branch and round its rim, and dappled by the leaves.

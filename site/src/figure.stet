@@ -12,15 +12,16 @@ const umber = rgb(0.04, 0.02, 0.012)
 const cream = rgb(0.6, 0.42, 0.2)
 const flash = rgb(2.8, 1.4, 0.26)
 
-// `flip` is how far her abdomen is raised, `vigor` is how fresh she is, and `seed` makes her differ
-// a little from the others. Those run from 0 to 1. `exposure` is how much sun she gets, and `gleam`
-// is light that she gives off.
+// `flip` is how far her abdomen is raised, `flight` is whether she's in the air, `vigor` is how
+// fresh she is, and `seed` makes her differ a little from the others. Those run from 0 to 1.
+// `exposure` is how much sun she gets, and `gleam` is light that she gives off.
 pub data Figure {
   at: Vec2,
   angle: F32,
   seed: F32,
   size: F32 = 1,
   flip: F32 = 0,
+  flight: F32 = 0,
   vigor: F32 = 1,
   exposure: F32 = 1,
   opacity: F32 = 1,
@@ -30,7 +31,11 @@ pub data Figure {
 pub fn Figure.quad(self) -> Quad {
   top = -1 - @flip * 0.4
   middle = vec2(0, (top + 1.7) / 2).rotate(direction(@angle))
-  Quad.rectangle(@at + middle * @size, vec2(1.8 + @flip * 1.2, 1.7 - top) * @size, @angle)
+  Quad.rectangle(
+    @at + middle * @size,
+    vec2(1.8 + max(@flip, @flight) * 1.2, 1.7 - top) * @size,
+    @angle,
+  )
 }
 
 pub fn Figure.color_at(self, place: Vec2, scene: Scene) -> Rgba {
@@ -39,12 +44,21 @@ pub fn Figure.color_at(self, place: Vec2, scene: Scene) -> Rgba {
   light = Light { ..scene.hour.light.turned(@angle), direct: scene.hour.light.direct * @exposure }
 
   // A resting bee's wings lie over her abdomen, and a flipping bee's abdomen rises between them.
-  (abdomen, wings) = (@abdomen(at, blur, light), @wings(at, blur, light))
+  abdomen = @abdomen(at, blur, light)
+  wings = if @flight > 0.5 {
+    paint.beating_wings(at, 1.4, scene.time + @seed, light)
+  } else {
+    @wings(at, blur, light)
+  }
+
   front = @head_and_thorax(at, blur, light)
   resting = over(over(front, wings), abdomen)
   raised = over(abdomen, over(front, wings))
-  body = over(resting.mix(raised, smoothstep(0.2, 0.5, @flip)), legs_and_shadow(at, blur))
-  halo = flash * (@flip * @flip * smoothstep(1.35, 0, at.length()) * 0.12)
+  body = over(
+    resting.mix(raised, smoothstep(0.2, 0.5, @flip)),
+    over(legs(at, blur), shadow(at) * (1 - @flight)),
+  )
+  halo = flash * (@flip * @flip * smoothstep(1.35, 0, at.length()) * 0.19)
     + @gleam * smoothstep(0.9, 0, (at - vec2(0, 0.4)).length())
   (@dulled(body) + halo.with_alpha(0)) * @opacity
 }
@@ -100,11 +114,17 @@ fn Figure.head_and_thorax(self, at: Vec2, blur: F32, light: Light) -> Rgba {
   )
 }
 
-fn legs_and_shadow(at: Vec2, blur: F32) -> Rgba {
+fn legs(at: Vec2, blur: F32) -> Rgba {
   side = vec2(abs(at.x), at.y)
   feeler = line(side, vec2(0.06, -0.5), vec2(0.26, -0.85), 0.016, blur)
   foreleg = line(side, vec2(0.2, -0.1), vec2(0.52, -0.5), 0.026, blur)
   hind_leg = line(side, vec2(0.2, 0.1), vec2(0.6, 0.5), 0.03, blur)
-  shadow = smoothstep(1, 0.3, ((at - vec2(-0.08, 0.55)) / vec2(0.7, 1.15)).length())
-  layer(umber * 0.3, max(max(feeler, max(foreleg, hind_leg)), shadow * 0.6))
+  layer(umber * 0.3, max(feeler, max(foreleg, hind_leg)))
+}
+
+fn shadow(at: Vec2) -> Rgba {
+  layer(
+    umber * 0.3,
+    smoothstep(1, 0.3, ((at - vec2(-0.08, 0.55)) / vec2(0.7, 1.15)).length()) * 0.6,
+  )
 }

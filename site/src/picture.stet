@@ -9,8 +9,10 @@ import ./curtain
 import ./figure { Figure }
 import ./forest
 import ./hornet_figure { HornetFigure }
+import ./mote
 import ./paint
 import ./scene { Scene, whole_nest }
+import ./traffic
 import ./tree
 import ./wax
 import ./world { World }
@@ -31,6 +33,7 @@ pub fn draw(canvas: HTMLCanvasElement, world: World, camera: Camera2d) {
     draw_tree(edit pass, scene)
     draw_nest(edit pass, world, scene)
     draw_hornet(edit pass, world, scene)
+    draw_motes(edit pass, world, scene)
   })
 
   // Blurring twice, the second time more widely, leaves no trace of the single samples.
@@ -65,7 +68,7 @@ fn draw_tree(edit pass: RenderPass, scene: Scene) {
 }
 
 fn draw_nest(edit pass: RenderPass, world: World, scene: Scene) {
-  draw_bees(edit pass, curtain.figures(world), scene)
+  draw_bees(edit pass, curtain.figures(world) + traffic.figures(world), scene)
 }
 
 fn draw_hornet(edit pass: RenderPass, world: World, scene: Scene) {
@@ -74,6 +77,15 @@ fn draw_hornet(edit pass: RenderPass, world: World, scene: Scene) {
     :premultiplied,
     hornet => hornet.quad(),
     (pixel, hornet) => hornet.color_at(pixel.position_2d(), scene),
+  )
+}
+
+fn draw_motes(edit pass: RenderPass, world: World, scene: Scene) {
+  pass.draw_quads(
+    gpu.Buffer.of(traffic.motes(world) + mote.drifting(scene)),
+    :add,
+    speck => speck.quad(),
+    (pixel, speck) => speck.color_at(pixel.position_2d(), scene.blur),
   )
 }
 

@@ -3,6 +3,8 @@ import random { Rng }
 import shading { vec2 }
 import ./bee
 import ./colony { Colony }
+import ./daylight { Daylight }
+import ./forager { Forager }
 import ./hornet { Hornet, Steering }
 import ./nest
 
@@ -13,12 +15,14 @@ const steps_per_tick = steps_per_second / bee.ticks_per_second
 // Trades are offered at this many random places in each tick, so that relief comes a bee at a time.
 const offers_per_tick = 130
 
+const forager_count = 56
 const offstage = vec2(110, 20)
 
 // `traded_at` is the tick of each place's last trade.
 pub type World {
   pub readonly colony: Colony,
   pub readonly hornet: Hornet,
+  pub readonly foragers: List<Forager>,
   pub readonly traded_at: List<Int?>,
   rng: Rng,
   steps: Int = 0,
@@ -27,7 +31,9 @@ pub type World {
 pub fn World.new(seed: Int) -> World {
   colony = nest.found_colony()
   traded_at = List<Int?>.filled(colony.size(), none)
-  World { colony, hornet: Hornet.new(offstage), traded_at, rng: random.new(seed) }
+  var rng = random.new(seed)
+  foragers = List.filled_by(forager_count, _ => Forager.new(edit rng))
+  World { colony, hornet: Hornet.new(offstage), foragers, traded_at, rng }
 }
 
 pub fn World.time(self) -> F32 { F32(@steps) / steps_per_second }
@@ -41,7 +47,16 @@ pub fn World.ticks_since(self, tick: Int) -> F32 {
 pub fn World.step(edit self, steering: Steering?) {
   @steps += 1
   @hornet.fly(steering else Steering { target: offstage }, @time(), step_seconds)
+  @move_foragers()
   if @steps % steps_per_tick == 0 { @tick() }
+}
+
+fn World.move_foragers(edit self) {
+  time = @time()
+  night = Daylight.at(time).night
+  for edit bee in @foragers {
+    if bee.step(edit @rng, night, time, step_seconds) { @colony.store(forager.load) }
+  }
 }
 
 fn World.tick(edit self) {

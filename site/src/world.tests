@@ -32,3 +32,11 @@ test "feinting at one edge leaves a tired patch there, which heals once the horn
   run(edit world, 50, Steering { target: offstage })
   expect energy_near(world, edge) > 850
 }
+
+test "foragers fill the comb when the colony is left in peace" {
+  var world = World.new(1)
+  before = world.colony.honey
+  run(edit world, 60, Steering { target: offstage })
+  gained = world.colony.honey - before
+  expect gained % forager.load == 0 and 120 < gained / forager.load < 220
+}

@@ -1,0 +1,94 @@
+// A forager, who brings a load of nectar home, dances on the curtain, and then hands it over.
+import math { tau }
+import random { Rng }
+import shading { Vec2, direction, mix, sin, vec2 }
+import ./comb
+
+// A load is measured in the honey that it makes.
+pub const load = 12_000
+
+pub const dance_seconds: F32 = 4.5
+const cruising_speed: F32 = 30
+
+// The flowers are this far off, which is out of sight in any likely window.
+const flower_distance: F32 = 125
+
+pub type Errand = at_flowers(seconds_left: F32) | returning | dancing(seconds: F32) | leaving
+
+// `spot` is where she lands on the curtain, and `flowers` is where she flies to.
+pub type Forager {
+  pub readonly errand: Errand,
+  pub readonly at: Vec2,
+  pub readonly velocity: Vec2 = Vec2.zero(),
+  pub readonly spot: Vec2,
+  pub readonly seed: F32,
+  flowers: Vec2,
+}
+
+// She begins somewhere in her round, so that the foragers don't all come home together.
+pub fn Forager.new(edit rng: Rng) -> Forager {
+  (spot, flowers) = (pick_spot(edit rng), pick_flowers(edit rng))
+  seed = F32(rng.float())
+  if rng.chance(0.5) {
+    return Forager { errand: :at_flowers(seed * 12), at: flowers, spot, seed, flowers }
+  }
+
+  Forager { errand: :returning, at: spot.mix(flowers, F32(rng.float())), spot, seed, flowers }
+}
+
+// Most foragers land near the rim.
+fn pick_spot(edit rng: Rng) -> Vec2 {
+  loop {
+    spot = vec2((F32(rng.float()) * 2 - 1) * comb.half_width, 4 + F32(rng.float()) * comb.height)
+    if comb.inset(spot) > 3 and (comb.inset(spot) < 16 or rng.chance(0.3)) { return spot }
+  }
+}
+
+// The flowers are to either side or below, and never above the branch.
+fn pick_flowers(edit rng: Rng) -> Vec2 {
+  comb.center + direction(F32(rng.float()) * tau / 2) * flower_distance
+}
+
+pub fn Forager.is_laden(self) -> Bool { @errand is :returning | :dancing(_) }
+
+// Returns whether she has just handed over her load. Flowers are slower to find by night.
+pub fn Forager.step(edit self, edit rng: Rng, night: F32, time: F32, seconds: F32) -> Bool {
+  match @errand {
+    :at_flowers(left) if left > 0 => @errand = :at_flowers(left - seconds * (1 - night * 0.7))
+    :at_flowers(_) => (@errand, @spot) = (:returning, pick_spot(edit rng))
+    :returning => if @fly_to(@spot, time, seconds) < 0.5 { @errand = :dancing(0) }
+    :dancing(danced) if danced < dance_seconds => @dance(danced + seconds, seconds)
+    :dancing(_) => {
+      @leave(edit rng)
+      return true
+    }
+    :leaving => if @fly_to(@flowers, time, seconds) < 5 {
+      @errand = :at_flowers(1 + F32(rng.float()) * 6)
+    }
+  }
+
+  false
+}
+
+fn Forager.leave(edit self, edit rng: Rng) {
+  (@errand, @flowers) = (:leaving, pick_flowers(edit rng))
+}
+
+// She weaves on her way, and slows as she arrives. Returns the distance that's left.
+fn Forager.fly_to(edit self, goal: Vec2, time: F32, seconds: F32) -> F32 {
+  distance = (goal - @at).length()
+  weave = sin(time * mix(1.6, 3, @seed) + @seed * 60) * 0.55
+  wanted = (goal - @at).normalize_or_zero().rotate(direction(weave))
+    * min(2 + distance * 1.8, cruising_speed)
+  @velocity = @velocity.mix(wanted, seconds * 7)
+  @at += @velocity * seconds
+  distance
+}
+
+// The waggle dance is a figure of eight.
+fn Forager.dance(edit self, danced: F32, seconds: F32) {
+  eight = vec2(sin(danced * 2.4) * 1.3, sin(danced * 4.8) * 0.8).rotate(direction(@seed * tau))
+  @velocity = (@spot + eight - @at) * 10
+  @at += @velocity * seconds
+  @errand = :dancing(danced)
+}

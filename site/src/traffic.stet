@@ -1,0 +1,55 @@
+// Turns the foragers into figures and motes to draw.
+import shading { direction, saturate, sin, smoothstep }
+import ./figure { Figure }
+import ./forager { Forager, dance_seconds }
+import ./mote { Mote, nectar }
+import ./world { World }
+
+pub fn figures(world: World) -> List<Figure> {
+  world.foragers
+    .filter(forager => forager.errand is not :at_flowers(_))
+    .map(forager => figure_of(forager, world.time()))
+}
+
+// She looks larger in the air, where she's nearer to the viewer.
+fn figure_of(forager: Forager, time: F32) -> Figure {
+  is_dancing = forager.errand is :dancing(_)
+  height = smoothstep(2, 14, (forager.at - forager.spot).length())
+  waggle = if is_dancing { sin(time * 24 + forager.seed * 9) * 0.2 } else { 0 }
+  Figure {
+    at: forager.at,
+    angle: forager.velocity.x.atan2(-forager.velocity.y) + waggle,
+    seed: forager.seed,
+    size: 1.35 + height * forager.seed * 0.35,
+    exposure: 1.5,
+    flight: if is_dancing { 0 } else { 1 },
+  }
+}
+
+pub fn motes(world: World) -> List<Mote> {
+  var motes = List<Mote>()
+  for forager in world.foragers {
+    if forager.is_laden() { add_load(edit motes, forager) }
+  }
+
+  motes
+}
+
+// Her load is a bead at her mouth. As her dance ends, it runs out to the bees round her.
+fn add_load(edit motes: List<Mote>, forager: Forager) {
+  mouth = forager.at + forager.velocity.normalize_or_zero() * 0.95
+  shared = match forager.errand {
+    :dancing(seconds) => saturate((seconds - dance_seconds + 0.6) / 0.6)
+    else => 0
+  }
+
+  motes.push(Mote { at: mouth, radius: 0.34 * (1 - shared * 0.9), color: nectar })
+  if shared == 0 { return }
+  for k in 0..6 {
+    motes.push(Mote {
+      at: mouth + direction(F32(k) * 1.05) * (shared * 2),
+      radius: 0.14,
+      color: nectar * (1 - shared),
+    })
+  }
+}
