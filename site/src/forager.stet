@@ -8,6 +8,7 @@ import ./comb
 pub const load = 12_000
 
 pub const dance_seconds: F32 = 4.5
+const robbery_seconds: F32 = 0.6
 const cruising_speed: F32 = 30
 
 // The flowers are this far off, which is out of sight in any likely window.
@@ -15,13 +16,15 @@ const flower_distance: F32 = 125
 
 pub type Errand = at_flowers(seconds_left: F32) | returning | dancing(seconds: F32) | leaving
 
-// `spot` is where she lands on the curtain, and `flowers` is where she flies to.
+// `spot` is where she lands on the curtain, and `flowers` is where she flies to. `drained` is how
+// near the hornet is to taking her load, from 0 to 1.
 pub type Forager {
   pub readonly errand: Errand,
   pub readonly at: Vec2,
   pub readonly velocity: Vec2 = Vec2.zero(),
   pub readonly spot: Vec2,
   pub readonly seed: F32,
+  pub readonly drained: F32 = 0,
   flowers: Vec2,
 }
 
@@ -70,8 +73,22 @@ pub fn Forager.step(edit self, edit rng: Rng, night: F32, time: F32, seconds: F3
   false
 }
 
+// Returns whether the hornet has just taken her load. She's too quick for it in the air, and on the
+// curtain it has to keep hold of her for a moment.
+pub fn Forager.struggle(edit self, edit rng: Rng, is_seized: Bool, seconds: F32) -> Bool {
+  @drained = if is_seized and @errand is :dancing(_) {
+    @drained + seconds / robbery_seconds
+  } else {
+    0
+  }
+
+  if @drained < 1 { return false }
+  @leave(edit rng)
+  true
+}
+
 fn Forager.leave(edit self, edit rng: Rng) {
-  (@errand, @flowers) = (:leaving, pick_flowers(edit rng))
+  (@errand, @flowers, @drained) = (:leaving, pick_flowers(edit rng), 0)
 }
 
 // She weaves on her way, and slows as she arrives. Returns the distance that's left.

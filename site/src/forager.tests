@@ -17,3 +17,15 @@ test "a forager keeps bringing loads home, and never gets lost" (seed: u16) {
 }
 
 test "she brings fewer by night" { expect 0 < loads_in(10, 1, 1) < loads_in(10, 1, 0) * 4 / 5 }
+
+test "she's only robbed on the curtain, by a hornet that keeps hold of her" {
+  var rng = random.new(1), forager = Forager.new(edit rng)
+  while forager.errand is not :dancing(_) {
+    expect not forager.struggle(edit rng, true, 1)
+    _ = forager.step(edit rng, 0, 0, 1.0 / 60.0)
+  }
+
+  holds = [true, false, true, true].map(is_seized => forager.struggle(edit rng, is_seized, 0.4))
+  expect holds == [false, false, false, true]
+  expect forager.errand is :leaving and not forager.is_laden()
+}

@@ -13,6 +13,7 @@ const hovering_menace: F32 = 720
 const startling_flips = 14
 const startle_range = 6 * layout.units_per_gap
 const fright_seconds: F32 = 1.3
+const seizing_range: F32 = 5
 
 // Where the hornet is asked to go, and whether to dive at the curtain.
 pub data Steering { target: Vec2, is_diving: Bool = false }
@@ -49,6 +50,13 @@ pub fn Hornet.sighting(self) -> Sighting? {
   menace = mix(hovering_menace, bee.full_alarm, @dive)
   Sighting { at: comb.to_point(@at), menace: menace.to_int_clamped(0, bee.full_alarm) }
 }
+
+// It can only get at something on the curtain while it's diving, and has got over the last wave.
+pub fn Hornet.can_seize(self, prey: Vec2) -> Bool {
+  @dive > 0.7 and @fright < 0.2 and (prey - @at).length() < seizing_range
+}
+
+pub fn Hornet.jaws(self) -> Vec2 { @at + @facing * (3.6 - @dive * 0.8) }
 
 // Recoils if a wave is passing under it.
 pub fn Hornet.watch(edit self, colony: Colony) {

@@ -1,5 +1,5 @@
 // Turns the foragers into figures and motes to draw.
-import shading { direction, saturate, sin, smoothstep }
+import shading { Vec2, direction, random, saturate, sin, smoothstep, vec2 }
 import ./figure { Figure }
 import ./forager { Forager, dance_seconds }
 import ./mote { Mote, nectar }
@@ -29,21 +29,31 @@ fn figure_of(forager: Forager, time: F32) -> Figure {
 pub fn motes(world: World) -> List<Mote> {
   var motes = List<Mote>()
   for forager in world.foragers {
-    if forager.is_laden() { add_load(edit motes, forager) }
+    if forager.is_laden() { add_load(edit motes, forager, world.hornet.jaws()) }
+  }
+
+  if world.last_robbery is some(robbery) {
+    add_spoils(edit motes, robbery.at, world.hornet.jaws(), world.time() - robbery.time)
   }
 
   motes
 }
 
-// Her load is a bead at her mouth. As her dance ends, it runs out to the bees round her.
-fn add_load(edit motes: List<Mote>, forager: Forager) {
+// Her load is a bead at her mouth. A robber draws it away, or else it runs out to the bees round
+// her as her dance ends.
+fn add_load(edit motes: List<Mote>, forager: Forager, jaws: Vec2) {
   mouth = forager.at + forager.velocity.normalize_or_zero() * 0.95
   shared = match forager.errand {
     :dancing(seconds) => saturate((seconds - dance_seconds + 0.6) / 0.6)
     else => 0
   }
 
-  motes.push(Mote { at: mouth, radius: 0.34 * (1 - shared * 0.9), color: nectar })
+  motes.push(Mote {
+    at: mouth.mix(jaws, forager.drained),
+    radius: 0.34 * (1 - shared * 0.9),
+    color: nectar,
+  })
+
   if shared == 0 { return }
   for k in 0..6 {
     motes.push(Mote {
@@ -51,5 +61,19 @@ fn add_load(edit motes: List<Mote>, forager: Forager) {
       radius: 0.14,
       color: nectar * (1 - shared),
     })
+  }
+}
+
+// A robbery spills some drops, and the hornet drinks the rest over the next few seconds.
+fn add_spoils(edit motes: List<Mote>, at: Vec2, jaws: Vec2, seconds: F32) {
+  if seconds < 5 {
+    motes.push(Mote { at: jaws, radius: 0.6 - seconds * 0.11, color: nectar })
+  }
+
+  if seconds >= 1.5 { return }
+  for k in 0..22 {
+    thrown =
+      direction(F32(k) * 2.4) * (3 + random(k) * 9) * seconds + vec2(0, 7 * seconds * seconds)
+    motes.push(Mote { at: at + thrown, radius: 0.2, color: nectar * (1 - seconds / 1.5) })
   }
 }

@@ -1,6 +1,6 @@
 // Everything that moves, stepped together. Drawing it is left to picture.stet.
 import random { Rng }
-import shading { vec2 }
+import shading { Vec2, vec2 }
 import ./bee
 import ./colony { Colony }
 import ./daylight { Daylight }
@@ -18,12 +18,17 @@ const offers_per_tick = 130
 const forager_count = 56
 const offstage = vec2(110, 20)
 
+pub data Robbery { at: Vec2, time: F32 }
+
 // `traded_at` is the tick of each place's last trade.
 pub type World {
   pub readonly colony: Colony,
   pub readonly hornet: Hornet,
   pub readonly foragers: List<Forager>,
   pub readonly traded_at: List<Int?>,
+  pub readonly loads_delivered: Int = 0,
+  pub readonly loads_stolen: Int = 0,
+  pub readonly last_robbery: Robbery? = none,
   rng: Rng,
   steps: Int = 0,
 }
@@ -55,7 +60,15 @@ fn World.move_foragers(edit self) {
   time = @time()
   night = Daylight.at(time).night
   for edit bee in @foragers {
-    if bee.step(edit @rng, night, time, step_seconds) { @colony.store(forager.load) }
+    if bee.step(edit @rng, night, time, step_seconds) {
+      @colony.store(forager.load)
+      @loads_delivered += 1
+    }
+
+    if bee.struggle(edit @rng, @hornet.can_seize(bee.at), step_seconds) {
+      @loads_stolen += 1
+      @last_robbery = Robbery { at: bee.at, time }
+    }
   }
 }
 

@@ -38,5 +38,38 @@ test "foragers fill the comb when the colony is left in peace" {
   before = world.colony.honey
   run(edit world, 60, Steering { target: offstage })
   gained = world.colony.honey - before
-  expect gained % forager.load == 0 and 120 < gained / forager.load < 220
+  expect gained == world.loads_delivered * forager.load and 120 < world.loads_delivered < 220
+}
+
+// Dives at whichever forager is dancing nearest to the edge, and returns how many were robbed.
+fn hunt(edit world: World, seconds: Int) -> Int {
+  before = world.loads_stolen
+  for _ in 0..seconds * steps_per_second {
+    dancers =
+      world.foragers.filter(bee => bee.errand is :dancing(_) and (bee.at - edge).length() < 9)
+    prey = dancers.min_by(bee => (bee.at - edge).length())
+    world.step(Steering { target: prey?.at else edge, is_diving: true })
+  }
+
+  world.loads_stolen - before
+}
+
+test "foragers are safe on a fresh curtain, and are robbed on a tired patch" {
+  var on_fresh = 0, on_tired = 0
+  for seed in 0..6 {
+    var world = World.new(seed)
+    run(edit world, 5, Steering { target: offstage })
+    on_fresh += hunt(edit world, 6)
+    _ = hunt(edit world, 10)
+    on_tired += hunt(edit world, 6)
+  }
+
+  expect on_fresh == 0 and on_tired >= 6
+}
+
+test "a stolen load never reaches the comb" {
+  var world = World.new(1)
+  before = world.colony.gathered
+  expect hunt(edit world, 40) > 0
+  expect world.colony.gathered - before == world.loads_delivered * forager.load
 }
