@@ -19,7 +19,7 @@ pub const flip_visible_for = 2
 pub const alarm_fade = 3
 
 // A bee flips harder, and so spends more, the more plainly she sees the hornet.
-pub const least_flip_cost = 8
+pub const least_flip_cost = 5
 const greatest_extra_cost = 90
 
 // A bee gives up her place in the thick of an attack only when she's exhausted. In a lull, she goes

@@ -34,7 +34,7 @@ test "a neighbor can move a bee again as soon as her pause is over, and no soone
 
 test "a flip is signaled for two ticks, a little weaker each time" {
   var bee = fed(1000)
-  expect bee.react(neighbor_alone, 10) == 8
+  expect bee.react(neighbor_alone, 10) == 5
   expect [10, 11, 12, 13].map(now => bee.signal(now)) == [0, 397, 394, 0]
 }
 

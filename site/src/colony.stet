@@ -6,7 +6,7 @@ import ./sighting { Sighting }
 
 // The comb holds this much honey for each place in the curtain. Honey is measured by the energy
 // that it gives.
-const comb_per_place = 4000
+const comb_per_place = 2400
 const first_honey_per_place = 2 * bee.full_energy + comb_per_place * 3 / 4
 
 // A bee beneath the surface eats this much in a tick.

@@ -18,7 +18,7 @@ fn run(edit colony: Colony, ticks: Int, hornet: Sighting? = none) {
 test "a colony that's left alone stays still, and eats nothing" {
   var colony = row_of(10)
   run(edit colony, 100)
-  expect colony.spent == 0 and colony.honey == 30_000
+  expect colony.spent == 0 and colony.honey == 18_000
 }
 
 test "a watchful bee's flip travels down the row, one bee a tick, and doesn't come back" {
@@ -44,9 +44,9 @@ test "a faint alarm dies out on its way" {
 test "the comb takes a load, until it's full" {
   var colony = row_of(10)
   colony.store(700)
-  expect colony.honey == 30_700 and colony.gathered == 50_700
+  expect colony.honey == 18_700 and colony.gathered == 38_700
   colony.store(99_000)
-  expect colony.honey == 40_000 and colony.gathered == 60_000
+  expect colony.honey == 24_000 and colony.gathered == 44_000
 }
 
 // Keeps the hornet over the first bee until she's below this much energy.

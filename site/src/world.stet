@@ -1,11 +1,12 @@
 // Everything that moves, stepped together. Drawing it is left to picture.stet.
 import random { Rng }
-import shading { Vec2, vec2 }
+import shading { Vec2 }
 import ./bee
 import ./colony { Colony }
 import ./daylight { Daylight }
 import ./forager { Forager }
 import ./hornet { Hornet, Steering }
+import ./instinct { Instinct, offstage }
 import ./nest
 
 pub const steps_per_second = 60
@@ -16,7 +17,6 @@ const steps_per_tick = steps_per_second / bee.ticks_per_second
 const offers_per_tick = 130
 
 const forager_count = 56
-const offstage = vec2(110, 20)
 
 pub data Robbery { at: Vec2, time: F32 }
 
@@ -29,6 +29,7 @@ pub type World {
   pub readonly loads_delivered: Int = 0,
   pub readonly loads_stolen: Int = 0,
   pub readonly last_robbery: Robbery? = none,
+  instinct: Instinct = Instinct.new(),
   rng: Rng,
   steps: Int = 0,
 }
@@ -48,10 +49,11 @@ pub fn World.ticks_since(self, tick: Int) -> F32 {
   F32(@colony.now - tick) + F32(@steps % steps_per_tick) / steps_per_tick
 }
 
-// `steering` is none while the viewer leaves the hornet alone.
+// `steering` is none while the viewer leaves the hornet to itself.
 pub fn World.step(edit self, steering: Steering?) {
   @steps += 1
-  @hornet.fly(steering else Steering { target: offstage }, @time(), step_seconds)
+  if steering is not none { @instinct.interrupt() }
+  @hornet.fly(steering else @instinct.steer(@foragers, step_seconds), @time(), step_seconds)
   @move_foragers()
   if @steps % steps_per_tick == 0 { @tick() }
 }

@@ -6,14 +6,14 @@ test "the colony ticks 20 times in a second" {
   expect world.colony.now == 20 and world.time() == 1
 }
 
-const edge = vec2(-33, 26)
+const edge = shading.vec2(-33, 26)
 
 fn run(edit world: World, seconds: Int, steering: Steering) {
   for _ in 0..seconds * steps_per_second { world.step(steering) }
 }
 
 // The average energy on the surface near a point.
-fn energy_near(world: World, at: shading.Vec2) -> Int {
+fn energy_near(world: World, at: Vec2) -> Int {
   var total = 0, count = 0
   for place, point in world.colony.layout.points {
     if point.distance_squared(comb.to_point(at)) > 500 * 500 { continue }
@@ -27,7 +27,7 @@ fn energy_near(world: World, at: shading.Vec2) -> Int {
 test "feinting at one edge leaves a tired patch there, which heals once the hornet has gone" {
   var world = World.new(1)
   run(edit world, 20, Steering { target: edge, is_diving: true })
-  expect energy_near(world, edge) < 200 and energy_near(world, vec2(30, 20)) > 600
+  expect energy_near(world, edge) < 200 and energy_near(world, shading.vec2(30, 20)) > 600
 
   run(edit world, 50, Steering { target: offstage })
   expect energy_near(world, edge) > 850
@@ -36,9 +36,9 @@ test "feinting at one edge leaves a tired patch there, which heals once the horn
 test "foragers fill the comb when the colony is left in peace" {
   var world = World.new(1)
   before = world.colony.honey
-  run(edit world, 60, Steering { target: offstage })
+  run(edit world, 30, Steering { target: offstage })
   gained = world.colony.honey - before
-  expect gained == world.loads_delivered * forager.load and 120 < world.loads_delivered < 220
+  expect gained == world.loads_delivered * forager.load and 60 < world.loads_delivered < 110
 }
 
 // Dives at whichever forager is dancing nearest to the edge, and returns how many were robbed.
@@ -72,4 +72,27 @@ test "a stolen load never reaches the comb" {
   before = world.colony.gathered
   expect hunt(edit world, 40) > 0
   expect world.colony.gathered - before == world.loads_delivered * forager.load
+}
+
+test "left to itself, the hornet robs in most minutes, and the colony still never runs short" {
+  set_time_limit(2m)
+  var world = World.new(1), minutes_with_robbery = 0
+  for _ in 0..10 {
+    before = world.loads_stolen
+    for _ in 0..60 * steps_per_second {
+      world.step(none)
+      expect world.colony.honey > world.colony.capacity() / 2
+    }
+
+    if world.loads_stolen > before { minutes_with_robbery += 1 }
+  }
+
+  expect minutes_with_robbery >= 8
+}
+
+test "a hornet that the viewer lets go of backs out of the bees' sight" {
+  var world = World.new(1)
+  run(edit world, 2, Steering { target: comb.center })
+  for _ in 0..3 * steps_per_second { world.step(none) }
+  expect world.hornet.sighting() is none
 }
