@@ -4,16 +4,20 @@ import gpu
 import graphics
 import shading { Vec2, vec2 }
 import ./hornet { Steering }
+import ./panel { Panel }
 import ./picture
+import ./report { Report }
 import ./scene
 import ./world { World }
 
 const first_seed = 1
+const report_every_ms = 500.0
 const step_ms = 1000.0 / world.steps_per_second
 
 var screen: HTMLCanvasElement? = none
 var has_gpu: Bool? = none
 
+var report: Report? = none
 var pointer: Pointer? = none
 
 // `at` runs from (0, 0) to (1, 1) across the window.
@@ -42,7 +46,7 @@ task play {
   run while @screen is some(canvas)
 
   var world = World.new(first_seed)
-  var last_frame = await Window.next_frame(), unspent_ms = step_ms / 4.0
+  var last_frame = await Window.next_frame(), unspent_ms = step_ms / 4.0, next_report = 0.0
   loop {
     now = await Window.next_frame()
     elapsed_ms = now - replace(edit last_frame, now)
@@ -63,11 +67,14 @@ task play {
     }
 
     picture.draw(canvas, world, camera)
+    if now >= next_report {
+      (@report, next_report) = (Report.of(world), now + report_every_ms)
+    }
   }
 }
 
 view Page() {
-  <main>
+  <main class="dark">
     <canvas
       role="img"
       aria-label="A curtain of giant honeybees hangs from a branch."
@@ -78,6 +85,10 @@ view Page() {
       on.pointercancel={@pointer = none}
       on.pointerleave={@pointer = none}
     ></canvas>
-    if @has_gpu == false { <p>"This page needs WebGPU."</p> }
+    if @has_gpu == false {
+      <p class="no-gpu">"This page needs WebGPU."</p>
+    } else {
+      <Panel report={@report}></Panel>
+    }
   </main>
 }

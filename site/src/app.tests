@@ -1,7 +1,7 @@
 // The GPU here is drawn in software, so these tests use a small window and only draw when they
 // look.
 import shading { Rgb }
-import test_tabs { BrowserTab, css, open_blank_tab, open_tab, wait }
+import test_tabs { BrowserTab, becomes_true, css, open_blank_tab, open_tab, wait }
 
 with test_tabs
 
@@ -174,4 +174,19 @@ test "a forager who's dancing on the curtain carries a bead of nectar" {
     .filter(bee => bee.errand is :dancing(seconds) and 1 < seconds < 3)
   expect dancers.size >= 3
   for dancer in dancers { expect shows_near(tab, dancer.at, 1.8, is_nectar) }
+}
+
+test "the panel's figures and caption follow the hornet's first raid" {
+  set_time_limit(3m)
+  tab = open_world()
+  wait(100ms)
+  expect tab.texts(css("dt")) == ["Honey", "Bees", "Tired", "Trades", "Loads home", "Stolen"]
+  expect tab.texts(css("dd")) == ["75%", "8,006", "0", "0", "0", "0"]
+  expect tab.texts(css(".news")) == ["All is quiet. Foragers bring nectar home, and dance."]
+
+  expect becomes_true(50s, () => tab.is_visible("The hornet has robbed a forager of her nectar."))
+  [_, bees, tired, trades, home, stolen] = tab.texts(css("dd"))
+      .map(text => text.replace(",", "").to_int() else 0)
+    else panic("there are six figures")
+  expect bees == 8006 and stolen == 1 and 80 < home < 150 and 200 < tired < 2000 and trades > 200
 }

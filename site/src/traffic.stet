@@ -3,7 +3,7 @@ import shading { Vec2, direction, random, saturate, sin, smoothstep, vec2 }
 import ./figure { Figure }
 import ./forager { Forager, dance_seconds }
 import ./mote { Mote, nectar }
-import ./world { World }
+import ./world { World, drinking_seconds }
 
 pub fn figures(world: World) -> List<Figure> {
   world.foragers
@@ -66,8 +66,9 @@ fn add_load(edit motes: List<Mote>, forager: Forager, jaws: Vec2) {
 
 // A robbery spills some drops, and the hornet drinks the rest over the next few seconds.
 fn add_spoils(edit motes: List<Mote>, at: Vec2, jaws: Vec2, seconds: F32) {
-  if seconds < 5 {
-    motes.push(Mote { at: jaws, radius: 0.6 - seconds * 0.11, color: nectar })
+  left = 1 - seconds / drinking_seconds
+  if left > 0 {
+    motes.push(Mote { at: jaws, radius: 0.15 + left * 0.45, color: nectar })
   }
 
   if seconds >= 1.5 { return }

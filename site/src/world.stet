@@ -3,10 +3,12 @@ import random { Rng }
 import shading { Vec2 }
 import ./bee
 import ./colony { Colony }
+import ./comb
 import ./daylight { Daylight }
 import ./forager { Forager }
 import ./hornet { Hornet, Steering }
 import ./instinct { Instinct, offstage }
+import ./layout
 import ./nest
 
 pub const steps_per_second = 60
@@ -17,6 +19,7 @@ const steps_per_tick = steps_per_second / bee.ticks_per_second
 const offers_per_tick = 130
 
 const forager_count = 56
+pub const drinking_seconds: F32 = 2.5
 
 pub data Robbery { at: Vec2, time: F32 }
 
@@ -26,6 +29,7 @@ pub type World {
   pub readonly hornet: Hornet,
   pub readonly foragers: List<Forager>,
   pub readonly traded_at: List<Int?>,
+  pub readonly trades: Int = 0,
   pub readonly loads_delivered: Int = 0,
   pub readonly loads_stolen: Int = 0,
   pub readonly last_robbery: Robbery? = none,
@@ -49,12 +53,26 @@ pub fn World.ticks_since(self, tick: Int) -> F32 {
   F32(@colony.now - tick) + F32(@steps % steps_per_tick) / steps_per_tick
 }
 
+// The average energy of the surface bees within five gaps of a point, or 0 if there are none.
+pub fn World.energy_near(self, at: Vec2) -> Int {
+  (here, range) = (comb.to_point(at), 5 * layout.units_per_gap)
+  var total = 0, count = 0
+  for place, point in @colony.layout.points {
+    if point.distance_squared(here) > range * range { continue }
+    total += @colony.surface[place].energy
+    count += 1
+  }
+
+  total / max(count, 1)
+}
+
 // `steering` is none while the viewer leaves the hornet to itself.
 pub fn World.step(edit self, steering: Steering?) {
   @steps += 1
   if steering is not none { @instinct.interrupt() }
   @hornet.fly(steering else @instinct.steer(@foragers, step_seconds), @time(), step_seconds)
   @move_foragers()
+  @let_hornet_rob()
   if @steps % steps_per_tick == 0 { @tick() }
 }
 
@@ -66,8 +84,16 @@ fn World.move_foragers(edit self) {
       @colony.store(forager.load)
       @loads_delivered += 1
     }
+  }
+}
 
-    if bee.struggle(edit @rng, @hornet.can_seize(bee.at), step_seconds) {
+// The hornet holds one forager at a time, and has to drink her load before it takes another.
+fn World.let_hornet_rob(edit self) {
+  time = @time()
+  is_drinking = @last_robbery is some(robbery) and time - robbery.time < drinking_seconds
+  seized = @foragers.find_where(bee => bee.errand is :dancing(_) and @hornet.can_seize(bee.at))
+  for k, edit bee in @foragers {
+    if bee.struggle(edit @rng, seized == k and not is_drinking, step_seconds) {
       @loads_stolen += 1
       @last_robbery = Robbery { at: bee.at, time }
     }
@@ -79,6 +105,9 @@ fn World.tick(edit self) {
   @hornet.watch(@colony)
   for _ in 0..offers_per_tick {
     place = @rng.below(@colony.size())
-    if @colony.trade(place) { @traded_at[place] = @colony.now }
+    if @colony.trade(place) {
+      @traded_at[place] = @colony.now
+      @trades += 1
+    }
   }
 }

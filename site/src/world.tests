@@ -1,5 +1,3 @@
-import ./comb
-
 test "the colony ticks 20 times in a second" {
   var world = World.new(1)
   for _ in 0..60 { world.step(none) }
@@ -12,25 +10,13 @@ fn run(edit world: World, seconds: Int, steering: Steering) {
   for _ in 0..seconds * steps_per_second { world.step(steering) }
 }
 
-// The average energy on the surface near a point.
-fn energy_near(world: World, at: Vec2) -> Int {
-  var total = 0, count = 0
-  for place, point in world.colony.layout.points {
-    if point.distance_squared(comb.to_point(at)) > 500 * 500 { continue }
-    total += world.colony.surface[place].energy
-    count += 1
-  }
-
-  total / count
-}
-
 test "feinting at one edge leaves a tired patch there, which heals once the hornet has gone" {
   var world = World.new(1)
   run(edit world, 20, Steering { target: edge, is_diving: true })
-  expect energy_near(world, edge) < 200 and energy_near(world, shading.vec2(30, 20)) > 600
+  expect world.energy_near(edge) < 200 and world.energy_near(shading.vec2(30, 20)) > 600
 
   run(edit world, 50, Steering { target: offstage })
-  expect energy_near(world, edge) > 850
+  expect world.energy_near(edge) > 850
 }
 
 test "foragers fill the comb when the colony is left in peace" {

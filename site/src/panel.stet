@@ -1,0 +1,28 @@
+// The words and figures along the bottom of the window.
+import ./report { Report }
+
+pub view Panel(report: Report?, children: view()) {
+  <footer class="panel">
+    <div class="story">
+      <h1>"The Shimmering Curtain"</h1>
+      if report is some(latest) { <p class="news">{latest.news.caption}</p> }
+      <p class="hint for-mouse">"Move the hornet with the pointer, and hold to dive."</p>
+      <p class="hint for-touch">"Touch the nest to send the hornet, and hold to dive."</p>
+    </div>
+    if report is some(latest) {
+      <dl class="figures">
+        <Figure name="Honey" amount="{latest.honey_percent}%"/>
+        <Figure name="Bees" amount={latest.bees.with_commas()}/>
+        <Figure name="Tired" amount={latest.tired.with_commas()}/>
+        <Figure name="Trades" amount={latest.trades.with_commas()}/>
+        <Figure name="Loads home" amount={latest.delivered.with_commas()}/>
+        <Figure name="Stolen" amount={latest.stolen.with_commas()}/>
+      </dl>
+    }
+    children()
+  </footer>
+}
+
+view Figure(name: Str, amount: Str) {
+  <div><dt>{name}</dt><dd>{amount}</dd></div>
+}

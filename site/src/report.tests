@@ -1,0 +1,47 @@
+import shading { vec2 }
+import ./hornet { Steering }
+import ./instinct { offstage }
+
+// Runs the world, and returns each different piece of news in the order that it first came.
+fn news_during(edit world: World, seconds: Int, steering: Steering?) -> List<News> {
+  var heard = List<News>()
+  for step in 1..=seconds * 60 {
+    world.step(steering)
+    if step % 15 == 0 and not heard.has(news_of(world)) { heard.push(news_of(world)) }
+  }
+
+  heard
+}
+
+test "a new colony is rested, with its comb three quarters full" {
+  report = Report.of(World.new(1))
+  expect report == Report {
+    bees: 8006,
+    tired: 0,
+    trades: 0,
+    honey_percent: 75,
+    delivered: 0,
+    stolen: 0,
+    news: :peace,
+  }
+}
+
+test "the news follows an attack from its first wave to the quiet after it" {
+  var world = World.new(1)
+  attack = news_during(edit world, 30, Steering { target: vec2(-32, 22), is_diving: true })
+  expect attack == [:peace, :shimmer, :opening]
+  expect Report.of(world).tired > 300 and Report.of(world).trades > 300
+
+  _ = news_during(edit world, 3, Steering { target: offstage })
+  expect news_during(edit world, 80, Steering { target: offstage }) == [:afterglow, :relief, :peace]
+  expect Report.of(world).tired == 0 and Report.of(world).bees == 8006
+}
+
+test "a robbery is in the news for three seconds" {
+  var world = World.new(1)
+  while world.loads_stolen == 0 { world.step(none) }
+  expect news_during(edit world, 2, Steering { target: offstage }) == [:robbery]
+  expect Report.of(world).stolen == 1
+  _ = news_during(edit world, 2, Steering { target: offstage })
+  expect Report.of(world).news != :robbery
+}
