@@ -23,6 +23,8 @@ canvas { position: fixed; inset: 0; width: 100%; height: 100%; touch-action: non
 .figures dt { font-size: 0.72rem; color: inherit; opacity: 0.75; white-space: nowrap; }
 .figures dd { margin: 0; font-size: 1.1rem; font-variant-numeric: tabular-nums; }
 
+.panel .segmented { pointer-events: auto; }
+
 @media (hover: none) {
   .for-mouse { display: none; }
   .for-touch { display: block; }

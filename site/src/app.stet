@@ -4,7 +4,8 @@ import gpu
 import graphics
 import shading { Vec2, vec2 }
 import ./hornet { Steering }
-import ./panel { Panel }
+import ./lens { Blend, Lens }
+import ./panel { LensPicker, Panel }
 import ./picture
 import ./report { Report }
 import ./scene
@@ -18,6 +19,7 @@ var screen: HTMLCanvasElement? = none
 var has_gpu: Bool? = none
 
 var report: Report? = none
+var chosen_lens = Lens.curtain
 var pointer: Pointer? = none
 
 // `at` runs from (0, 0) to (1, 1) across the window.
@@ -45,7 +47,7 @@ task find_gpu {
 task play {
   run while @screen is some(canvas)
 
-  var world = World.new(first_seed)
+  var world = World.new(first_seed), blend = Blend {}
   var last_frame = await Window.next_frame(), unspent_ms = step_ms / 4.0, next_report = 0.0
   loop {
     now = await Window.next_frame()
@@ -66,7 +68,8 @@ task play {
       unspent_ms -= step_ms
     }
 
-    picture.draw(canvas, world, camera)
+    blend.approach(@chosen_lens, F32(elapsed_ms / 1000.0))
+    picture.draw(canvas, world, camera, blend)
     if now >= next_report {
       (@report, next_report) = (Report.of(world), now + report_every_ms)
     }
@@ -88,7 +91,7 @@ view Page() {
     if @has_gpu == false {
       <p class="no-gpu">"This page needs WebGPU."</p>
     } else {
-      <Panel report={@report}></Panel>
+      <Panel report={@report}><LensPicker chosen={edit @chosen_lens}/></Panel>
     }
   </main>
 }

@@ -104,7 +104,7 @@ fn has_hornet(tab: BrowserTab, at: Vec2) -> Bool {
 test "the hornet goes where the pointer is" {
   set_time_limit(3m)
   tab = open_world()
-  (left, right) = (vec2(-45, 58), vec2(45, 58))
+  (left, right) = (vec2(-50, 50), vec2(50, 50))
   point_at(tab, right)
   wait(2s)
   look(tab)
@@ -145,7 +145,7 @@ test "a patch that the hornet has worn out is dull and gray, and the far side is
   tab.pointer_down()
   wait(17s)
   tab.pointer_up()
-  point_at(tab, vec2(-60, 60))
+  point_at(tab, vec2(-60, 50))
   wait(2s)
   look(tab)
   patch = color_near(tab, vec2(-30, 24), radius: 3)
@@ -167,10 +167,10 @@ fn twin_after(seconds: Int, steering: Steering) -> World {
 test "a forager who's dancing on the curtain carries a bead of nectar" {
   set_time_limit(3m)
   tab = open_world()
-  point_at(tab, vec2(-60, 60))
+  point_at(tab, vec2(-60, 50))
   wait(4900ms)
   look(tab)
-  dancers = twin_after(5, Steering { target: vec2(-60, 60) }).foragers
+  dancers = twin_after(5, Steering { target: vec2(-60, 50) }).foragers
     .filter(bee => bee.errand is :dancing(seconds) and 1 < seconds < 3)
   expect dancers.size >= 3
   for dancer in dancers { expect shows_near(tab, dancer.at, 1.8, is_nectar) }
@@ -189,4 +189,47 @@ test "the panel's figures and caption follow the hornet's first raid" {
       .map(text => text.replace(",", "").to_int() else 0)
     else panic("there are six figures")
   expect bees == 8006 and stolen == 1 and 80 < home < 150 and 200 < tired < 2000 and trades > 200
+}
+
+fn is_honey(color: Rgb) -> Bool { color.r > 180 and color.r > color.b * 2 }
+
+test "the Beneath lens shows the honey above the brood, and the bees who are feeding" {
+  set_time_limit(3m)
+  tab = open_world()
+  point_at(tab, vec2(-28, 10))
+  tab.pointer_down()
+  wait(9s)
+  tab.pointer_up()
+  point_at(tab, vec2(-60, 50))
+  wait(13s)
+  tab.click("Beneath")
+  wait(500ms)
+  look(tab)
+  expect tab.texts(css("[aria-pressed=true]")) == ["Beneath"]
+
+  (store, brood) =
+    (color_near(tab, vec2(24, 10), radius: 3), color_near(tab, vec2(10, 40), radius: 3))
+  expect is_honey(store) and not is_honey(brood) and brood.r > 60
+  expect color_near(tab, vec2(-28, 10), radius: 3).r < store.r - 40
+}
+
+test "the Energy lens shows rested bees as green, and spent ones as violet" {
+  set_time_limit(3m)
+  tab = open_world()
+  tab.click("Energy")
+  wait(300ms)
+  look(tab)
+  rested = color_near(tab, vec2(-30, 24), radius: 3)
+  expect rested.g > rested.r + 50 and rested.g > rested.b + 20
+
+  look_away(tab)
+  point_at(tab, vec2(-30, 24))
+  tab.pointer_down()
+  wait(17s)
+  tab.pointer_up()
+  point_at(tab, vec2(-60, 50))
+  wait(2s)
+  look(tab)
+  spent = color_near(tab, vec2(-30, 24), radius: 3)
+  expect spent.b > spent.g + 40 and spent.r > spent.g
 }

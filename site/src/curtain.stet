@@ -1,5 +1,5 @@
 // Turns the colony's whole numbers into figures to draw. Nothing here affects the colony.
-import shading { Vec2, noise, random, rgb, saturate, sin, smoothstep, vec2 }
+import shading { Vec2, mix, noise, random, rgb, saturate, sin, smoothstep, vec2 }
 import ./bee { Bee, full_energy }
 import ./comb
 import ./figure { Figure }
@@ -12,7 +12,37 @@ const flip_ticks: F32 = 6.5
 const trade_ticks: F32 = 30
 const fresh_gleam = rgb(0.5, 0.42, 0.16)
 
-pub fn figures(world: World) -> List<Figure> {
+// As `parted` goes from 0 to 1, the surface fades away to show the bees beneath it.
+pub fn figures(world: World, parted: F32 = 0) -> List<Figure> {
+  if parted == 0 { return surface(world) }
+
+  // A flip still shows faintly, so that the waves can be followed.
+  ghosts = surface(world).map(figure => Figure {
+    ..figure,
+    opacity: figure.opacity * mix(1, figure.flip * 0.16, parted),
+  })
+
+  feeding(world, parted) + ghosts.filter(figure => figure.opacity > 0)
+}
+
+// Of the bees beneath, only those who are still eating are drawn, so that the comb can be seen.
+fn feeding(world: World, opacity: F32) -> List<Figure> {
+  var figures = List<Figure>()
+  for place, bee in world.colony.beneath {
+    if bee.energy == full_energy { continue }
+    figure = hanging(bee, comb.from_point(world.colony.layout.points[place]), world.time())
+    figures.push(Figure {
+      ..figure,
+      angle: figure.seed * 50 + sin(world.time() * 5 + figure.seed * 70) * 0.2,
+      size: 0.8,
+      opacity: opacity * smoothstep(1, 0.93, figure.vigor),
+    })
+  }
+
+  figures
+}
+
+fn surface(world: World) -> List<Figure> {
   // The bees overlap like shingles, so the lowest are drawn first. Those that are flipping or
   // crawling over the others come last.
   var hung = List<Figure>(), in_front = List<Figure>()

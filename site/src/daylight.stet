@@ -15,6 +15,14 @@ const noon = Palette {
   ambient: rgb(0.36, 0.43, 0.46),
 }
 
+const afternoon = Palette {
+  zenith: rgb(0.025, 0.13, 0.22),
+  horizon: rgb(1.1, 0.6, 0.14),
+  forest: rgb(0.024, 0.05, 0.014),
+  direct: rgb(1.6, 1.05, 0.5),
+  ambient: rgb(0.36, 0.38, 0.38),
+}
+
 const twilight = Palette {
   zenith: rgb(0.05, 0.045, 0.16),
   horizon: rgb(0.85, 0.26, 0.12),
@@ -58,7 +66,10 @@ pub fn Daylight.at(time: F32) -> Daylight {
   // This is 0 as the sun touches the hills.
   elevation = orbit.x + 0.35
   night = smoothstep(0, -0.35, elevation)
-  colors = twilight.mix(noon, smoothstep(0.05, 0.9, elevation)).mix(midnight, night)
+  colors = twilight
+    .mix(afternoon, smoothstep(0.1, 0.55, elevation))
+    .mix(noon, smoothstep(0.6, 1.2, elevation))
+    .mix(midnight, night)
   toward = vec3(orbit.y * (0.6 - night * 1.2), -0.45, 0.74).normalize_or_zero()
   Daylight {
     zenith: colors.zenith,

@@ -4,6 +4,7 @@ import shading {
   Quad, Rgb, Rgba, Vec2, abs, cos, direction, gray, mix, noise, rgb, saturate, sin, smoothstep,
   vec2,
 }
+import ./lens
 import ./paint { Light, layer, line, lump, over }
 import ./scene { Scene }
 
@@ -60,13 +61,22 @@ pub fn Figure.color_at(self, place: Vec2, scene: Scene) -> Rgba {
   )
   halo = flash * (@flip * @flip * smoothstep(1.35, 0, at.length()) * 0.19)
     + @gleam * smoothstep(0.9, 0, (at - vec2(0, 0.4)).length())
-  (@dulled(body) + halo.with_alpha(0)) * @opacity
+  (
+    @dulled(body).mix(@charted(body), scene.blend.energy)
+      + halo.with_alpha(0) * (1 - scene.blend.energy)
+  ) * @opacity
 }
 
 // Tiredness drains a bee of her color.
 fn Figure.dulled(self, color: Rgba) -> Rgba {
   ashen = rgb(0.34, 0.42, 0.48) * paint.brightness(color.rgb())
   ashen.mix(color.rgb(), smoothstep(0.05, 0.85, @vigor)).with_alpha(color.a)
+}
+
+fn Figure.charted(self, color: Rgba) -> Rgba {
+  (lens.energy_color(@vigor) * (color.a * 0.22 + paint.brightness(color.rgb()) * 1.6)).with_alpha(
+    color.a
+  )
 }
 
 // The abdomen swings up toward the viewer and over, so it's shortened on the way.

@@ -1,4 +1,6 @@
 // The words and figures along the bottom of the window.
+import widgets/tooltips
+import ./lens { Lens }
 import ./report { Report }
 
 pub view Panel(report: Report?, children: view()) {
@@ -25,4 +27,15 @@ pub view Panel(report: Report?, children: view()) {
 
 view Figure(name: Str, amount: Str) {
   <div><dt>{name}</dt><dd>{amount}</dd></div>
+}
+
+pub view LensPicker(edit chosen: Lens) {
+  <div class="segmented" role="group" aria-label="View">
+    for lens in Lens.all {
+      <button aria-pressed={@chosen == lens} data-tip={lens.explanation} on.click={@chosen = lens}>
+        {lens.label}
+      </button>
+    }
+  </div>
+  <tooltips.Tooltips/>
 }

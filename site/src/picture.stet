@@ -3,12 +3,13 @@ import browser
 import gpu
 import graphics { Frame, RenderPass, Texture }
 import shading {
-  Camera2d, Rgb, Vec2, black, direction, exp, rgb, smoothstep, sqrt, transparent, vec2,
+  Camera2d, Rgb, Vec2, black, direction, exp, smoothstep, transparent, vec2, white, rgb,
 }
 import ./curtain
 import ./figure { Figure }
 import ./forest
 import ./hornet_figure { HornetFigure }
+import ./lens { Blend }
 import ./mote
 import ./paint
 import ./scene { Scene, whole_nest }
@@ -17,20 +18,23 @@ import ./tree
 import ./wax
 import ./world { World }
 
+// The Energy lens dims the distance by this much, so that its colors stand out.
+const dusky = rgb(0.05, 0.1, 0.2)
+
 const glow_size = 200
 const glow_samples = 20
 
 // Turning by this much each time spreads samples evenly around a point.
 const golden_angle: F32 = 2.39996
 
-pub fn draw(canvas: HTMLCanvasElement, world: World, camera: Camera2d) {
+pub fn draw(canvas: HTMLCanvasElement, world: World, camera: Camera2d, blend: Blend) {
   var frame = Frame.new(canvas)
-  scene = Scene.new(world.time(), camera, frame.height)
+  scene = Scene.new(world.time(), camera, frame.height, blend)
   backdrop = draw_backdrop(edit frame, scene)
   sharp = frame.render_to_texture(frame.width, frame.height, transparent, (edit pass) => {
     pass.camera = camera
-    pass.fill(pixel => pixel.sample(backdrop, pixel.uv).rgb())
-    draw_tree(edit pass, scene)
+    pass.fill(pixel => pixel.sample(backdrop, pixel.uv).rgb() * white.mix(dusky, blend.energy))
+    draw_tree(edit pass, F32(world.colony.honey) / F32(world.colony.capacity()), scene)
     draw_nest(edit pass, world, scene)
     draw_hornet(edit pass, world, scene)
     draw_motes(edit pass, world, scene)
@@ -55,7 +59,7 @@ fn draw_backdrop(edit frame: Frame, scene: Scene) -> Texture {
   })
 }
 
-fn draw_tree(edit pass: RenderPass, scene: Scene) {
+fn draw_tree(edit pass: RenderPass, honey_share: F32, scene: Scene) {
   pass.draw_quads(
     gpu.Buffer.of(tree.leaves(scene.time)),
     :premultiplied,
@@ -63,12 +67,15 @@ fn draw_tree(edit pass: RenderPass, scene: Scene) {
     (pixel, leaf) => leaf.color_at(pixel.uv, scene),
   )
   pass.fill_with_alpha(:premultiplied, pixel => {
-    paint.over(tree.wood_at(pixel.position_2d(), scene), wax.color_at(pixel.position_2d(), scene))
+    paint.over(
+      tree.wood_at(pixel.position_2d(), scene),
+      wax.color_at(pixel.position_2d(), honey_share, scene),
+    )
   })
 }
 
 fn draw_nest(edit pass: RenderPass, world: World, scene: Scene) {
-  draw_bees(edit pass, curtain.figures(world) + traffic.figures(world), scene)
+  draw_bees(edit pass, curtain.figures(world, scene.blend.beneath) + traffic.figures(world), scene)
 }
 
 fn draw_hornet(edit pass: RenderPass, world: World, scene: Scene) {
