@@ -42,13 +42,17 @@ fn color_of(tab: BrowserTab, at: Vec2) -> Rgb {
   shading.rgb(F32(color.r), F32(color.g), F32(color.b))
 }
 
+// The average color round a place. A wider circle gets more samples, so no one bee can sway it.
 fn color_near(tab: BrowserTab, at: Vec2, radius: F32 = 1.5) -> Rgb {
+  count = (radius * radius * 5).to_int_clamped(8, 100)
   var sum = shading.black
-  for k in 0..8 {
-    sum += color_of(tab, at + shading.direction(F32(k) * 2.4) * (radius * F32(k + 1) / 8))
-  }
+  for k in 0..count { sum += color_of(tab, scattered(at, radius, k, count)) }
+  sum / F32(count)
+}
 
-  sum / 8
+// The k-th of some points that are spread evenly over a circle.
+fn scattered(center: Vec2, radius: F32, k: Int, count: Int) -> Vec2 {
+  center + shading.direction(F32(k) * 2.4) * (shading.sqrt(F32(k) / F32(count)) * radius)
 }
 
 fn is_amber(color: Rgb) -> Bool {
@@ -89,8 +93,7 @@ fn wave_front(tab: BrowserTab) -> Int? {
 // Whether any of a scattering of pixels round a place has this kind of color.
 fn shows_near(tab: BrowserTab, at: Vec2, radius: F32, matches: fn(Rgb) -> Bool) -> Bool {
   for k in 0..100 {
-    offset = shading.direction(F32(k) * 2.4) * (shading.sqrt(F32(k) / 100) * radius)
-    if matches(color_of(tab, at + offset)) { return true }
+    if matches(color_of(tab, scattered(at, radius, k, 100))) { return true }
   }
 
   false

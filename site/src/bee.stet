@@ -20,7 +20,7 @@ pub const alarm_fade = 3
 
 // A bee flips harder, and so spends more, the more plainly she sees the hornet.
 pub const least_flip_cost = 5
-const greatest_extra_cost = 90
+const greatest_extra_cost = 115
 
 // A bee gives up her place in the thick of an attack only when she's exhausted. In a lull, she goes
 // as soon as she's peckish. Either way, the one who relieves her has to be rested.
@@ -75,13 +75,16 @@ pub fn Bee.signal(self, now: Int) -> Alarm {
   if 1 <= age <= flip_visible_for { max(@alarm - alarm_fade * age, 0) } else { 0 }
 }
 
-pub fn Bee.is_recovering(self, now: Int) -> Bool { now - @flipped_at < @temper.pause }
+// A tired bee needs up to a few ticks longer than her temper's pause.
+fn Bee.pause(self) -> Int { @temper.pause + @fatigue() / 210 }
+
+pub fn Bee.is_recovering(self, now: Int) -> Bool { now - @flipped_at < @pause() }
 
 // Only a watchful bee starts a wave, and the others pay the hornet no heed until a neighbor flips.
 // She lets the last wave get clear first, for less time the worse the hornet looks.
 pub fn Bee.threat(self, senses: Senses, now: Int) -> Alarm {
   if senses.neighbors > 0 { return max(senses.hornet, senses.neighbors) }
-  patience = @temper.pause + max(urgent_threat - senses.hornet, 0) / 25
+  patience = @pause() + max(urgent_threat - senses.hornet, 0) / 25
   if @temper.is_watchful and now - @flipped_at >= patience { senses.hornet } else { 0 }
 }
 
@@ -111,8 +114,8 @@ pub fn Bee.react(edit self, senses: Senses, now: Int) -> Energy {
 
   if not @will_flip(senses, now) { return 0 }
   cost = flip_cost(senses)
-  @energy -= cost
   @alarm = @threat(senses, now)
+  @energy -= cost
   @flipped_at = now
   cost
 }

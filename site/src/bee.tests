@@ -44,3 +44,18 @@ test "a watchful bee starts her next wave sooner if the hornet looks worse" {
   expect bee.will_flip(Senses { hornet: 1000, neighbors: 0 }, 115)
   expect not bee.will_flip(hornet_alone, 122) and bee.will_flip(hornet_alone, 123)
 }
+
+test "a tired bee's pause is longer" {
+  var bee = fed(500)
+  alarm = Senses { hornet: 0, neighbors: 900 }
+  _ = bee.react(alarm, 100)
+  expect not bee.will_flip(alarm, 116) and bee.will_flip(alarm, 117)
+}
+
+test "a watchful bee's flip carries her alarm, even if its cost lengthens her pause" {
+  var bee = fed(1000, is_watchful: true)
+  terror = Senses { hornet: full_alarm, neighbors: 0 }
+  for now in [100, 115] {
+    expect bee.react(terror, now) > 0 and bee.alarm == full_alarm
+  }
+}

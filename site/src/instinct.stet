@@ -5,15 +5,18 @@ import ./hornet { Steering }
 
 pub const offstage = vec2(110, 20)
 
-// Each raid wears down the next of these parts of the rim.
+// Each raid strikes suddenly at the next of these, which lie beside the seams where waves break.
+const strikes = [vec2(2, 36), vec2(-8, 34), vec2(8, 30)]
+
+// Each raid then wears down the next of these parts of the rim.
 const edges = [vec2(-32, 22), vec2(31, 19), vec2(-8, 46), vec2(20, 36), vec2(-25, 38)]
 
 // It only goes for foragers this near to the middle of the patch that it has worn down.
 const hunting_range: F32 = 9
 
 pub table Stage | seconds: F32 {
-  teasing       | 8
-  striking      | 3
+  teasing       | 7
+  striking      | 2
   watching      | 9
   feinting      | 13
   hunting       | 14
@@ -34,7 +37,7 @@ pub fn Instinct.steer(edit self, foragers: [Forager], seconds: F32) -> Steering 
   edge = edges[@raid % edges.size]
   match @stage {
     :teasing => Steering { target: @roaming(@elapsed) }
-    :striking => Steering { target: @roaming(Stage.teasing.seconds), is_diving: true }
+    :striking => Steering { target: strikes[@raid % strikes.size], is_diving: true }
     :watching => Steering { target: vec2(53 + sin(@elapsed) * 3, 46 + sin(@elapsed * 1.7) * 2) }
     :feinting => Steering {
       target: edge + vec2(sin(@elapsed * 1.9), sin(@elapsed * 1.3)) * 3,
@@ -54,7 +57,7 @@ fn Instinct.move_on(edit self) {
 // A slow path over the face of the nest, which differs from raid to raid.
 fn Instinct.roaming(self, seconds: F32) -> Vec2 {
   phase = F32(@raid) * 2.1
-  vec2(sin(seconds * 0.4 + phase + 2.5) * 18, 24 + sin(seconds * 0.55 + phase) * 8)
+  vec2(sin(seconds * 0.33 + phase + 1.2) * 27, 23 + sin(seconds * 0.55 + phase) * 9)
 }
 
 fn prey_near(foragers: [Forager], patch: Vec2) -> Vec2? {

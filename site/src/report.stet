@@ -31,7 +31,7 @@ pub fn Report.of(world: World) -> Report {
   colony = world.colony
   Report {
     bees: colony.surface.size + colony.beneath.size,
-    tired: colony.surface.count(bee => bee.energy < tired_energy),
+    tired: tired_count(world),
     trades: world.trades,
     honey_percent: colony.honey * 100 / colony.capacity(),
     delivered: world.loads_delivered,
@@ -53,5 +53,10 @@ fn news_of(world: World) -> News {
     return if hornet.sighting() is none { :afterglow } else { :shimmer }
   }
 
-  if world.traded_at.any(tick => tick is some(at) and at > a_second_ago) { :relief } else { :peace }
+  has_traded = world.traded_at.any(
+    tick => tick is some(at) and world.ticks_since(at) < 3 * bee.ticks_per_second
+  )
+  if has_traded or tired_count(world) > 0 { :relief } else { :peace }
 }
+
+fn tired_count(world: World) -> Int { world.colony.surface.count(bee => bee.energy < tired_energy) }
