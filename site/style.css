@@ -3,6 +3,7 @@
 
 html, body { margin: 0; height: 100%; overflow: hidden; background: #06120f; }
 canvas { position: fixed; inset: 0; width: 100%; height: 100%; touch-action: none; cursor: crosshair; }
+canvas:focus-visible { outline: 1px solid rgb(255 215 126 / 0.35); outline-offset: -1px; }
 .no-gpu { position: fixed; inset: 40% 1rem auto; text-align: center; }
 
 /* The panel lets the pointer through, so the hornet can be flown behind it. */
@@ -24,6 +25,9 @@ canvas { position: fixed; inset: 0; width: 100%; height: 100%; touch-action: non
 .figures dd { margin: 0; font-size: 1.1rem; font-variant-numeric: tabular-nums; }
 
 .panel .segmented { pointer-events: auto; }
+
+.zoom { position: fixed; top: 0.5rem; right: 0.5rem; width: 10rem; height: 3.5rem; pointer-events: none; }
+.zoom button { pointer-events: auto; }
 
 @media (hover: none) {
   .for-mouse { display: none; }

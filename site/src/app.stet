@@ -2,14 +2,14 @@
 import browser
 import gpu
 import graphics
-import shading { Vec2, vec2 }
-import ./hornet { Steering }
+import extra/zoomable/buttons
+import ./controls
 import ./lens { Blend, Lens }
 import ./panel { LensPicker, Panel }
 import ./picture
 import ./report { Report }
 import ./scene
-import ./world { World }
+import ./world { World, step_seconds }
 
 const first_seed = 1
 const report_every_ms = 500.0
@@ -17,18 +17,8 @@ const step_ms = 1000.0 / world.steps_per_second
 
 var screen: HTMLCanvasElement? = none
 var has_gpu: Bool? = none
-
 var report: Report? = none
 var chosen_lens = Lens.curtain
-var pointer: Pointer? = none
-
-// `at` runs from (0, 0) to (1, 1) across the window.
-data Pointer { at: Vec2, is_pressed: Bool }
-
-fn follow(event: PointerEvent, is_pressed: Bool) {
-  at = vec2(F32(event.x / max(event.width, 1.0)), F32(event.y / max(event.height, 1.0)))
-  @pointer = Pointer { at, is_pressed }
-}
 
 // A browser may take its GPU away, as after a long sleep, and then have none for a while.
 task find_gpu {
@@ -55,16 +45,14 @@ task play {
     if @has_gpu != true { continue }
 
     graphics.resize_to_display(canvas)
-    camera = scene.whole_nest(F32(max(canvas.width, 1)) / F32(max(canvas.height, 1)))
+    camera =
+      controls.camera(scene.whole_nest(F32(max(canvas.width, 1)) / F32(max(canvas.height, 1))))
 
     // Steps are all the same length. A hidden tab gets no frames, so the gap is limited.
     unspent_ms = min(unspent_ms + elapsed_ms, 6.25 * step_ms)
     while unspent_ms >= step_ms {
-      world.step(@pointer.map(seen => Steering {
-        target: camera.top_left + seen.at * camera.size,
-        is_diving: seen.is_pressed,
-      }))
-
+      world.step(controls.steering(camera))
+      controls.pass_time(step_seconds)
       unspent_ms -= step_ms
     }
 
@@ -80,18 +68,31 @@ view Page() {
   <main class="dark">
     <canvas
       role="img"
-      aria-label="A curtain of giant honeybees hangs from a branch."
+      aria-label="A curtain of giant honeybees hangs from a branch. The arrow keys move a hornet over it, and Space makes it dive."
+      tabindex="0"
+      autofocus
       on.mount={@screen = element}
-      on.pointerdown={follow(event, true)}
-      on.pointermove={follow(event, @pointer?.is_pressed == true)}
-      on.pointerup={follow(event, false)}
-      on.pointercancel={@pointer = none}
-      on.pointerleave={@pointer = none}
+      on.pointerdown={controls.press(event)}
+      on.pointermove={controls.move(event)}
+      on.pointerup={controls.lift(event)}
+      on.pointercancel={controls.leave(event)}
+      on.pointerleave={controls.leave(event)}
+      on.wheel={controls.turn_wheel(event)}
+      on.keydown={controls.press_key(event)}
+      on.keyup={if event.key == " " { controls.stop_diving() }}
+      on.blur={controls.stop_diving()}
     ></canvas>
     if @has_gpu == false {
       <p class="no-gpu">"This page needs WebGPU."</p>
     } else {
       <Panel report={@report}><LensPicker chosen={edit @chosen_lens}/></Panel>
+      <div class="zoom">
+        <buttons.Buttons
+          can_zoom_in={controls.magnified.scale < controls.closest_zoom}
+          can_zoom_out={controls.magnified.scale > 1.0}
+          on.zoom={controls.zoom_by(value)}
+        />
+      </div>
     }
   </main>
 }

@@ -1,7 +1,8 @@
 // The GPU here is drawn in software, so these tests use a small window and only draw when they
 // look.
-import shading { Rgb }
+import shading { Rgb, Vec2, vec2 }
 import test_tabs { BrowserTab, becomes_true, css, open_blank_tab, open_tab, wait }
+import ./hornet { Steering }
 
 with test_tabs
 
@@ -235,4 +236,70 @@ test "the Energy lens shows rested bees as green, and spent ones as violet" {
   look(tab)
   spent = color_near(tab, vec2(-30, 24), radius: 3)
   expect spent.b > spent.g + 40 and spent.r > spent.g
+}
+
+test "the arrow keys steer the hornet, which goes back to its raids if it's left for long" {
+  set_time_limit(3m)
+  tab = open_world()
+  for _ in 0..15 { tab.press("left") }
+  for _ in 0..11 { tab.press("down") }
+  wait(3s)
+  look(tab)
+  expect has_hornet(tab, vec2(-49, 49.5))
+
+  look_away(tab)
+  wait(15s)
+  look(tab)
+  expect not has_hornet(tab, vec2(-49, 49.5)) and has_hornet(tab, vec2(53, 46))
+}
+
+test "holding Space dives, which wears out the bees under the hornet" {
+  set_time_limit(3m)
+  tab = open_world()
+  tab.key_down("space")
+  expect becomes_true(25s, () => tab.has_text(css(".news"), "too tired to flip"))
+  tab.key_up("space")
+  expect becomes_true(20s, () => tab.has_text(css(".news"), "has backed off"))
+}
+
+test "zooming in fills the window with bees, and a button shows the whole nest again" {
+  set_time_limit(3m)
+  tab = open_world()
+  sky = vec2(-50, 20)
+  tab.click("Zoom in")
+  tab.click("Zoom in")
+  look(tab)
+  expect is_amber(color_near(tab, sky, radius: 4))
+
+  tab.click("Show all")
+  look(tab)
+  expect not is_amber(color_near(tab, sky, radius: 4))
+}
+
+test "the wheel and a pinch both zoom in" {
+  set_time_limit(3m)
+  tab = open_world()
+  expect tab.is_disabled("Zoom out")
+  tab.scroll_by(css("canvas"), 0.0, -200.0)
+  expect not tab.is_disabled("Zoom out")
+
+  tab.click("Show all")
+  tab.finger_down(css("canvas"), 220.0, 100.0, finger: 1)
+  tab.finger_down(css("canvas"), 260.0, 100.0, finger: 2)
+  expect tab.is_disabled("Zoom out")
+  tab.finger_move(css("canvas"), 340.0, 100.0, finger: 2)
+  expect not tab.is_disabled("Zoom out")
+}
+
+test "the world is drawn again after the GPU is lost, and carries on from where it was" {
+  set_time_limit(3m)
+  tab = open_world()
+  point_at(tab, vec2(-60, 50))
+  wait(8s)
+  loads = tab.texts(css("dd"))[4].to_int() else 0
+  tab.lose_gpu(missing_for: 1s)
+  wait(3s)
+  look(tab)
+  expect is_amber(color_near(tab, vec2(0, 25), radius: 4))
+  expect loads > 0 and (tab.texts(css("dd"))[4].to_int() else 0) >= loads
 }

@@ -8,8 +8,12 @@ pub view Panel(report: Report?, children: view()) {
     <div class="story">
       <h1>"The Shimmering Curtain"</h1>
       if report is some(latest) { <p class="news">{latest.news.caption}</p> }
-      <p class="hint for-mouse">"Move the hornet with the pointer, and hold to dive."</p>
-      <p class="hint for-touch">"Touch the nest to send the hornet, and hold to dive."</p>
+      <p class="hint for-mouse">
+        "Move the hornet with the pointer, hold to dive, and scroll to look closer."
+      </p>
+      <p class="hint for-touch">
+        "Touch the nest to send the hornet, hold to dive, and pinch to look closer."
+      </p>
     </div>
     if report is some(latest) {
       <dl class="figures">

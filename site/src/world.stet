@@ -12,7 +12,7 @@ import ./layout
 import ./nest
 
 pub const steps_per_second = 60
-const step_seconds: F32 = 1.0 / steps_per_second
+pub const step_seconds: F32 = 1.0 / steps_per_second
 const steps_per_tick = steps_per_second / bee.ticks_per_second
 
 // Trades are offered at this many random places in each tick, so that relief comes a bee at a time.
