@@ -8,18 +8,18 @@ canvas:focus-visible { outline: 1px solid rgb(255 215 126 / 0.35); outline-offse
 
 /* The panel lets the pointer through, so the hornet can be flown behind it. */
 .panel {
-  position: fixed; inset: auto 0 0; display: flex; align-items: end; gap: 0.75rem 2rem;
+  position: fixed; inset: auto 0 0; display: flex; flex-wrap: wrap; align-items: end; gap: 0.6rem 2rem;
   padding: 3rem 1.5rem 1rem; color: #f6edd8; pointer-events: none; user-select: none;
   background: linear-gradient(transparent, rgb(3 10 9 / 0.78) 70%);
 }
-.story { flex: 1; min-width: 0; }
+.story { flex: 1 1 32rem; }
 .story h1 { margin: 0; font: 500 1.45rem/1.25 "Iowan Old Style", Palatino, Georgia, serif; color: #ffd77e; }
 .story p { margin: 0; }
 .news { font-size: 0.95rem; }
 .hint { font-size: 0.8rem; opacity: 0.75; }
 .for-touch { display: none; }
 
-.figures { display: flex; gap: 1.1rem; margin: 0; }
+.figures { display: flex; gap: 1.1rem; margin: 0 auto 0 0; }
 .figures div { min-width: 2.9rem; }
 .figures dt { font-size: 0.72rem; color: inherit; opacity: 0.75; white-space: nowrap; }
 .figures dd { margin: 0; font-size: 1.1rem; font-variant-numeric: tabular-nums; }
@@ -35,7 +35,13 @@ canvas:focus-visible { outline: 1px solid rgb(255 215 126 / 0.35); outline-offse
 }
 
 @media (max-width: 760px) {
-  .panel { flex-direction: column; align-items: stretch; padding-inline: 1rem; }
-  .news { min-height: 3em; }
-  .figures { justify-content: space-between; gap: 0; }
+  .panel { padding-inline: 1rem; }
+  .figures { flex: 1 1 20rem; justify-content: space-between; gap: 0; }
+}
+
+/* A phone on its side has room for little but the nest. */
+@media (max-height: 450px) {
+  .panel { padding-block: 1rem 0.4rem; row-gap: 0.1rem; }
+  .story h1, .story .hint { display: none; }
+  .news { font-size: 0.8rem; }
 }

@@ -100,9 +100,9 @@ fn shows_near(tab: BrowserTab, at: Vec2, radius: F32, matches: fn(Rgb) -> Bool) 
   false
 }
 
-// The hornet's bands are a purer yellow than any bee's.
+// The hornet's head and bands are a purer orange and yellow than any bee's.
 fn has_hornet(tab: BrowserTab, at: Vec2) -> Bool {
-  shows_near(tab, at, 5, color => color.r > 170 and color.g > color.r * 0.85 and color.b < 90)
+  shows_near(tab, at, 5, color => color.r > 170 and color.b < 20)
 }
 
 test "the hornet goes where the pointer is" {
@@ -142,15 +142,21 @@ test "the nest hangs from a leafy tree, with blue sky beside it and green forest
   expect leaves.g > leaves.b + 10 and leaves.r < 90
 }
 
-test "a patch that the hornet has worn out is dull and gray, and the far side isn't" {
-  set_time_limit(3m)
-  tab = open_world()
-  point_at(tab, vec2(-30, 24))
+// Dives at a place until both layers are spent, and then waits for the alarm to fade so far that
+// no wave can stir them.
+fn wear_out(tab: BrowserTab, at: Vec2) {
+  point_at(tab, at)
   tab.pointer_down()
   wait(17s)
   tab.pointer_up()
   point_at(tab, vec2(-60, 50))
-  wait(2s)
+  wait(9s)
+}
+
+test "a patch that the hornet has worn out is dull and gray, and the far side isn't" {
+  set_time_limit(3m)
+  tab = open_world()
+  wear_out(tab, vec2(-30, 24))
   look(tab)
   patch = color_near(tab, vec2(-30, 24), radius: 3)
   expect patch.r < 90 and patch.r < patch.b * 1.3
@@ -227,12 +233,7 @@ test "the Energy lens shows rested bees as green, and spent ones as violet" {
   expect rested.g > rested.r + 50 and rested.g > rested.b + 20
 
   look_away(tab)
-  point_at(tab, vec2(-30, 24))
-  tab.pointer_down()
-  wait(17s)
-  tab.pointer_up()
-  point_at(tab, vec2(-60, 50))
-  wait(2s)
+  wear_out(tab, vec2(-30, 24))
   look(tab)
   spent = color_near(tab, vec2(-30, 24), radius: 3)
   expect spent.b > spent.g + 40 and spent.r > spent.g

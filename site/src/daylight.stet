@@ -35,8 +35,8 @@ const midnight = Palette {
   zenith: rgb(0.002, 0.006, 0.025),
   horizon: rgb(0.025, 0.07, 0.14),
   forest: rgb(0.001, 0.006, 0.012),
-  direct: rgb(0.5, 0.62, 0.9),
-  ambient: rgb(0.14, 0.2, 0.36),
+  direct: rgb(0.68, 0.62, 0.78),
+  ambient: rgb(0.2, 0.21, 0.34),
 }
 
 fn Palette.mix(self, other: Palette, t: F32) -> Palette {

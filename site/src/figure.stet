@@ -70,7 +70,7 @@ pub fn Figure.color_at(self, place: Vec2, scene: Scene) -> Rgba {
 // Tiredness drains a bee of her color.
 fn Figure.dulled(self, color: Rgba) -> Rgba {
   ashen = rgb(0.34, 0.42, 0.48) * paint.brightness(color.rgb())
-  ashen.mix(color.rgb(), smoothstep(0.05, 0.85, @vigor)).with_alpha(color.a)
+  ashen.mix(color.rgb(), smoothstep(0.1, 0.68, @vigor)).with_alpha(color.a)
 }
 
 fn Figure.charted(self, color: Rgba) -> Rgba {

@@ -5,7 +5,7 @@ import shading { Vec2, direction, mix, sin, vec2 }
 import ./comb
 
 // A load is measured in the honey that it makes.
-pub const load = 21_000
+pub const load = 17_500
 
 pub const dance_seconds: F32 = 4.5
 const robbery_seconds: F32 = 0.6

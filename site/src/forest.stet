@@ -26,7 +26,7 @@ fn sky(at: Vec2, hour: Daylight, time: F32) -> Rgb {
   warmth = hour.light.direct * rgb(1, 0.85, 0.5) * (1 - hour.night)
   clear = hour.zenith.mix(hour.horizon, exp(min(at.y - 38, 0) * 0.055))
     + warmth * (exp(from_sun * -0.075) * 0.5 + smoothstep(2.6, 2.1, from_sun) * 4)
-    + (stars(at, time) + moon(at - hour.moon)) * hour.night
+    + (stars(at, time) * smoothstep(32, 0, at.y) + moon(at - hour.moon)) * hour.night
 
   drifted = vec2(at.x * 0.028 + time * 0.006, at.y * 0.13)
   billows = noise(drifted) * 0.6 + noise(drifted * 2.7) * 0.28 + noise(drifted * 7.1) * 0.12

@@ -3,8 +3,8 @@ import ./bee
 import ./comb
 import ./world { World }
 
-// A bee with less energy than this has lost most of her color.
-const tired_energy = bee.full_energy / 2
+// A bee with less energy than this has lost about half of her color.
+const tired_energy = bee.full_energy * 2 / 5
 
 pub table News | caption: Str {
   robbery      | "The hornet has robbed a forager of her nectar."

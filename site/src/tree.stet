@@ -40,8 +40,9 @@ pub fn wood_at(at: Vec2, scene: Scene) -> Rgba {
   color = (bark * (0.35 + grain * 1.1))
     .mix(lichen, smoothstep(0.55, 0.7, patches) * 0.5)
     .mix(moss * (0.5 + noise(at * 4)), smoothstep(0.75, 1.05, 1 - patches - tilt.y * 0.6))
-  shade =
-    0.4 + smoothstep(0.3, 0.75, noise(at * 0.09 + vec2(sin(scene.time * 0.31) * 0.25, 0))) * 0.45
+  shade = 0.4
+    - scene.hour.night * 0.2
+    + smoothstep(0.3, 0.75, noise(at * 0.09 + vec2(sin(scene.time * 0.31) * 0.25, 0))) * 0.45
   layer(color * scene.hour.light.on(normal) * shade, smoothstep(scene.blur, -scene.blur, outside))
 }
 
