@@ -1,6 +1,7 @@
 // The colony: a curtain of bees, two deep, and the honey that feeds them. Other modules can only
 // change it through these methods, so its rules hold whatever they do.
 import ./bee { Alarm, Bee, Senses, Temper }
+import ./layer { count_of, energy_of, feed, has_only_eaten, hatch, is_fair_flip, react }
 import ./layout { Layout }
 import ./sighting { Sighting }
 
@@ -43,10 +44,6 @@ spec fn has_faded(alarm: Int, at: Int, hornet_last_near: Int) -> Bool {
   alarm <= bee.full_alarm - bee.alarm_fade * (at - hornet_last_near)
 }
 
-spec fn count_of(bees: [Bee], id: Int) -> Int { bees.count(bee => bee.id == id) }
-
-pub fn energy_of(bees: [Bee]) -> Int { bees.sum(bee => bee.energy) }
-
 // `temper_at` gives the temper of the two bees at each place. The bees begin by eating their fill.
 pub fn Colony.new(take curtain: Layout, temper_at: fn(Size) -> Temper) -> Colony {
   size = curtain.size()
@@ -57,18 +54,6 @@ pub fn Colony.new(take curtain: Layout, temper_at: fn(Size) -> Temper) -> Colony
   feed(edit surface, edit honey, bee.full_energy)
   feed(edit beneath, edit honey, bee.full_energy)
   Colony { layout: curtain, surface, beneath, honey, gathered }
-}
-
-fn hatch(first_id: Size, count: Size, temper_at: fn(Size) -> Temper) -> List<Bee> {
-  claim result.size == count and energy_of(result) == 0
-  claim every new in result { new.flipped_at < 0 }
-  claim every id: Int {
-    count_of(result, id) == (if first_id <= id < first_id + count { 1 } else { 0 })
-  }
-
-  var bees = List<Bee>()
-  for place in 0..count { bees.push(Bee.new(first_id + place, temper_at(place))) }
-  bees
 }
 
 pub fn Colony.size(self) -> Size { @layout.size() }
@@ -129,12 +114,21 @@ pub fn Colony.tick(edit self, hornet: Sighting?) {
       or (had_cause(old self, place, hornet) and is_fair_flip((old @surface)[place], after, @now))
   }
 
-  // She does flip if she's able and willing.
+  // She does flip if she's able and willing, as a fresh bee who's provoked always is.
   claim every place, before in old @surface {
     if before.will_flip((old self).senses(place, hornet), @now) {
       @surface[place].flipped_at == @now
     }
   }
+
+  claim every place in 0..@size() {
+    if is_fresh(old self, place) and is_provoked(old self, place, hornet) {
+      @surface[place].flipped_at == @now
+    }
+  }
+
+  // What's counted as spent is just what the flips took out of the surface.
+  claim @spent - old @spent == energy_of(old @surface) - energy_of(@surface)
 
   // A bee beneath it only eats.
   claim every place, after in @beneath { has_only_eaten((old @beneath)[place], after) }
@@ -150,14 +144,17 @@ pub fn Colony.tick(edit self, hornet: Sighting?) {
 // What the bee on the surface of this place will notice in the next tick.
 fn Colony.senses(self, place: Int, hornet: Sighting?) -> Senses {
   require 0 <= place < @size()
-  claim if result.hornet > 0 or result.neighbors > 0 { had_cause(self, place, hornet) }
+  claim if result.neighbors > 0 { sees_flip(self, place) }
+  claim every other in @layout.neighbors[place] {
+    result.neighbors >= @surface[other].signal(@now + 1)
+  }
+
   claim result.neighbors == 0 or has_faded(result.neighbors, @now + 1, @hornet_last_near)
   claim result.hornet == sighting.threat(hornet, @layout.points[place])
 
   var strongest: Alarm = 0
   for other in @layout.neighbors[place] {
-    invariant if strongest > 0 { had_cause(self, place, hornet) }
-
+    invariant if strongest > 0 { sees_flip(self, place) }
     invariant strongest == 0 or has_faded(strongest, @now + 1, @hornet_last_near)
 
     strongest = max(strongest, @surface[other].signal(@now + 1))
@@ -166,51 +163,36 @@ fn Colony.senses(self, place: Int, hornet: Sighting?) -> Senses {
   Senses { hornet: sighting.threat(hornet, @layout.points[place]), neighbors: strongest }
 }
 
-// Returns the energy that the flips cost.
-fn react(edit bees: [Bee], senses: [Senses], now: Int) -> Int {
-  require senses.size == bees.size
-  claim result >= 0 and result == energy_of(old bees) - energy_of(bees)
-  claim every k, before in old bees {
-    if before.will_flip(senses[k], now) {
-      is_fair_flip(before, bees[k], now) and bees[k].alarm == before.threat(senses[k], now)
-    } else {
-      identical(bees[k], before)
-    }
-  }
-
-  var cost = 0
-  for k, edit bee in bees { cost += bee.react(senses[k], now) }
-  cost
-}
-
-// If the honey runs short, it goes to the first bees, who hang nearest to it at the top.
-fn feed(edit bees: [Bee], edit honey: Int, portion: Size) {
-  require honey >= 0
-  claim honey >= 0 and honey + energy_of(bees) == old honey + energy_of(old bees)
-  claim every k, before in old bees { has_only_eaten(before, bees[k]) }
-
-  for edit bee in bees { honey -= bee.eat(min(portion, honey)) }
-}
-
-// The bee at this place can see the hornet, or a neighbor who flipped in the last two ticks.
+// The bee at this place is a watchful one who can see the hornet, or else she can see a flip.
 spec fn had_cause(colony: Colony, place: Int, hornet: Sighting?) -> Bool {
-  sighting.is_seen(hornet, colony.layout.points[place]) or any other, neighbor in colony.surface {
+  (colony.surface[place].temper.is_watchful
+      and sighting.is_seen(hornet, colony.layout.points[place]))
+    or sees_flip(colony, place)
+}
+
+// One of her neighbors flipped in the last two ticks.
+spec fn sees_flip(colony: Colony, place: Int) -> Bool {
+  any other, neighbor in colony.surface {
     layout.are_neighbors(colony.layout.points, place, other)
       and colony.now - 1 <= neighbor.flipped_at <= colony.now
   }
 }
 
-// She waited out her pause of half a second, and paid for the flip.
-spec fn is_fair_flip(before: Bee, after: Bee, now: Int) -> Bool {
-  after.id == before.id
-    and after.flipped_at == now
-    and now - before.flipped_at >= bee.ticks_per_second / 2
-    and after.energy < before.energy
+// She's fully rested, and hasn't flipped for three seconds.
+spec fn is_fresh(colony: Colony, place: Int) -> Bool {
+  colony.surface[place].energy == bee.full_energy
+    and colony.now - colony.surface[place].flipped_at >= 3 * bee.ticks_per_second
 }
 
-spec fn has_only_eaten(before: Bee, after: Bee) -> Bool {
-  after.id == before.id
-    and after.flipped_at == before.flipped_at
-    and after.alarm == before.alarm
-    and after.energy >= before.energy
+// She's watchful and has the hornet right over her, or a neighbor has just flipped in real alarm.
+spec fn is_provoked(colony: Colony, place: Int, hornet: Sighting?) -> Bool {
+  (colony.surface[place].temper.is_watchful
+      and hornet is some(seen)
+      and seen.at == colony.layout.points[place]
+      and seen.menace > 0)
+    or any other, neighbor in colony.surface {
+      layout.are_neighbors(colony.layout.points, place, other)
+        and neighbor.flipped_at == colony.now
+        and neighbor.alarm > bee.alarm_fade
+    }
 }

@@ -18,12 +18,17 @@ pub fn Point.distance_squared(self, other: Point) -> Int {
   across * across + down * down
 }
 
-// Each place has a number, which is its position in both lists. A place's neighbors are other
-// places within reach of it.
+// Each place has a number, which is its position in both lists. A place's neighbors are all the
+// other places within reach of it.
 pub type Layout { pub readonly points: List<Point>, pub readonly neighbors: List<List<Int>> }
   where neighbors.size == points.size
   claim every place, near in @neighbors {
     every other in near { are_neighbors(@points, place, other) }
+  }
+  claim every place, near in @neighbors {
+    every other in 0..@points.size {
+      if are_neighbors(@points, place, other) { near.has(other) }
+    }
   }
 
 pub spec fn are_neighbors(points: [Point], place: Int, other: Int) -> Bool {
