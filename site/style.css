@@ -12,7 +12,7 @@ canvas:focus-visible { outline: 1px solid rgb(255 215 126 / 0.35); outline-offse
   padding: 3rem 1.5rem 1rem; color: #f6edd8; pointer-events: none; user-select: none;
   background: linear-gradient(transparent, rgb(3 10 9 / 0.78) 70%);
 }
-.story { flex: 1 1 32rem; }
+.story { flex: 1 1 31rem; }
 .story h1 { margin: 0; font: 500 1.45rem/1.25 "Iowan Old Style", Palatino, Georgia, serif; color: #ffd77e; }
 .story p { margin: 0; }
 .news { font-size: 0.95rem; }
@@ -24,7 +24,9 @@ canvas:focus-visible { outline: 1px solid rgb(255 215 126 / 0.35); outline-offse
 .figures dt { font-size: 0.72rem; color: inherit; opacity: 0.75; white-space: nowrap; }
 .figures dd { margin: 0; font-size: 1.1rem; font-variant-numeric: tabular-nums; }
 
-.panel .segmented { pointer-events: auto; }
+.buttons { display: flex; align-items: center; gap: 0.5rem; pointer-events: auto; }
+.tips { display: grid; gap: 0.6rem; padding: 0; list-style: none; }
+.tips strong { color: #ffd77e; }
 
 .zoom { position: fixed; top: 0.5rem; right: 0.5rem; width: 10rem; height: 3.5rem; pointer-events: none; }
 .zoom button { pointer-events: auto; }

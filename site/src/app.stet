@@ -4,6 +4,7 @@ import gpu
 import graphics
 import extra/zoomable/buttons
 import ./controls
+import ./guide { Guide }
 import ./lens { Blend, Lens }
 import ./panel { LensPicker, Panel }
 import ./picture
@@ -85,7 +86,9 @@ view Page() {
     if @has_gpu == false {
       <p class="no-gpu">"This page needs WebGPU."</p>
     } else {
-      <Panel report={@report}><LensPicker chosen={edit @chosen_lens}/></Panel>
+      <Panel report={@report}>
+        <div class="buttons"><LensPicker chosen={edit @chosen_lens}/><Guide/></div>
+      </Panel>
       <div class="zoom">
         <buttons.Buttons
           can_zoom_in={controls.magnified.scale < controls.closest_zoom}

@@ -304,3 +304,26 @@ test "the world is drawn again after the GPU is lost, and carries on from where 
   expect is_amber(color_near(tab, vec2(0, 25), radius: 4))
   expect loads > 0 and (tab.texts(css("dd"))[4].to_int() else 0) >= loads
 }
+
+test "the guide opens and closes" {
+  set_time_limit(3m)
+  tab = open_world()
+  tab.click("Guide")
+  expect tab.is_visible("Things to try") and tab.count(css(".tips li")) == 5
+  tab.click("Back to the nest")
+  expect not tab.is_visible("Things to try")
+}
+
+test "the panel fits a phone, and leaves the nest clear" {
+  set_time_limit(3m)
+  tab = open_world()
+  tab.resize(360, 740)
+  wait(600ms)
+  for part in [".story", ".figures", ".buttons"] {
+    box = tab.bounding_box(css(part))
+    expect box.x >= 0.0
+      and box.x + box.width <= 360.0
+      and box.y > 485.0
+      and box.y + box.height <= 740.0
+  }
+}
