@@ -1,60 +1,10 @@
-// The GPU here is drawn in software, so these tests use a small window and only draw when they
-// look.
 import shading { Rgb, Vec2, vec2 }
-import test_tabs { BrowserTab, becomes_true, css, open_blank_tab, open_tab, wait }
+import test_tabs { BrowserTab, becomes_true, css, open_tab, wait }
+import ./comb
 import ./hornet { Steering }
+import ./viewing { color_near, color_of, look, look_away, open_world, point_at, shows_near }
 
 with test_tabs
-
-const width = 480
-const height = 300
-
-fn open_world() -> BrowserTab {
-  tab = open_blank_tab()
-  tab.add_gpu()
-  tab.resize(width, height)
-  tab.visit("/")
-  tab.set_gpu_drawing(false)
-  tab.set_frame_rate(10)
-  tab
-}
-
-// The pixel that shows a place in the world.
-fn pixel_of(at: Vec2) -> Vec2 {
-  camera = scene.whole_nest(F32(width) / height)
-  (at - camera.top_left) / camera.size * vec2(width, height)
-}
-
-fn point_at(tab: BrowserTab, at: Vec2) {
-  tab.point_at(css("canvas"), pixel_of(at).x, pixel_of(at).y)
-}
-
-// Draws one frame, which stays on the canvas for `color_near` to read.
-fn look(tab: BrowserTab) {
-  tab.set_gpu_drawing(true)
-  wait(100ms)
-}
-
-fn look_away(tab: BrowserTab) { tab.set_gpu_drawing(false) }
-
-// The color at a place in the world, with channels from 0 to 255.
-fn color_of(tab: BrowserTab, at: Vec2) -> Rgb {
-  color = tab.color_at(css("canvas"), pixel_of(at).x, pixel_of(at).y)
-  shading.rgb(F32(color.r), F32(color.g), F32(color.b))
-}
-
-// The average color round a place. A wider circle gets more samples, so no one bee can sway it.
-fn color_near(tab: BrowserTab, at: Vec2, radius: F32 = 1.5) -> Rgb {
-  count = (radius * radius * 5).to_int_clamped(8, 100)
-  var sum = shading.black
-  for k in 0..count { sum += color_of(tab, scattered(at, radius, k, count)) }
-  sum / F32(count)
-}
-
-// The k-th of some points that are spread evenly over a circle.
-fn scattered(center: Vec2, radius: F32, k: Int, count: Int) -> Vec2 {
-  center + shading.direction(F32(k) * 2.4) * (shading.sqrt(F32(k) / F32(count)) * radius)
-}
 
 fn is_amber(color: Rgb) -> Bool {
   color.r > 60 and color.r > color.g * 1.15 and color.g > color.b * 1.3
@@ -89,15 +39,6 @@ fn wave_front(tab: BrowserTab) -> Int? {
   }
 
   none
-}
-
-// Whether any of a scattering of pixels round a place has this kind of color.
-fn shows_near(tab: BrowserTab, at: Vec2, radius: F32, matches: fn(Rgb) -> Bool) -> Bool {
-  for k in 0..100 {
-    if matches(color_of(tab, scattered(at, radius, k, 100))) { return true }
-  }
-
-  false
 }
 
 // The hornet's head and bands are a purer orange and yellow than any bee's.
@@ -174,16 +115,23 @@ fn twin_after(seconds: Int, steering: Steering) -> World {
   twin
 }
 
-test "a forager who's dancing on the curtain carries a bead of nectar" {
+test "foragers fly home over the forest, and dance on the curtain with beads of nectar" {
   set_time_limit(3m)
   tab = open_world()
   point_at(tab, vec2(-60, 50))
-  wait(4900ms)
+  wait(8900ms)
   look(tab)
-  dancers = twin_after(5, Steering { target: vec2(-60, 50) }).foragers
-    .filter(bee => bee.errand is :dancing(seconds) and 1 < seconds < 3)
+  twin = twin_after(9, Steering { target: vec2(-60, 50) })
+  dancers = twin.foragers.filter(bee => bee.errand is :dancing(seconds) and 1 < seconds < 3)
   expect dancers.size >= 3
   for dancer in dancers { expect shows_near(tab, dancer.at, 1.8, is_nectar) }
+
+  // Against the green hills, a forager's own amber shows.
+  fliers = twin.foragers.filter(
+    bee => comb.inset(bee.at) < -4 and bee.at.x.abs() < 52 and 38 < bee.at.y < 64
+  )
+  expect not fliers.is_empty()
+  for flier in fliers { expect shows_near(tab, flier.at, 2.5, is_amber) }
 }
 
 test "the panel's figures and caption follow the hornet's first raid" {
@@ -326,4 +274,40 @@ test "the panel fits a phone, and leaves the nest clear" {
       and box.y > 485.0
       and box.y + box.height <= 740.0
   }
+}
+
+test "a tired patch gleams as rested bees come out, and turns amber again" {
+  set_time_limit(3m)
+  tab = open_world()
+  patch = vec2(-30, 24)
+  wear_out(tab, patch)
+  var has_gleamed = false
+  for _ in 0..7 {
+    point_at(tab, vec2(-60, 49))
+    point_at(tab, vec2(-60, 50))
+    wait(3s)
+    look(tab)
+    has_gleamed = has_gleamed
+      or shows_near(
+        tab,
+        patch,
+        5,
+        color => color.g > 150 and color.g > color.r * 0.88 and color.b < color.g * 0.8,
+      )
+    look_away(tab)
+  }
+
+  look(tab)
+  expect has_gleamed and is_amber(color_near(tab, patch, radius: 3))
+}
+
+test "at night the sky is dark, the moon is up, and the nest can still be seen" {
+  set_time_limit(5m)
+  tab = open_world()
+  wait(124s)
+  look(tab)
+  (sky, moon) = (color_near(tab, vec2(-47, 20)), color_near(tab, vec2(54, 11.3)))
+  expect sky.r < 50 and sky.b > sky.r + 25
+  expect moon.r > 170 and moon.g > 170 and moon.b > 170
+  expect shows_near(tab, vec2(0, 20), 15, is_amber)
 }

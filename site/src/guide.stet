@@ -9,10 +9,18 @@ pub view Guide() {
     <dialog.Dialog aria-label="Guide" on.close={@is_open = false}>
       <h2>"Things to try"</h2>
       <ul class="tips">
-        <Tip name="Hover over the nest.">"A few watchful bees flip, and their neighbors copy them in rings."</Tip>
-        <Tip name="Dive for a moment, and back away.">"Hurried waves break, and often curl into spirals."</Tip>
-        <Tip name="Keep diving at one edge.">"Tired bees trade places with the ones beneath. Once those are spent too, the patch goes gray."</Tip>
-        <Tip name="Rob a forager.">"Dive at one with a pink bead of nectar as she dances on the gray patch. Anywhere else, a wave will drive you off."</Tip>
+        <Tip name="Hover over the nest.">
+          "A few watchful bees flip, and their neighbors copy them in rings."
+        </Tip>
+        <Tip name="Dive for a moment, and back away.">
+          "Hurried waves break, and often curl into spirals."
+        </Tip>
+        <Tip name="Keep diving at one edge.">
+          "Tired bees trade places with the ones beneath. Once those are spent too, the patch goes gray."
+        </Tip>
+        <Tip name="Rob a forager.">
+          "Dive at one with a pink bead of nectar as she dances on the gray patch. Anywhere else, a wave will drive you off."
+        </Tip>
         <Tip name="Let go.">"The hornet raids by itself."</Tip>
       </ul>
       <p class="muted">"The arrow keys move the hornet too, and Space makes it dive."</p>

@@ -9,10 +9,10 @@ const tired_energy = bee.full_energy * 2 / 5
 pub table News | caption: Str {
   robbery      | "The hornet has robbed a forager of her nectar."
   famine       | "The honey has run out, so tired bees have to wait for foragers."
-  opening      | "The bees here are too tired to flip. A forager who lands now is easy prey."
+  opening      | "The bees here are too tired to flip. A forager would be easy prey."
   shimmer      | "Watchful bees flip at the hornet, and their neighbors copy them."
   afterglow    | "The hornet has backed off, but the alarm is still going round."
-  relief       | "Tired bees are going inside to feed, and rested ones are taking their places."
+  relief       | "Tired bees go inside to feed, and rested ones take their places."
   peace        | "All is quiet. Foragers bring nectar home, and dance."
 }
 

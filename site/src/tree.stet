@@ -103,7 +103,7 @@ pub fn Leaf.color_at(self, uv: Vec2, scene: Scene) -> Rgba {
   }
 
   // The sun shines through a leaf, except at its veins.
-  half_width = sin(along.pow(0.8) * 3.1) * 0.8 * (1 - along.powi(4) * 0.4)
+  half_width = sin(saturate(along).pow(0.8) * 3.1) * 0.8 * (1 - along.powi(4) * 0.4)
   veins = max(
     smoothstep(0.09, 0, abs(across)),
     smoothstep(0.85, 1, sin(along * 42 - abs(across) * 11)) * 0.4,

@@ -1,0 +1,64 @@
+// Helpers for the tests that look at the page. The GPU is drawn in software, so they use a small
+// window and only draw when they look.
+import shading { Rgb, Vec2, vec2 }
+import test_tabs { BrowserTab, css, open_blank_tab, wait }
+import ./scene
+
+const width = 480
+const height = 300
+
+pub fn open_world() -> BrowserTab {
+  tab = open_blank_tab()
+  tab.add_gpu()
+  tab.resize(width, height)
+  tab.visit("/")
+  tab.set_gpu_drawing(false)
+  tab.set_frame_rate(10)
+  tab
+}
+
+// The pixel that shows a place in the world.
+pub fn pixel_of(at: Vec2) -> Vec2 {
+  camera = scene.whole_nest(F32(width) / height)
+  (at - camera.top_left) / camera.size * vec2(width, height)
+}
+
+pub fn point_at(tab: BrowserTab, at: Vec2) {
+  tab.point_at(css("canvas"), pixel_of(at).x, pixel_of(at).y)
+}
+
+// Draws one frame, which stays on the canvas for `color_near` to read.
+pub fn look(tab: BrowserTab) {
+  tab.set_gpu_drawing(true)
+  wait(100ms)
+}
+
+pub fn look_away(tab: BrowserTab) { tab.set_gpu_drawing(false) }
+
+// The color at a place in the world, with channels from 0 to 255.
+pub fn color_of(tab: BrowserTab, at: Vec2) -> Rgb {
+  color = tab.color_at(css("canvas"), pixel_of(at).x, pixel_of(at).y)
+  shading.rgb(F32(color.r), F32(color.g), F32(color.b))
+}
+
+// The average color round a place. A wider circle gets more samples, so no one bee can sway it.
+pub fn color_near(tab: BrowserTab, at: Vec2, radius: F32 = 1.5) -> Rgb {
+  count = (radius * radius * 5).to_int_clamped(8, 100)
+  var sum = shading.black
+  for k in 0..count { sum += color_of(tab, scattered(at, radius, k, count)) }
+  sum / F32(count)
+}
+
+// The k-th of some points that are spread evenly over a circle.
+pub fn scattered(center: Vec2, radius: F32, k: Int, count: Int) -> Vec2 {
+  center + shading.direction(F32(k) * 2.4) * (shading.sqrt(F32(k) / F32(count)) * radius)
+}
+
+// Whether any of a scattering of pixels round a place has this kind of color.
+pub fn shows_near(tab: BrowserTab, at: Vec2, radius: F32, matches: fn(Rgb) -> Bool) -> Bool {
+  for k in 0..100 {
+    if matches(color_of(tab, scattered(at, radius, k, 100))) { return true }
+  }
+
+  false
+}
