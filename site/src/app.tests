@@ -2,6 +2,7 @@ import shading { Rgb, Vec2, vec2 }
 import test_tabs { BrowserTab, becomes_true, css, open_tab, wait }
 import ./comb
 import ./hornet { Steering }
+import ./mote
 import ./viewing { color_near, color_of, look, look_away, open_world, point_at, shows_near }
 
 with test_tabs
@@ -142,11 +143,22 @@ test "the panel's figures and caption follow the hornet's first raid" {
   expect tab.texts(css("dd")) == ["75%", "8,006", "0", "0", "0", "0"]
   expect tab.texts(css(".news")) == ["All is quiet. Foragers bring nectar home, and dance."]
 
-  expect becomes_true(50s, () => tab.is_visible("The hornet has robbed a forager of her nectar."))
-  [_, bees, tired, trades, home, stolen] = tab.texts(css("dd"))
-      .map(text => text.replace(",", "").to_int() else 0)
-    else panic("there are six figures")
-  expect bees == 8006 and stolen == 1 and 80 < home < 150 and 200 < tired < 2000 and trades > 200
+  wait(52s)
+
+  // The panel is up to half a second behind, so it has to match the twin at one of these steps.
+  var twin = World.new(first_seed), recent = List<List<Text>>()
+  for step in 0..53 * world.steps_per_second {
+    twin.step(none)
+    if step > 51 * world.steps_per_second { recent.push(lines_of(Report.of(twin))) }
+  }
+
+  expect recent.has(tab.texts(css("dd")) + tab.texts(css(".news")))
+  expect twin.loads_stolen > 0
+}
+
+fn lines_of(seen: Report) -> List<Text> {
+  counts = [seen.bees, seen.tired, seen.trades, seen.delivered, seen.stolen]
+  ["{seen.honey_percent}%"] + counts.map(count => count.with_commas()) + ["{seen.news.caption}"]
 }
 
 fn is_honey(color: Rgb) -> Bool { color.r > 180 and color.r > color.b * 2 }
@@ -169,6 +181,24 @@ test "the Beneath lens shows the honey above the brood, and the bees who are fee
     (color_near(tab, vec2(24, 10), radius: 3), color_near(tab, vec2(10, 40), radius: 3))
   expect is_honey(store) and not is_honey(brood) and brood.r > 60
   expect color_near(tab, vec2(-28, 10), radius: 3).r < store.r - 40
+}
+
+test "the honey reaches farther down the comb as foragers fill it" {
+  set_time_limit(3m)
+  tab = open_world()
+  (high, low) = (vec2(0, 8), vec2(0, 19))
+  tab.click("Beneath")
+  point_at(tab, vec2(-60, 50))
+  wait(500ms)
+  look(tab)
+  expect is_honey(color_near(tab, high, radius: 2))
+    and not is_honey(color_near(tab, low, radius: 2))
+
+  look_away(tab)
+  tab.pointer_down()
+  wait(55s)
+  look(tab)
+  expect tab.texts(css("dd"))[0] == "100%" and is_honey(color_near(tab, low, radius: 2))
 }
 
 test "the Energy lens shows rested bees as green, and spent ones as violet" {
@@ -301,7 +331,7 @@ test "a tired patch gleams as rested bees come out, and turns amber again" {
   expect has_gleamed and is_amber(color_near(tab, patch, radius: 3))
 }
 
-test "at night the sky is dark, the moon is up, and the nest can still be seen" {
+test "at night the sky is dark, the moon and fireflies are out, and the nest can still be seen" {
   set_time_limit(5m)
   tab = open_world()
   wait(124s)
@@ -310,4 +340,10 @@ test "at night the sky is dark, the moon is up, and the nest can still be seen" 
   expect sky.r < 50 and sky.b > sky.r + 25
   expect moon.r > 170 and moon.g > 170 and moon.b > 170
   expect shows_near(tab, vec2(0, 20), 15, is_amber)
+
+  night = scene.Scene.new(124.1, scene.whole_nest(1.6), 300, Blend {})
+  fireflies = mote.drifting(night)
+    .filter(fly => fly.at.x.abs() < 60 and fly.at.y < 64 and comb.inset(fly.at) < -3)
+  brightest = fireflies.max_by(fly => fly.color.g) else panic("some fireflies are in view")
+  expect shows_near(tab, brightest.at, 1, color => color.g > 130 and color.g > color.b + 30)
 }
