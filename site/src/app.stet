@@ -12,7 +12,8 @@ import ./report { Report }
 import ./scene
 import ./world { World, step_seconds }
 
-const first_seed = 1
+// The seed is fixed, so that a test can run a twin of the page's world.
+const world_seed = 1
 const report_every_ms = 500.0
 const step_ms = 1000.0 / world.steps_per_second
 
@@ -38,7 +39,7 @@ task find_gpu {
 task play {
   run while @screen is some(canvas)
 
-  var world = World.new(first_seed), blend = Blend {}
+  var world = World.new(world_seed), blend = Blend {}
   var last_frame = await Window.next_frame(), unspent_ms = step_ms / 4.0, next_report = 0.0
   loop {
     now = await Window.next_frame()

@@ -111,7 +111,7 @@ fn is_nectar(color: Rgb) -> Bool { color.r > 235 and color.b > 190 and color.b >
 // A world of the test's own, which has had as long as the page's and so has its foragers in the
 // same places.
 fn twin_after(seconds: Int, steering: Steering) -> World {
-  var twin = World.new(first_seed)
+  var twin = World.new(world_seed)
   for _ in 0..seconds * world.steps_per_second { twin.step(steering) }
   twin
 }
@@ -146,7 +146,7 @@ test "the panel's figures and caption follow the hornet's first raid" {
   wait(52s)
 
   // The panel is up to half a second behind, so it has to match the twin at one of these steps.
-  var twin = World.new(first_seed), recent = List<List<Text>>()
+  var twin = World.new(world_seed), recent = List<List<Text>>()
   for step in 0..53 * world.steps_per_second {
     twin.step(none)
     if step > 51 * world.steps_per_second { recent.push(lines_of(Report.of(twin))) }

@@ -43,28 +43,29 @@ pub fn Figure.color_at(self, place: Vec2, scene: Scene) -> Rgba {
   at = (place - @at).rotate(direction(-@angle)) / @size
   blur = scene.blur / @size
   light = Light { ..scene.hour.light.turned(@angle), direct: scene.hour.light.direct * @exposure }
+  body = @body(at, blur, light, scene.time)
+  natural = @dulled(body) + @halo(at).with_alpha(0)
+  natural.mix(@charted(body), scene.blend.energy) * @opacity
+}
 
-  // A resting bee's wings lie over her abdomen, and a flipping bee's abdomen rises between them.
-  abdomen = @abdomen(at, blur, light)
+fn Figure.body(self, at: Vec2, blur: F32, light: Light, time: F32) -> Rgba {
   wings = if @flight > 0.5 {
-    paint.beating_wings(at, 1.4, scene.time + @seed, light)
+    paint.beating_wings(at, 1.4, time + @seed, light)
   } else {
     @wings(at, blur, light)
   }
 
-  front = @head_and_thorax(at, blur, light)
-  resting = over(over(front, wings), abdomen)
-  raised = over(abdomen, over(front, wings))
-  body = over(
-    resting.mix(raised, smoothstep(0.2, 0.5, @flip)),
-    over(legs(at, blur), shadow(at) * (1 - @flight)),
-  )
-  halo = flash * (@flip * @flip * smoothstep(1.35, 0, at.length()) * 0.19)
+  // A resting bee's wings lie over her abdomen, and a flipping bee's abdomen rises between them.
+  front = over(@head_and_thorax(at, blur, light), wings)
+  abdomen = @abdomen(at, blur, light)
+  above = over(front, abdomen).mix(over(abdomen, front), smoothstep(0.2, 0.5, @flip))
+  over(above, over(legs(at, blur), shadow(at) * (1 - @flight)))
+}
+
+// A flip lights the gaps round her, so that a wave looks like one band and not like many dots.
+fn Figure.halo(self, at: Vec2) -> Rgb {
+  flash * (@flip * @flip * smoothstep(1.35, 0, at.length()) * 0.19)
     + @gleam * smoothstep(0.9, 0, (at - vec2(0, 0.4)).length())
-  (
-    @dulled(body).mix(@charted(body), scene.blend.energy)
-      + halo.with_alpha(0) * (1 - scene.blend.energy)
-  ) * @opacity
 }
 
 // Tiredness drains a bee of her color.
@@ -73,10 +74,10 @@ fn Figure.dulled(self, color: Rgba) -> Rgba {
   ashen.mix(color.rgb(), smoothstep(0.1, 0.68, @vigor)).with_alpha(color.a)
 }
 
+// The Energy lens keeps her shading, and replaces her hue.
 fn Figure.charted(self, color: Rgba) -> Rgba {
-  (lens.energy_color(@vigor) * (color.a * 0.22 + paint.brightness(color.rgb()) * 1.6)).with_alpha(
-    color.a
-  )
+  lightness = color.a * 0.22 + paint.brightness(color.rgb()) * 1.6
+  (lens.energy_color(@vigor) * lightness).with_alpha(color.a)
 }
 
 // The abdomen swings up toward the viewer and over, so it's shortened on the way.
@@ -90,10 +91,8 @@ fn Figure.abdomen(self, at: Vec2, blur: F32, light: Light) -> Rgba {
   along = vec2(shape.normal.y, shape.normal.z).dot(outline / outline.length())
   band = cos((along + shape.normal.x.powi(2) * 0.12) * 15.5)
   plates = amber.mix(umber, smoothstep(-0.2, 0.45, along - @seed * 0.4 + 0.1))
-  color = (plates * (0.7 + 0.3 * smoothstep(-0.9, -0.2, band))).mix(
-    cream,
-    smoothstep(0.45, 0.95, band) * 0.6,
-  )
+  creased = plates * (0.7 + 0.3 * smoothstep(-0.9, -0.2, band))
+  color = creased.mix(cream, smoothstep(0.45, 0.95, band) * 0.6)
   glow = flash * (0.25 + color.r) * (@flip * @flip * (0.3 + shape.normal.z * 0.7))
   shape.painted(color, 0.16, light) + (glow * shape.cover).with_alpha(0)
 }
@@ -133,8 +132,6 @@ fn legs(at: Vec2, blur: F32) -> Rgba {
 }
 
 fn shadow(at: Vec2) -> Rgba {
-  layer(
-    umber * 0.3,
-    smoothstep(1, 0.3, ((at - vec2(-0.08, 0.55)) / vec2(0.7, 1.15)).length()) * 0.6,
-  )
+  from_middle = ((at - vec2(-0.08, 0.55)) / vec2(0.7, 1.15)).length()
+  layer(umber * 0.3, smoothstep(1, 0.3, from_middle) * 0.6)
 }

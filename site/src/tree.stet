@@ -1,22 +1,24 @@
 // The honey tree: its trunk, the branch that carries the nest, and sprays of leaves.
 import shading {
-  Quad, Rgb, Rgba, Vec2, Vec3, abs, direction, exp, noise, random, rgb, saturate, sin, smoothstep,
-  sqrt, vec2,
+  Quad, Rgb, Rgba, Vec2, Vec3, abs, cos, direction, mix, noise, random, rgb, saturate, sin,
+  smoothstep, sqrt, vec2,
 }
 import ./comb
-import ./paint { layer, over }
+import ./paint { layer }
 import ./scene { Scene }
 
 const bark = rgb(0.11, 0.085, 0.062)
 const lichen = rgb(0.17, 0.21, 0.16)
 const moss = rgb(0.06, 0.12, 0.015)
 
+// The branch follows the top of the comb, and curves upward beyond it.
+fn underside(x: F32) -> F32 { comb.top(x) - max(x - 44, 0).powi(2) * 0.008 }
+
 // The distance to the wood's outline, which is negative inside it. The branch flares into the
 // trunk.
 fn distance_to_wood(at: Vec2) -> F32 {
   radius = 2.4 + 2.2 * smoothstep(90, -60, at.x) + noise(vec2(at.x * 0.15, 0)) * 0.5
-  rise = max(at.x - 44, 0).powi(2) * 0.008
-  branch = abs(at.y - (comb.top(at.x) + 0.5 - radius - rise)) - radius
+  branch = abs(at.y - (underside(at.x) + 0.5 - radius)) - radius
   trunk = abs(at.x + 70 + at.y * 0.04 + sin(at.y * 0.07) * 0.9) - 11.5
   min(branch, trunk) - max(7 - abs(branch - trunk), 0).powi(2) / 28
 }
@@ -32,7 +34,7 @@ pub fn wood_at(at: Vec2, scene: Scene) -> Rgba {
     distance_to_wood(at + vec2(0, 0.4)) - outside,
   ) / 0.4
   tilt = outward * saturate(1 + outside / (4.5 + on_trunk * 7))
-  grain = shading.mix(fissures(at), fissures(vec2(at.y, at.x)), on_trunk)
+  grain = mix(fissures(at), fissures(vec2(at.y, at.x)), on_trunk)
   normal =
     Vec3.of(tilt + vec2(0.5, -0.5) * (grain - 0.5), sqrt(saturate(1 - tilt.length_squared())))
 
@@ -40,9 +42,8 @@ pub fn wood_at(at: Vec2, scene: Scene) -> Rgba {
   color = (bark * (0.35 + grain * 1.1))
     .mix(lichen, smoothstep(0.55, 0.7, patches) * 0.5)
     .mix(moss * (0.5 + noise(at * 4)), smoothstep(0.75, 1.05, 1 - patches - tilt.y * 0.6))
-  shade = 0.4
-    - scene.hour.night * 0.2
-    + smoothstep(0.3, 0.75, noise(at * 0.09 + vec2(sin(scene.time * 0.31) * 0.25, 0))) * 0.45
+  dapple = smoothstep(0.3, 0.75, noise(at * 0.09 + vec2(sin(scene.time * 0.31) * 0.25, 0)))
+  shade = 0.4 + dapple * 0.45 - scene.hour.night * 0.2
   layer(color * scene.hour.light.on(normal) * shade, smoothstep(scene.blur, -scene.blur, outside))
 }
 
@@ -60,10 +61,10 @@ pub fn leaves(time: F32) -> List<Leaf> {
   var leaves = List<Leaf>()
   for k in 0..44 {
     x = random(k + 700) * 170 - 70
-    root = vec2(x, comb.top(x) - 3 - max(x - 44, 0).powi(2) * 0.008)
+    root = vec2(x, underside(x) - 3)
     hangs = abs(x) > 49 and k % 2 == 0
-    heading = (if hangs { 1.2 + saturate(-x) * 0.3 } else { -1.5 })
-      + (random(k + 800) - 0.5) * (if hangs { 0.7 } else { 2.2 })
+    lean = random(k + 800) - 0.5
+    heading = if hangs { 1.2 + saturate(-x) * 0.3 + lean * 0.7 } else { -1.5 + lean * 2.2 }
     add_spray(edit leaves, root, heading, F32(k) / 44, time)
   }
 
@@ -74,7 +75,7 @@ pub fn leaves(time: F32) -> List<Leaf> {
 fn add_spray(edit leaves: List<Leaf>, root: Vec2, heading: F32, nearness: F32, time: F32) {
   var joint = root, angle = heading
   for k in 0..7 {
-    angle += sin(time * 0.9 + root.x * 0.07 + F32(k) * 0.4) * 0.018 + shading.cos(angle) * 0.11
+    angle += sin(time * 0.9 + root.x * 0.07 + F32(k) * 0.4) * 0.018 + cos(angle) * 0.11
     twig = direction(angle) * (1.9 + nearness * 0.7)
     leaves.push(Leaf { base: joint, span: twig, nearness, is_twig: true })
     joint += twig
