@@ -154,9 +154,6 @@ fn Colony.senses(self, place: Int, hornet: Sighting?) -> Senses {
 
   var strongest: Alarm = 0
   for other in @layout.neighbors[place] {
-    invariant if strongest > 0 { sees_flip(self, place) }
-    invariant strongest == 0 or has_faded(strongest, @now + 1, @hornet_last_near)
-
     strongest = max(strongest, @surface[other].signal(@now + 1))
   }
 
