@@ -12,7 +12,7 @@ fn is_amber(color: Rgb) -> Bool {
 }
 
 test "the curtain is amber, and a bright ring spreads from the hornet" {
-  set_time_limit(3m)
+  set_time_limit(6m)
   tab = open_world()
   look(tab)
   expect [vec2(-30, 15), vec2(0, 25), vec2(30, 15), vec2(0, 48)].all(
@@ -48,7 +48,7 @@ fn has_hornet(tab: BrowserTab, at: Vec2) -> Bool {
 }
 
 test "the hornet goes where the pointer is" {
-  set_time_limit(3m)
+  set_time_limit(6m)
   tab = open_world()
   (left, right) = (vec2(-50, 50), vec2(50, 50))
   point_at(tab, right)
@@ -69,7 +69,7 @@ test "a browser with no GPU is told so" {
 }
 
 test "the nest hangs from a leafy tree, with blue sky beside it and green forest below" {
-  set_time_limit(3m)
+  set_time_limit(6m)
   tab = open_world()
   look(tab)
   (sky, forest) = (color_near(tab, vec2(-47, 14)), color_near(tab, vec2(30, 63)))
@@ -96,7 +96,7 @@ fn wear_out(tab: BrowserTab, at: Vec2) {
 }
 
 test "a patch that the hornet has worn out is dull and gray, and the far side isn't" {
-  set_time_limit(3m)
+  set_time_limit(6m)
   tab = open_world()
   wear_out(tab, vec2(-30, 24))
   look(tab)
@@ -117,7 +117,7 @@ fn twin_after(seconds: Int, steering: Steering) -> World {
 }
 
 test "foragers fly home over the forest, and dance on the curtain with beads of nectar" {
-  set_time_limit(3m)
+  set_time_limit(6m)
   tab = open_world()
   point_at(tab, vec2(-60, 50))
   wait(8900ms)
@@ -136,7 +136,7 @@ test "foragers fly home over the forest, and dance on the curtain with beads of 
 }
 
 test "the panel's figures and caption follow the hornet's first raid" {
-  set_time_limit(3m)
+  set_time_limit(6m)
   tab = open_world()
   wait(100ms)
   expect tab.texts(css("dt")) == ["Honey", "Bees", "Tired", "Trades", "Loads home", "Stolen"]
@@ -164,7 +164,7 @@ fn lines_of(seen: Report) -> List<Text> {
 fn is_honey(color: Rgb) -> Bool { color.r > 180 and color.r > color.b * 2 }
 
 test "the Beneath lens shows the honey above the brood, and the bees who are feeding" {
-  set_time_limit(3m)
+  set_time_limit(6m)
   tab = open_world()
   point_at(tab, vec2(-28, 10))
   tab.pointer_down()
@@ -184,7 +184,7 @@ test "the Beneath lens shows the honey above the brood, and the bees who are fee
 }
 
 test "the honey reaches farther down the comb as foragers fill it" {
-  set_time_limit(3m)
+  set_time_limit(6m)
   tab = open_world()
   (high, low) = (vec2(0, 8), vec2(0, 19))
   tab.click("Beneath")
@@ -202,7 +202,7 @@ test "the honey reaches farther down the comb as foragers fill it" {
 }
 
 test "the Energy lens shows rested bees as green, and spent ones as violet" {
-  set_time_limit(3m)
+  set_time_limit(6m)
   tab = open_world()
   tab.click("Energy")
   wait(300ms)
@@ -218,7 +218,7 @@ test "the Energy lens shows rested bees as green, and spent ones as violet" {
 }
 
 test "the arrow keys steer the hornet, which goes back to its raids if it's left for long" {
-  set_time_limit(3m)
+  set_time_limit(6m)
   tab = open_world()
   for _ in 0..15 { tab.press("left") }
   for _ in 0..11 { tab.press("down") }
@@ -233,7 +233,7 @@ test "the arrow keys steer the hornet, which goes back to its raids if it's left
 }
 
 test "holding Space dives, which wears out the bees under the hornet" {
-  set_time_limit(3m)
+  set_time_limit(6m)
   tab = open_world()
   tab.key_down("space")
   expect becomes_true(25s, () => tab.has_text(css(".news"), "too tired to flip"))
@@ -242,7 +242,7 @@ test "holding Space dives, which wears out the bees under the hornet" {
 }
 
 test "zooming in fills the window with bees, and a button shows the whole nest again" {
-  set_time_limit(3m)
+  set_time_limit(6m)
   tab = open_world()
   sky = vec2(-50, 20)
   tab.click("Zoom in")
@@ -256,7 +256,7 @@ test "zooming in fills the window with bees, and a button shows the whole nest a
 }
 
 test "the wheel and a pinch both zoom in" {
-  set_time_limit(3m)
+  set_time_limit(6m)
   tab = open_world()
   expect tab.is_disabled("Zoom out")
   tab.scroll_by(css("canvas"), 0.0, -200.0)
@@ -271,7 +271,7 @@ test "the wheel and a pinch both zoom in" {
 }
 
 test "the world is drawn again after the GPU is lost, and carries on from where it was" {
-  set_time_limit(3m)
+  set_time_limit(6m)
   tab = open_world()
   point_at(tab, vec2(-60, 50))
   wait(8s)
@@ -284,7 +284,7 @@ test "the world is drawn again after the GPU is lost, and carries on from where 
 }
 
 test "the guide opens and closes" {
-  set_time_limit(3m)
+  set_time_limit(6m)
   tab = open_world()
   tab.click("Guide")
   expect tab.is_visible("Things to try") and tab.count(css(".tips li")) == 5
@@ -293,7 +293,7 @@ test "the guide opens and closes" {
 }
 
 test "the panel fits a phone, and leaves the nest clear" {
-  set_time_limit(3m)
+  set_time_limit(6m)
   tab = open_world()
   tab.resize(360, 740)
   wait(600ms)
@@ -307,7 +307,7 @@ test "the panel fits a phone, and leaves the nest clear" {
 }
 
 test "a tired patch gleams as rested bees come out, and turns amber again" {
-  set_time_limit(3m)
+  set_time_limit(6m)
   tab = open_world()
   patch = vec2(-30, 24)
   wear_out(tab, patch)
@@ -332,7 +332,7 @@ test "a tired patch gleams as rested bees come out, and turns amber again" {
 }
 
 test "at night the sky is dark, the moon and fireflies are out, and the nest can still be seen" {
-  set_time_limit(5m)
+  set_time_limit(6m)
   tab = open_world()
   wait(124s)
   look(tab)

@@ -1,4 +1,4 @@
-import shading { vec2 }
+import shading { sin, vec2 }
 import ./hornet { Steering }
 import ./instinct { offstage }
 
@@ -44,4 +44,18 @@ test "a robbery is in the news for three seconds" {
   expect Report.of(world).stolen == 1
   _ = news_during(edit world, 2, Steering { target: offstage })
   expect Report.of(world).news != :robbery
+}
+
+test "a viewer who never lets up empties the comb, and peace fills it again" {
+  set_time_limit(3m)
+  var world = World.new(1)
+  while world.colony.honey > 0 and world.time() < 600 {
+    sweep = vec2(sin(world.time() * 0.3) * 30, 25 + sin(world.time() * 0.17) * 17)
+    world.step(Steering { target: sweep, is_diving: true })
+  }
+
+  expect world.colony.honey == 0
+  news = news_during(edit world, 480, Steering { target: offstage })
+  expect news.has(:famine) and Report.of(world).news == :peace
+  expect Report.of(world).honey_percent > 50 and Report.of(world).tired == 0
 }
