@@ -76,6 +76,12 @@ pub fn Forager.step(edit self, edit rng: Rng, night: F32, time: F32, seconds: F3
 // Returns whether the hornet has just taken her load. She's too quick for it in the air, and on the
 // curtain it has to keep hold of her for a moment.
 pub fn Forager.struggle(edit self, edit rng: Rng, is_seized: Bool, seconds: F32) -> Bool {
+  claim if result {
+    is_seized and old @errand is :dancing(_) and @errand is :leaving
+  }
+
+  claim if not result { identical(@errand, old @errand) }
+
   @drained = if is_seized and @errand is :dancing(_) {
     @drained + seconds / robbery_seconds
   } else {

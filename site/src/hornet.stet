@@ -26,10 +26,23 @@ pub type Hornet {
   pub readonly dive: F32 = 0,
   pub readonly fright: F32 = 0,
 }
+  claim 0 <= @dive <= 1
 
-pub fn Hornet.new(at: Vec2) -> Hornet { Hornet { at } }
+pub fn Hornet.new(at: Vec2) -> Hornet {
+  claim not is_in_dive(result)
+
+  Hornet { at }
+}
+
+// It has dropped most of the way to the curtain.
+pub spec fn is_in_dive(hornet: Hornet) -> Bool { hornet.dive > 0.7 }
 
 pub fn Hornet.fly(edit self, steering: Steering, time: F32, seconds: F32) {
+  proved require 0.001 <= seconds <= 0.1
+
+  // It never begins a dive unless it's asked to.
+  claim if is_in_dive(self) { steering.is_diving or is_in_dive(old self) }
+
   hover = vec2(sin(time * 2.3), sin(time * 3.1)) * (0.7 - @dive * 0.4)
   to_target = steering.target + hover - @at
   wanted = to_target.normalize_or_zero() * min(to_target.length() * 6, top_speed)
@@ -53,6 +66,8 @@ pub fn Hornet.sighting(self) -> Sighting? {
 
 // It can only get at something on the curtain while it's diving, and has got over the last wave.
 pub fn Hornet.can_seize(self, prey: Vec2) -> Bool {
+  claim if result { is_in_dive(self) and @fright < 0.2 }
+
   @dive > 0.7 and @fright < 0.2 and (prey - @at).length() < seizing_range
 }
 
@@ -60,6 +75,8 @@ pub fn Hornet.jaws(self) -> Vec2 { @at + @facing * (3.6 - @dive * 0.8) }
 
 // Recoils if a wave is passing under it.
 pub fn Hornet.watch(edit self, colony: Colony) {
+  claim identical(self, Hornet { ..old self, velocity: @velocity, fright: @fright })
+
   here = comb.to_point(@at)
   var flips = 0, away = Vec2.zero()
   for place, point in colony.layout.points {

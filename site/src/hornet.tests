@@ -14,6 +14,29 @@ test "the hornet flies to its target, and looks worse when it dives" {
   expect hornet.sighting() is some(seen) and seen.menace > 990
 }
 
+test "it can seize what's close by, from soon after a dive begins until soon after it ends" {
+  var hornet = Hornet.new(vec2(20, 30))
+  fly_for(edit hornet, Steering { target: vec2(20, 30) }, 60)
+  expect not hornet.can_seize(hornet.at)
+
+  fly_for(edit hornet, Steering { target: vec2(20, 30), is_diving: true }, 12)
+  expect hornet.can_seize(hornet.at + vec2(4.9, 0))
+  expect not hornet.can_seize(hornet.at + vec2(0, 5.1))
+
+  fly_for(edit hornet, Steering { target: vec2(20, 30), is_diving: true }, 60)
+  fly_for(edit hornet, Steering { target: vec2(20, 30) }, 3)
+  expect not hornet.can_seize(hornet.at)
+}
+
+test "after a fright it can't seize anything for about a second" {
+  var hornet = Hornet { at: vec2(20, 30), dive: 1, fright: 1 }
+  dive = Steering { target: hornet.at, is_diving: true }
+  fly_for(edit hornet, dive, 57)
+  expect not hornet.can_seize(hornet.at)
+  fly_for(edit hornet, dive, 9)
+  expect hornet.can_seize(hornet.at)
+}
+
 test "a wave startles the hornet as it passes under it, and not before" {
   var colony = nest.found_colony(), hornet = Hornet.new(vec2(30, 20))
   colony.tick(Hornet.new(vec2(-30, 20)).sighting())

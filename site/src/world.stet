@@ -6,7 +6,7 @@ import ./colony { Colony }
 import ./comb
 import ./daylight { Daylight }
 import ./forager { Forager }
-import ./hornet { Hornet, Steering }
+import ./hornet { Hornet, Steering, is_in_dive }
 import ./instinct { Instinct, offstage }
 import ./layout
 import ./nest
@@ -68,6 +68,12 @@ pub fn World.energy_near(self, at: Vec2) -> Int {
 
 // `steering` is none while the viewer leaves the hornet to itself.
 pub fn World.step(edit self, steering: Steering?) {
+  // Only a diving hornet robs, and one that the viewer steers doesn't dive until they say so.
+  claim @loads_stolen == old @loads_stolen or is_in_dive(@hornet)
+  claim if steering is some(asked) and not asked.is_diving and not is_in_dive(old @hornet) {
+    not is_in_dive(@hornet) and @loads_stolen == old @loads_stolen
+  }
+
   @steps += 1
   if steering is not none { @instinct.interrupt() }
   @hornet.fly(steering else @instinct.steer(@foragers, step_seconds), @time(), step_seconds)
@@ -89,6 +95,10 @@ fn World.move_foragers(edit self) {
 
 // The hornet holds one forager at a time, and has to drink her load before it takes another.
 fn World.let_hornet_rob(edit self) {
+  claim @loads_stolen == old @loads_stolen
+    or (@loads_stolen == old @loads_stolen + 1
+      and any prey in old @foragers { prey.errand is :dancing(_) and @hornet.can_seize(prey.at) })
+
   time = @time()
   is_drinking = @last_robbery is some(robbery) and time - robbery.time < drinking_seconds
   seized = @foragers.find_where(bee => bee.errand is :dancing(_) and @hornet.can_seize(bee.at))

@@ -27,14 +27,14 @@ test "foragers fill the comb when the colony is left in peace" {
   expect gained == world.loads_delivered * forager.load and 60 < world.loads_delivered < 110
 }
 
-// Dives at whichever forager is dancing nearest to the edge, and returns how many were robbed.
-fn hunt(edit world: World, seconds: Int) -> Int {
+// Goes for whichever forager is dancing nearest to the edge, and returns how many were robbed.
+fn hunt(edit world: World, seconds: Int, is_diving: Bool = true) -> Int {
   before = world.loads_stolen
   for _ in 0..seconds * steps_per_second {
     dancers =
       world.foragers.filter(bee => bee.errand is :dancing(_) and (bee.at - edge).length() < 9)
     prey = dancers.min_by(bee => (bee.at - edge).length())
-    world.step(Steering { target: prey?.at else edge, is_diving: true })
+    world.step(Steering { target: prey?.at else edge, is_diving })
   }
 
   world.loads_stolen - before
@@ -51,6 +51,15 @@ test "foragers are safe on a fresh curtain, and are robbed on a tired patch" {
   }
 
   expect on_fresh == 0 and on_tired >= 6
+}
+
+test "on the same tired patch, a hornet that dives robs and one that hovers doesn't" {
+  var diver = World.new(1)
+  _ = hunt(edit diver, 20)
+  _ = hunt(edit diver, 1, is_diving: false)
+  var hoverer = copy diver
+  expect hunt(edit diver, 12) > 0
+  expect hunt(edit hoverer, 12, is_diving: false) == 0
 }
 
 test "a stolen load never reaches the comb" {
@@ -81,4 +90,34 @@ test "a hornet that the viewer lets go of backs out of the bees' sight" {
   run(edit world, 2, Steering { target: comb.center })
   for _ in 0..3 * steps_per_second { world.step(none) }
   expect world.hornet.sighting() is none
+}
+
+// Three foragers dance within reach of a hornet that's diving and unafraid.
+fn feast() -> World {
+  var world = World.new(1)
+  while not world.foragers.any(bee => bee.errand is :dancing(_)) {
+    world.step(Steering { target: offstage })
+  }
+
+  dancer = world.foragers.first_where(bee => bee.errand is :dancing(_)) else panic("one has landed")
+  world.foragers = List.filled(3, dancer)
+  world.hornet = Hornet.new(dancer.at)
+  for _ in 0..30 {
+    world.hornet.fly(Steering { target: dancer.at, is_diving: true }, 0, step_seconds)
+  }
+
+  world
+}
+
+test "the hornet robs one forager at a time, and drinks her load before it holds another" {
+  var world = feast(), robbed_at = List<Int>()
+  for step in 1..=300 {
+    world.steps += 1
+    world.let_hornet_rob()
+    while robbed_at.size < world.loads_stolen { robbed_at.push(step) }
+  }
+
+  // A hold takes 36 steps and a drink takes 150, give or take one for rounding.
+  expect robbed_at is [first, second] and 36 <= first <= 37 and 185 <= second - first <= 187
+  expect world.foragers.map(bee => bee.is_laden()) == [false, false, true]
 }
