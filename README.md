@@ -21,7 +21,7 @@ These are **proved** of the colony, wherever the hornet goes and whichever trade
 - **A flip has a cause.** A bee flips only if a neighbor flipped in the last tenth of a second, or if she's a watchful bee and the hornet is within her sight.
 - **No bee flips during her recovery pause,** which is at least half a second. A bee beneath the surface never flips.
 - **The curtain does answer.** A bee on the surface who has all her energy, and has been still for three seconds, always copies a neighbor's flip unless its alarm has all but faded. If she's watchful, she always flips at a hornet that's right over her.
-- **It also calms down.** No bee flips more than 17 seconds after the hornet was last near.
+- **It also calms down.** No bee flips more than 17 seconds after the hornet was last within sight of any bee. A bee sees it from under 17 gaps away, where a gap is the space from one bee to the next, and the nest is about 86 wide.
 - **Trading keeps every bee.** Each is always in exactly one place. A trade swaps the two bees at one place, moves no other, and leaves the stronger on the surface.
 - **Every flip spends energy that came from the honey.** All the honey that the comb has ever been given is still there, is in a bee, or was spent on flips. Neither the honey nor a bee's energy goes below zero.
 

@@ -15,6 +15,7 @@ const mouthful = 1
 
 // Each place has a bee on the surface and another beneath her. `gathered` is all the honey that the
 // comb has ever been given, and `spent` is all the energy that has gone into flips.
+// `hornet_last_seen` is the last tick in which any bee could make out the hornet.
 pub type Colony {
   pub readonly layout: Layout,
   pub readonly surface: List<Bee>,
@@ -23,7 +24,7 @@ pub type Colony {
   pub readonly gathered: Int,
   pub readonly spent: Int = 0,
   pub readonly now: Int = 0,
-  pub readonly hornet_last_near: Int = 0,
+  pub readonly hornet_last_seen: Int = 0,
 } where surface.size == layout.points.size and beneath.size == layout.points.size
   // All the honey ever gathered is still in the comb, is in a bee, or was spent on flips.
   claim @honey + energy_of(@surface) + energy_of(@beneath) + @spent == @gathered
@@ -31,17 +32,17 @@ pub type Colony {
   // Every bee is in exactly one place. None is ever lost, and none is ever copied.
   claim every id in 0..2 * @surface.size { count_of(@surface, id) + count_of(@beneath, id) == 1 }
   // The bees can't keep each other alarmed for ever. None flips over 17 seconds after the hornet
-  // left.
+  // was last seen.
   claim every outer in @surface {
-    outer.flipped_at <= @hornet_last_near + 17 * bee.ticks_per_second
+    outer.flipped_at <= @hornet_last_seen + 17 * bee.ticks_per_second
   }
-  claim every outer in @surface { has_faded(outer.alarm, outer.flipped_at, @hornet_last_near) }
-  claim every inner in @beneath { has_faded(inner.alarm, inner.flipped_at, @hornet_last_near) }
-  claim 0 <= @hornet_last_near <= @now
+  claim every outer in @surface { has_faded(outer.alarm, outer.flipped_at, @hornet_last_seen) }
+  claim every inner in @beneath { has_faded(inner.alarm, inner.flipped_at, @hornet_last_seen) }
+  claim 0 <= @hornet_last_seen <= @now
 
 // An alarm has lost at least its fade for each tick since the hornet was there to raise it.
-spec fn has_faded(alarm: Int, at: Int, hornet_last_near: Int) -> Bool {
-  alarm <= bee.full_alarm - bee.alarm_fade * (at - hornet_last_near)
+spec fn has_faded(alarm: Int, at: Int, hornet_last_seen: Int) -> Bool {
+  alarm <= bee.full_alarm - bee.alarm_fade * (at - hornet_last_seen)
 }
 
 // `temper_at` gives the temper of the two bees at each place. The bees begin by eating their fill.
@@ -93,7 +94,7 @@ pub fn Colony.trade(edit self, place: Int) -> Bool {
         and identical(@beneath[other], (old @beneath)[other]))
   }
 
-  claim @honey == old @honey and @spent == old @spent and @now == old @now
+  claim identical(self, Colony { ..old self, surface: @surface, beneath: @beneath })
 
   // A trade never leaves the surface weaker.
   claim if result { @surface[place].energy > outer.energy }
@@ -106,7 +107,13 @@ pub fn Colony.trade(edit self, place: Int) -> Bool {
 // Moves on by one tick, in which the bees on the surface may flip and those beneath them eat.
 pub fn Colony.tick(edit self, hornet: Sighting?) {
   claim @now == old @now + 1 and @gathered == old @gathered
-  claim @hornet_last_near == (if hornet is none { old @hornet_last_near } else { @now })
+  claim identical(@layout, old @layout)
+
+  // A hornet that's out of every bee's sight doesn't put off the calm.
+  claim @hornet_last_seen == old @hornet_last_seen
+    or (@hornet_last_seen == @now
+      and any point in @layout.points { sighting.is_seen(hornet, point) })
+  claim if @now > @hornet_last_seen + 17 * bee.ticks_per_second { @surface == old @surface }
 
   // A bee on the surface either stays just as she was, or flips as the rules allow.
   claim every place, after in @surface {
@@ -136,7 +143,7 @@ pub fn Colony.tick(edit self, hornet: Sighting?) {
   // Every bee looks before any moves, so the order of the places doesn't matter.
   senses = List.filled_by(@size(), place => @senses(place, hornet))
   @now += 1
-  if hornet is not none { @hornet_last_near = @now }
+  if senses.any(noticed => noticed.hornet > 0) { @hornet_last_seen = @now }
   @spent += react(edit @surface, senses, @now)
   feed(edit @beneath, edit @honey, mouthful)
 }
@@ -149,7 +156,7 @@ fn Colony.senses(self, place: Int, hornet: Sighting?) -> Senses {
     result.neighbors >= @surface[other].signal(@now + 1)
   }
 
-  claim result.neighbors == 0 or has_faded(result.neighbors, @now + 1, @hornet_last_near)
+  claim result.neighbors == 0 or has_faded(result.neighbors, @now + 1, @hornet_last_seen)
   claim result.hornet == sighting.threat(hornet, @layout.points[place])
 
   var strongest: Alarm = 0

@@ -34,6 +34,18 @@ test "a hornet that no watchful bee can see starts nothing" {
   expect colony.spent == 0
 }
 
+test "the wait for calm begins again only when some bee can see the hornet" {
+  var colony = row_of(30)
+  colony.tick(hornet_over(20, 1000))
+  expect colony.hornet_last_seen == 1
+
+  run(edit colony, 10, Sighting { at: Point { x: -1700, y: 0 }, menace: 1000 })
+  expect colony.hornet_last_seen == 1
+
+  colony.tick(Sighting { at: Point { x: -1690, y: 0 }, menace: 1000 })
+  expect colony.hornet_last_seen == 12
+}
+
 test "a faint alarm dies out on its way" {
   var colony = row_of(30)
   colony.tick(hornet_over(0, 30))

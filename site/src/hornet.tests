@@ -60,3 +60,13 @@ test "a hornet that's left out of the colony's tick is one that no bee could hav
     expect points.all(point => sighting.threat(unseen, point) == 0)
   }
 }
+
+test "a hornet at the very edge of any bee's sight isn't left out" {
+  range = F32(sighting.sight_range) / layout.units_per_gap
+  for point in comb.hang_curtain().points {
+    for k in 0..63 {
+      at = comb.from_point(point) + shading.direction(F32(k) / 10) * range
+      expect Hornet.new(at).sighting()?.at == comb.to_point(at)
+    }
+  }
+}

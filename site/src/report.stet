@@ -50,7 +50,7 @@ fn news_of(world: World) -> News {
   }
 
   if colony.surface.any(bee => bee.flipped_at > a_second_ago) {
-    return if hornet.sighting() is none { :afterglow } else { :shimmer }
+    return if colony.hornet_last_seen < colony.now { :afterglow } else { :shimmer }
   }
 
   has_traded = world.traded_at.any(

@@ -59,3 +59,16 @@ test "a viewer who never lets up empties the comb, and peace fills it again" {
   expect news.has(:famine) and Report.of(world).news == :peace
   expect Report.of(world).honey_percent > 50 and Report.of(world).tired == 0
 }
+
+test "a hornet above the branch, where no bee can see it, has backed off and the nest falls still" {
+  var world = World.new(1)
+  _ = news_during(edit world, 4, Steering { target: vec2(0, 26), is_diving: true })
+  above = Steering { target: vec2(0, -24) }
+  _ = news_during(edit world, 1, above)
+  expect world.hornet.sighting() is not none and news_of(world) == :afterglow
+
+  _ = news_during(edit world, 17, above)
+  spent = world.colony.spent
+  _ = news_during(edit world, 5, above)
+  expect world.colony.spent == spent and world.colony.hornet_last_seen < 5 * bee.ticks_per_second
+}
