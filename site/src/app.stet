@@ -81,8 +81,8 @@ view Page() {
       on.pointerleave={controls.leave(event)}
       on.wheel={controls.turn_wheel(event)}
       on.keydown={controls.press_key(event)}
-      on.keyup={if event.key == " " { controls.stop_diving() }}
-      on.blur={controls.stop_diving()}
+      on.keyup={controls.lift_key(event)}
+      on.blur={controls.lose_focus()}
     ></canvas>
     if @has_gpu == false {
       <p class="no-gpu">"This page needs WebGPU."</p>

@@ -1,0 +1,122 @@
+// How the viewer's pointer and keys steer the hornet.
+import shading { Camera2d, Vec2, saturate, vec2 }
+import extra/gestures { Motion, Pointers }
+import ./hornet { Steering }
+
+// A hornet that's left hovering for this long goes back to its own raids.
+const idle_seconds: F32 = 15
+
+// An arrow key moves the aim across this much of the window.
+const nudge: F32 = 0.025
+
+// `aim` runs from (0, 0) to (1, 1) across the window, and is none while nobody is steering. The
+// pointer and Space are kept apart, so that neither can end a dive that the other is holding.
+pub type Helm {
+  aim: Vec2? = none,
+  pointers: Pointers = Pointers.new(),
+  is_pointer_held: Bool = false,
+  is_space_held: Bool = false,
+  idle_for: F32 = 0,
+}
+
+pub fn Helm.new() -> Helm {
+  claim result.aim is none and not result.is_pointer_held and not result.is_space_held
+
+  Helm {}
+}
+
+fn Helm.is_diving(self) -> Bool { @is_pointer_held or @is_space_held }
+
+pub fn Helm.steering(self, camera: Camera2d) -> Steering? {
+  claim (result is none) == (@aim is none)
+  claim if result is some(asked) { asked.is_diving == (@is_pointer_held or @is_space_held) }
+
+  Steering { target: camera.top_left + (try @aim) * camera.size, is_diving: @is_diving() }
+}
+
+pub fn Helm.pass_time(edit self, seconds: F32) {
+  claim @is_pointer_held == old @is_pointer_held and @is_space_held == old @is_space_held
+  claim if @is_pointer_held or @is_space_held { identical(self, old self) }
+
+  if @is_diving() { return }
+  @idle_for += seconds
+  if @idle_for > idle_seconds { @aim = none }
+}
+
+pub fn Helm.press(edit self, event: PointerEvent) {
+  claim if event.button != 0 { identical(self, old self) }
+  claim @is_space_held == old @is_space_held
+
+  if event.button != 0 { return }
+  @pointers.press(event)
+  @follow(event)
+}
+
+// Returns the motion of a pinch, if this move is part of one.
+pub fn Helm.move(edit self, event: PointerEvent) -> Motion? {
+  claim @is_space_held == old @is_space_held
+
+  moved = @pointers.move(event)
+  @follow(event)
+  if moved is some(motion) and motion.pointer_count > 1 { motion } else { none }
+}
+
+pub fn Helm.lift(edit self, event: PointerEvent) {
+  claim @is_space_held == old @is_space_held
+
+  @pointers.lift(event)
+  @follow(event)
+}
+
+pub fn Helm.leave(edit self, event: PointerEvent) {
+  claim not @is_pointer_held and @is_space_held == old @is_space_held
+
+  @pointers.cancel(event)
+  @is_pointer_held = false
+  if not @is_space_held { @aim = none }
+}
+
+// One pointer steers the hornet. Two are a pinch, which leaves it alone.
+fn Helm.follow(edit self, event: PointerEvent) {
+  at = vec2(F32(event.x / max(event.width, 1.0)), F32(event.y / max(event.height, 1.0)))
+  @aim = if @pointers.count() > 1 { none } else { at }
+  @is_pointer_held = @pointers.count() == 1
+  @idle_for = 0
+}
+
+// The arrow keys nudge the hornet, and it dives while Space is held. Returns whether the key was
+// one of those. With Ctrl, Alt or Meta, a key is the browser's.
+pub fn Helm.press_key(edit self, event: KeyEvent) -> Bool {
+  claim if event.ctrl or event.alt or event.meta { not result } else if event.key == " " { result }
+  claim if result { @aim is not none } else { identical(self, old self) }
+  claim @is_space_held == (old @is_space_held or (result and event.key == " "))
+  claim @is_pointer_held == old @is_pointer_held
+
+  if event.ctrl or event.alt or event.meta { return false }
+  heading = match event.key {
+    "ArrowLeft" => vec2(-1, 0)
+    "ArrowRight" => vec2(1, 0)
+    "ArrowUp" => vec2(0, -1)
+    "ArrowDown" => vec2(0, 1)
+    " " => Vec2.zero()
+    else => return false
+  }
+
+  @aim = ((@aim else vec2(0.5, 0.5)) + heading * nudge).map(saturate)
+  @is_space_held = @is_space_held or event.key == " "
+  @idle_for = 0
+  true
+}
+
+pub fn Helm.lift_key(edit self, event: KeyEvent) {
+  claim identical(self, Helm { ..old self, is_space_held: old @is_space_held and event.key != " " })
+
+  if event.key == " " { @is_space_held = false }
+}
+
+// The page may never hear the release of what was held when it lost the focus.
+pub fn Helm.lose_focus(edit self) {
+  claim not @is_pointer_held and not @is_space_held
+
+  (@pointers, @is_pointer_held, @is_space_held) = (Pointers.new(), false, false)
+}

@@ -1,0 +1,124 @@
+// In this window and this view, a pixel is one unit of the world.
+const whole = Camera2d { top_left: vec2(0, 0), size: vec2(400, 200) }
+
+fn pointer(x: F64, y: F64, button: Int = 0, id: Int = 1) -> PointerEvent {
+  PointerEvent { x, y, client_x: x, client_y: y, width: 400.0, height: 200.0, button, id }
+}
+
+const space = KeyEvent { key: " " }
+
+fn is_diving(helm: Helm) -> Bool { helm.steering(whole)?.is_diving else false }
+
+fn aims_at(helm: Helm, at: Vec2) -> Bool {
+  helm.steering(whole) is some(asked) and (asked.target - at).length() < 0.01
+}
+
+test "the hornet follows the pointer, dives while it's down, and is let go when it leaves" {
+  var helm = Helm.new()
+  expect helm.steering(whole) is none
+  _ = helm.move(pointer(100.0, 150.0))
+  expect aims_at(helm, vec2(100, 150)) and not is_diving(helm)
+  helm.press(pointer(100.0, 150.0))
+  expect helm.move(pointer(300.0, 50.0)) is none
+  expect aims_at(helm, vec2(300, 50)) and is_diving(helm)
+  helm.lift(pointer(300.0, 50.0))
+  expect aims_at(helm, vec2(300, 50)) and not is_diving(helm)
+  helm.leave(pointer(400.0, 50.0))
+  expect helm.steering(whole) is none
+}
+
+test "only the main button dives" {
+  button = each(0..5)
+  var helm = Helm.new()
+  helm.press(pointer(100.0, 150.0, button: button))
+  _ = helm.move(pointer(110.0, 150.0))
+  expect is_diving(helm) == (button == 0)
+}
+
+test "two fingers are a pinch, which lets the hornet go" {
+  var helm = Helm.new()
+  helm.press(pointer(100.0, 100.0, id: 1))
+  helm.press(pointer(200.0, 100.0, id: 2))
+  expect helm.move(pointer(300.0, 100.0, id: 2))?.scale == 2.0
+  expect helm.steering(whole) is none
+}
+
+test "each arrow key nudges the hornet its own way, as far as the window's edge" {
+  (key, first, last) = each(
+    ("ArrowLeft", vec2(190, 100), vec2(0, 100)),
+    ("ArrowRight", vec2(210, 100), vec2(400, 100)),
+    ("ArrowUp", vec2(200, 95), vec2(200, 0)),
+    ("ArrowDown", vec2(200, 105), vec2(200, 200)),
+  )
+  var helm = Helm.new()
+  expect helm.press_key(KeyEvent { key }) and aims_at(helm, first)
+  for _ in 0..30 { _ = helm.press_key(KeyEvent { key }) }
+  expect aims_at(helm, last) and not is_diving(helm)
+}
+
+test "other keys, and keys with Ctrl, Alt or Meta, are left to the browser" {
+  key = each(" ", "ArrowLeft")
+  event = each(
+    KeyEvent { key, ctrl: true },
+    KeyEvent { key, alt: true },
+    KeyEvent { key, meta: true },
+    KeyEvent { key: "Tab" },
+  )
+  var helm = Helm.new()
+  expect not helm.press_key(event) and helm.steering(whole) is none
+}
+
+test "a hornet that hovers for 15 seconds is let go, but one that's diving never is" {
+  var helm = Helm.new()
+  _ = helm.press_key(space)
+  helm.pass_time(100)
+  helm.lift_key(space)
+  helm.pass_time(14)
+  _ = helm.move(pointer(100.0, 150.0))
+  helm.pass_time(14)
+  _ = helm.press_key(KeyEvent { key: "ArrowUp" })
+  helm.pass_time(14)
+  expect aims_at(helm, vec2(100, 145))
+  helm.pass_time(2)
+  expect helm.steering(whole) is none
+}
+
+type Act =
+  | press
+  | press_other
+  | move
+  | lift
+  | leave
+  | press_space
+  | lift_space
+  | tap_arrow
+  | lose_focus
+  | wait
+
+test "it dives just while the main button or Space is held, however they're mixed" (
+  acts: List<Act>,
+) {
+  var helm = Helm.new(), has_button = false, has_space = false
+  (here, arrow) = (pointer(100.0, 150.0), KeyEvent { key: "ArrowLeft" })
+  for act in acts {
+    match act {
+      :press => helm.press(here)
+      :press_other => helm.press(PointerEvent { ..here, button: 2 })
+      :move => _ = helm.move(pointer(200.0, 50.0))
+      :lift => helm.lift(here)
+      :leave => helm.leave(here)
+      :press_space => _ = helm.press_key(space)
+      :lift_space => helm.lift_key(KeyEvent { ..space, ctrl: true })
+      :tap_arrow => {
+        _ = helm.press_key(arrow)
+        helm.lift_key(arrow)
+      }
+      :lose_focus => helm.lose_focus()
+      :wait => helm.pass_time(20)
+    }
+
+    has_button = act == :press or (has_button and act is not (:lift | :leave | :lose_focus))
+    has_space = act == :press_space or (has_space and act is not (:lift_space | :lose_focus))
+    expect is_diving(helm) == (has_button or has_space)
+  }
+}
