@@ -6,6 +6,7 @@ import ./helm { Helm }
 import ./hornet { Steering }
 
 pub const closest_zoom = 6.0
+pub const canvas_id = "nest"
 
 var helm = Helm.new()
 pub var magnified = Zoom.new()
@@ -32,8 +33,13 @@ pub fn lift(event: PointerEvent) { @helm.lift(event) }
 pub fn leave(event: PointerEvent) { @helm.leave(event) }
 
 pub fn press_key(event: KeyEvent) {
-  if @helm.press_key(event) { event.prevent_default() }
+  if not @helm.press_key(event) { return }
+  event.prevent_default()
+  focus_nest()
 }
+
+// A button that kept the focus would take Space for itself.
+pub fn focus_nest() { Window.focus(canvas_id) }
 
 pub fn lift_key(event: KeyEvent) { @helm.lift_key(event) }
 

@@ -61,3 +61,67 @@ test "Space with Ctrl, Alt or Meta doesn't dive" {
   tab.key_down("space")
   expect tired_soon(tab) == 0
 }
+
+test "Space dives after a button has been clicked" {
+  set_time_limit(6m)
+  tab = open_world()
+  tab.click(each("Energy", "Zoom in"))
+  tab.key_down("space")
+  expect tired_soon(tab) > 100
+}
+
+test "Space dives after a click on a button that's disabled" {
+  set_time_limit(6m)
+  tab = open_world()
+  expect tab.is_disabled("Zoom out")
+  tab.hover("Zoom out")
+  tab.pointer_down()
+  tab.pointer_up()
+  tab.key_down("space")
+  expect tired_soon(tab) > 100
+}
+
+type Closing = by_click | by_enter | by_escape
+
+test "Space dives once the guide has closed, and doesn't open it again" {
+  set_time_limit(6m)
+  tab = open_world()
+  tab.click("Guide")
+  expect tab.is_visible("Things to try")
+  match each(Closing.by_click, :by_enter, :by_escape) {
+    :by_click => tab.click("Back to the nest")
+    :by_enter => tab.press_in("Back to the nest", "enter")
+    :by_escape => tab.press("escape")
+  }
+
+  tab.key_down("space")
+  expect tired_soon(tab) > 100
+  tab.key_up("space")
+  expect not tab.is_visible("Things to try")
+}
+
+test "while the guide is open, the keys are its own" {
+  set_time_limit(6m)
+  tab = open_world()
+  tab.click("Guide")
+  tab.key_down("space")
+  expect tired_soon(tab) == 0
+  tab.key_up("space")
+  expect not tab.is_visible("Things to try")
+}
+
+test "Space presses a button that Tab has reached, until an arrow key goes back to the nest" {
+  set_time_limit(6m)
+  tab = open_world()
+  tab.press("tab")
+  tab.press("tab")
+  tab.press("space")
+  expect tab.texts(css("[aria-pressed=true]")) == ["Energy"] and tab.is_focused("Energy")
+  tab.press_in("Zoom in", "space")
+  expect not tab.is_disabled("Zoom out") and tab.is_focused("Zoom in")
+
+  tab.press("left")
+  expect tab.is_focused(css("canvas"))
+  tab.key_down("space")
+  expect tired_soon(tab) > 100
+}

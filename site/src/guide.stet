@@ -1,12 +1,17 @@
 // A short guide to what can be done, behind a button.
 import widgets/dialog
 
-pub view Guide() {
+pub view Guide(on.close) {
   var is_open = false
+
+  fn close() {
+    @is_open = false
+    on.close()
+  }
 
   <button class="ghost" on.click={@is_open = true}>"Guide"</button>
   if @is_open {
-    <dialog.Dialog aria-label="Guide" on.close={@is_open = false}>
+    <dialog.Dialog aria-label="Guide" on.close={close()}>
       <h2>"Things to try"</h2>
       <ul class="tips">
         <Tip name="Hover over the nest.">
@@ -24,7 +29,7 @@ pub view Guide() {
         <Tip name="Let go.">"The hornet raids by itself."</Tip>
       </ul>
       <p class="muted">"The arrow keys move the hornet too, and Space makes it dive."</p>
-      <button class="primary" on.click={@is_open = false}>"Back to the nest"</button>
+      <button class="primary" on.click={close()}>"Back to the nest"</button>
     </dialog.Dialog>
   }
 }
