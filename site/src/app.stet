@@ -66,47 +66,44 @@ task play {
   }
 }
 
-// The keys are heard here, so that they work wherever the focus is. A click that's made by a key has
-// a count of 0, and leaves the focus on its button.
+// The keys are heard here, so that they work wherever the focus is. A click that's made by a key
+// has a count of 0, and leaves the focus on its button.
 view Page() {
-  <main
-    class="dark"
-    on.keydown={controls.press_key(event)}
-    on.keyup={controls.lift_key(event)}
-    on.click={if event.click_count > 0 { controls.focus_nest() }}
-  >
-    <canvas
-      id={controls.canvas_id}
-      role="img"
-      aria-label="A curtain of giant honeybees hangs from a branch. The arrow keys move a hornet over it, and Space makes it dive."
-      tabindex="0"
-      autofocus
-      on.mount={@screen = element}
-      on.pointerdown={controls.press(event)}
-      on.pointermove={controls.move(event)}
-      on.pointerup={controls.lift(event)}
-      on.pointercancel={controls.leave(event)}
-      on.pointerleave={controls.leave(event)}
-      on.wheel={controls.turn_wheel(event)}
-      on.blur={controls.lose_focus()}
-    ></canvas>
-    if @has_gpu == false {
-      <p class="no-gpu">"This page needs WebGPU."</p>
-    } else {
-      <Panel report={@report}>
-        <div class="buttons" on.keydown={keep_space(event)}>
-          <LensPicker chosen={edit @chosen_lens}/>
-          <Guide on.close={controls.focus_nest()}/>
+  <main class="dark" on.keydown={controls.press_key(event)} on.keyup={controls.lift_key(event)}>
+    <div role="presentation" on.click={if event.click_count > 0 { controls.focus_nest() }}>
+      <canvas
+        id={controls.canvas_id}
+        role="img"
+        aria-label="A curtain of giant honeybees hangs from a branch. The arrow keys move a hornet over it, and Space makes it dive."
+        tabindex="0"
+        autofocus
+        on.mount={@screen = element}
+        on.pointerdown={controls.press(event)}
+        on.pointermove={controls.move(event)}
+        on.pointerup={controls.lift(event)}
+        on.pointercancel={controls.leave(event)}
+        on.pointerleave={controls.leave(event)}
+        on.wheel={controls.turn_wheel(event)}
+        on.blur={controls.lose_focus()}
+      ></canvas>
+      if @has_gpu == false {
+        <p class="no-gpu">"This page needs WebGPU."</p>
+      } else {
+        <Panel report={@report}>
+          <div class="buttons" on.keydown={keep_space(event)}>
+            <LensPicker chosen={edit @chosen_lens}/>
+            <Guide on.close={controls.focus_nest()}/>
+          </div>
+        </Panel>
+        <div class="zoom" on.keydown={keep_space(event)}>
+          <buttons.Buttons
+            can_zoom_in={controls.magnified.scale < controls.closest_zoom}
+            can_zoom_out={controls.magnified.scale > 1.0}
+            on.zoom={controls.zoom_by(value)}
+          />
         </div>
-      </Panel>
-      <div class="zoom" on.keydown={keep_space(event)}>
-        <buttons.Buttons
-          can_zoom_in={controls.magnified.scale < controls.closest_zoom}
-          can_zoom_out={controls.magnified.scale > 1.0}
-          on.zoom={controls.zoom_by(value)}
-        />
-      </div>
-    }
+      }
+    </div>
   </main>
 }
 

@@ -81,6 +81,17 @@ test "Space dives after a click on a button that's disabled" {
   expect tired_soon(tab) > 100
 }
 
+test "Space dives after a press on a button that was let go elsewhere" {
+  set_time_limit(6m)
+  tab = open_world()
+  tab.hover("Energy")
+  tab.pointer_down()
+  point_at(tab, middle)
+  tab.pointer_up()
+  tab.key_down("space")
+  expect tired_soon(tab) > 100
+}
+
 type Closing = by_click | by_enter | by_escape
 
 test "Space dives once the guide has closed, and doesn't open it again" {
