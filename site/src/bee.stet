@@ -32,7 +32,7 @@ const lull = 6 * ticks_per_second
 // A watchful bee who sees a threat this great flips again as soon as she can.
 const urgent_threat = 800
 
-const long_ago = -1000
+pub const long_ago = -1000
 
 pub type Energy = Int where 0 <= it <= full_energy
 pub type Alarm = Int where 0 <= it <= full_alarm
@@ -52,7 +52,8 @@ pub type Bee {
 
 // A new bee has no energy, so all that she ever spends is what she has eaten.
 pub fn Bee.new(id: Int, temper: Temper) -> Bee {
-  claim result.id == id and result.energy == 0 and result.alarm == 0 and result.flipped_at < 0
+  claim result.id == id and result.energy == 0 and result.alarm == 0
+  claim result.temper == temper and result.flipped_at == long_ago
 
   Bee { id, temper }
 }
@@ -98,7 +99,26 @@ pub fn flip_cost(senses: Senses) -> Energy {
 }
 
 pub fn Bee.will_flip(self, senses: Senses, now: Int) -> Bool {
+  // The more tired she is, the more it takes to move her.
+  claim if result {
+    3 * max(senses.hornet, senses.neighbors) > 2 * (full_energy - @energy)
+  }
+
   not @is_recovering(now) and @energy >= flip_cost(senses) and @threat(senses, now) > @reluctance()
+}
+
+// Whatever moves a tired bee would have moved her when she had more energy.
+pub proof fn fatigue_never_emboldens(tired: Bee, fresher: Bee, senses: Senses, now: Size) {
+  require tired.temper == fresher.temper and long_ago <= tired.flipped_at == fresher.flipped_at
+  require tired.energy <= fresher.energy
+  claim if tired.will_flip(senses, now) { fresher.will_flip(senses, now) }
+}
+
+// She's fully rested, has been still for three seconds, and has noticed something that she heeds.
+pub spec fn must_flip(bee: Bee, senses: Senses, now: Int) -> Bool {
+  bee.energy == full_energy
+    and now - bee.flipped_at >= 3 * ticks_per_second
+    and (senses.neighbors > 0 or (bee.temper.is_watchful and senses.hornet > 0))
 }
 
 // Flips if she's able and willing, and returns the energy that it cost her.
@@ -111,6 +131,7 @@ pub fn Bee.react(edit self, senses: Senses, now: Int) -> Energy {
   }
 
   claim @id == old @id and @temper == old @temper
+  claim if must_flip(old self, senses, now) { @flipped_at == now }
 
   if not @will_flip(senses, now) { return 0 }
   cost = flip_cost(senses)

@@ -47,6 +47,10 @@ spec fn has_faded(alarm: Int, at: Int, hornet_last_seen: Int) -> Bool {
 
 // `temper_at` gives the temper of the two bees at each place. The bees begin by eating their fill.
 pub fn Colony.new(take curtain: Layout, temper_at: fn(Size) -> Temper) -> Colony {
+  // There's no flip to copy until the hornet causes one.
+  claim result.now == 0 and result.spent == 0
+  claim every new in result.surface + result.beneath { new.flipped_at == bee.long_ago }
+
   size = curtain.size()
   var surface = hatch(0, size, temper_at)
   var beneath = hatch(size, size, temper_at)
@@ -57,7 +61,11 @@ pub fn Colony.new(take curtain: Layout, temper_at: fn(Size) -> Temper) -> Colony
   Colony { layout: curtain, surface, beneath, honey, gathered }
 }
 
-pub fn Colony.size(self) -> Size { @layout.size() }
+pub fn Colony.size(self) -> Size {
+  claim result == @surface.size
+
+  @layout.size()
+}
 
 pub fn Colony.capacity(self) -> Int { @size() * comb_per_place }
 
@@ -95,6 +103,11 @@ pub fn Colony.trade(edit self, place: Int) -> Bool {
   }
 
   claim identical(self, Colony { ..old self, surface: @surface, beneath: @beneath })
+
+  // A bee with under three tenths of her energy is always relieved by one with nine tenths.
+  claim if outer.energy * 10 < bee.full_energy * 3 and inner.energy * 10 >= bee.full_energy * 9 {
+    result
+  }
 
   // A trade never leaves the surface weaker.
   claim if result { @surface[place].energy > outer.energy }
@@ -137,8 +150,11 @@ pub fn Colony.tick(edit self, hornet: Sighting?) {
   // What's counted as spent is just what the flips took out of the surface.
   claim @spent - old @spent == energy_of(old @surface) - energy_of(@surface)
 
-  // A bee beneath it only eats.
+  // A bee beneath it only eats, and a hungry one does eat unless the honey runs out.
   claim every place, after in @beneath { has_only_eaten((old @beneath)[place], after) }
+  claim every place, before in old @beneath {
+    if @honey > 0 and before.energy < bee.full_energy { @beneath[place].energy > before.energy }
+  }
 
   // Every bee looks before any moves, so the order of the places doesn't matter.
   senses = List.filled_by(@size(), place => @senses(place, hornet))
@@ -154,6 +170,10 @@ fn Colony.senses(self, place: Int, hornet: Sighting?) -> Senses {
   claim if result.neighbors > 0 { sees_flip(self, place) }
   claim every other in @layout.neighbors[place] {
     result.neighbors >= @surface[other].signal(@now + 1)
+  }
+
+  claim if is_provoked(self, place, hornet) {
+    result.neighbors > 0 or (@surface[place].temper.is_watchful and result.hornet > 0)
   }
 
   claim result.neighbors == 0 or has_faded(result.neighbors, @now + 1, @hornet_last_seen)
