@@ -56,6 +56,13 @@ pub fn Forager.is_laden(self) -> Bool { @errand is :returning | :dancing(_) }
 
 // Returns whether she has just handed over her load. Flowers are slower to find by night.
 pub fn Forager.step(edit self, edit rng: Rng, night: F32, time: F32, seconds: F32) -> Bool {
+  // She hands over a load just as her dance ends, and only gets another at the flowers.
+  claim result == (old @errand is :dancing(_) and @errand is :leaving)
+  claim if @errand is :dancing(_) { old @errand is :returning | :dancing(_) }
+  claim if @errand is :returning { old @errand is :at_flowers(_) | :returning }
+  claim if @errand is :leaving { old @errand is :dancing(_) | :leaving }
+  claim if @errand is :at_flowers(_) { old @errand is :leaving | :at_flowers(_) }
+
   match @errand {
     :at_flowers(left) if left > 0 => @errand = :at_flowers(left - seconds * (1 - night * 0.7))
     :at_flowers(_) => (@errand, @spot) = (:returning, pick_spot(edit rng))

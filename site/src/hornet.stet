@@ -59,6 +59,8 @@ pub fn Hornet.fly(edit self, steering: Steering, time: F32, seconds: F32) {
 
 // It's none while the hornet is too far from the nest for any bee to see.
 pub fn Hornet.sighting(self) -> Sighting? {
+  claim if result is some(seen) { seen.at == comb.to_point(@at) }
+
   if comb.inset(@at) < -20 { return none }
   menace = mix(hovering_menace, bee.full_alarm, @dive)
   Sighting { at: comb.to_point(@at), menace: menace.to_int_clamped(0, bee.full_alarm) }

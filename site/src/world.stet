@@ -38,7 +38,14 @@ pub type World {
   steps: Int = 0,
 }
 
+// The colony's clock agrees with the world's, so its rules about seconds hold in both.
+spec fn keeps_time(world: World) -> Bool {
+  world.steps >= 0 and world.colony.now == world.steps * bee.ticks_per_second / steps_per_second
+}
+
 pub fn World.new(seed: Int) -> World {
+  claim keeps_time(result)
+
   colony = nest.found_colony()
   traded_at = List<Int?>.filled(colony.size(), none)
   var rng = random.new(seed)
@@ -68,6 +75,14 @@ pub fn World.energy_near(self, at: Vec2) -> Int {
 
 // `steering` is none while the viewer leaves the hornet to itself.
 pub fn World.step(edit self, steering: Steering?) {
+  claim @steps == old @steps + 1 and identical(@colony.layout, old @colony.layout)
+  claim if keeps_time(old self) { keeps_time(self) }
+
+  // The comb gains only the loads that come home, and gains all of them if it has room.
+  spec room = max(old @colony.capacity() - old @colony.honey, 0)
+  claim @colony.gathered - old @colony.gathered
+    == min((@loads_delivered - old @loads_delivered) * forager.load, room)
+
   // Only a diving hornet robs, and one that the viewer steers doesn't dive until they say so.
   claim @loads_stolen == old @loads_stolen or is_in_dive(@hornet)
   claim if steering is some(asked) and not asked.is_diving and not is_in_dive(old @hornet) {
@@ -111,6 +126,8 @@ fn World.let_hornet_rob(edit self) {
 }
 
 fn World.tick(edit self) {
+  claim before Colony.tick(_, seen) { seen == old @hornet.sighting() }
+
   @colony.tick(@hornet.sighting())
   @hornet.watch(@colony)
   for _ in 0..offers_per_tick {
