@@ -59,3 +59,18 @@ test "a watchful bee's flip carries her alarm, even if its cost lengthens her pa
     expect bee.react(terror, now) > 0 and bee.alarm == full_alarm
   }
 }
+
+test "a bee who copies a faint alarm while she sees the hornet passes on what she sees" {
+  var bee = fed(1000)
+  _ = bee.react(Senses { hornet: 700, neighbors: 100 }, 10)
+  expect bee.alarm == 700
+}
+
+test "she wants relief when she's exhausted, or when she's peckish after six quiet seconds" {
+  (energy, in_attack, in_lull) =
+    each((299, true, true), (300, false, true), (849, false, true), (850, false, false))
+  var bee = fed(energy + least_flip_cost)
+  _ = bee.react(Senses { hornet: 0, neighbors: full_alarm }, 100)
+  expect bee.energy == energy
+  expect bee.wants_relief(220) == in_attack and bee.wants_relief(221) == in_lull
+}

@@ -1,6 +1,6 @@
 import shading { vec2 }
-import test_tabs { BrowserTab, css, wait }
-import ./viewing { open_world, point_at }
+import test_tabs { BrowserTab, becomes_true, css, wait }
+import ./viewing { open_world, pixel_of, point_at }
 
 with test_tabs
 
@@ -51,6 +51,26 @@ test "a dive ends when the canvas loses the focus, and moving the pointer doesn'
   tab.focus("Energy")
   point_at(tab, middle)
   expect tired_soon(tab) == 0
+}
+
+test "a dive ends when the touch is interrupted" {
+  set_time_limit(6m)
+  tab = open_world()
+  tab.finger_down(css("canvas"), pixel_of(middle).x, pixel_of(middle).y)
+  is_interrupted = each(false, true)
+  if is_interrupted { tab.cancel_touch() }
+  tired = tired_soon(tab)
+  expect if is_interrupted { tired == 0 } else { tired > 100 }
+}
+
+test "the hornet backs off when the pointer leaves the canvas" {
+  set_time_limit(6m)
+  tab = open_world()
+  point_at(tab, middle)
+  wait(2s)
+  expect tab.has_text(css(".news"), "flip at the hornet")
+  tab.hover("Guide")
+  expect becomes_true(3s, () => tab.has_text(css(".news"), "has backed off"))
 }
 
 test "Space with Ctrl, Alt or Meta doesn't dive" {

@@ -90,3 +90,8 @@ test "night is darker than day, but the bees are still well lit" {
 }
 
 expect Daylight.at(day_seconds).night == 0
+
+test "a day lasts five minutes" {
+  expect (Daylight.at(300).sun - Daylight.at(0).sun).length() < 0.01
+  expect (Daylight.at(150).sun - Daylight.at(0).sun).length() > 50
+}

@@ -27,6 +27,13 @@ test "the hornet follows the pointer, dives while it's down, and is let go when 
   expect helm.steering(whole) is none
 }
 
+test "in a view that's zoomed in, the hornet goes to what's under the pointer" {
+  var helm = Helm.new()
+  _ = helm.move(pointer(100.0, 150.0))
+  closer = Camera2d { top_left: vec2(-30, 10), size: vec2(40, 20) }
+  expect helm.steering(closer)?.target == vec2(-20, 25)
+}
+
 test "only the main button dives" {
   button = each(0..5)
   var helm = Helm.new()

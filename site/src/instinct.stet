@@ -65,3 +65,15 @@ fn prey_near(foragers: [Forager], patch: Vec2) -> Vec2? {
     foragers.filter(bee => bee.errand is :dancing(_) and (bee.at - patch).length() < hunting_range)
   dancers.min_by(bee => (bee.at - patch).length())?.at
 }
+
+test "each raid wears down another part of the rim" {
+  var instinct = Instinct.new(), hunted = List<Vec2>()
+  for _ in 0..5 * 63 {
+    steering = instinct.steer([], 1)
+    if instinct.stage == :hunting and not hunted.has(steering.target) {
+      hunted.push(steering.target)
+    }
+  }
+
+  expect hunted.size == 5
+}

@@ -52,6 +52,7 @@ test "a viewer who never lets up empties the comb, and peace fills it again" {
   while world.colony.honey > 0 and world.time() < 600 {
     sweep = vec2(sin(world.time() * 0.3) * 30, 25 + sin(world.time() * 0.17) * 17)
     world.step(Steering { target: sweep, is_diving: true })
+    if world.colony.honey > world.colony.capacity() / 50 { expect news_of(world) != :famine }
   }
 
   expect world.colony.honey == 0
@@ -71,4 +72,27 @@ test "a hornet above the branch, where no bee can see it, has backed off and the
   spent = world.colony.spent
   _ = news_during(edit world, 5, above)
   expect world.colony.spent == spent and world.colony.hornet_last_seen < 5 * bee.ticks_per_second
+}
+
+test "the figures count the surface's tired bees, and keep loads that came home apart from stolen ones" {
+  var world = World.new(1)
+  before = world.colony.gathered
+  while world.loads_stolen == 0 { world.step(none) }
+  report = Report.of(world)
+  expect world.colony.beneath.any(bee => bee.energy < 400)
+  expect report.tired == world.colony.surface.count(bee => bee.energy < 400)
+  expect report.delivered * 17_500 == world.colony.gathered - before and report.stolen == 1
+}
+
+test "a tired patch isn't called an opening while waves still drive the hornet off" {
+  var world = World.new(1), frights_on_tired_patch = 0
+  for _ in 0..20 * 60 {
+    world.step(Steering { target: vec2(-32, 22), is_diving: true })
+    if world.hornet.fright > 0 and world.energy_near(world.hornet.at) < 400 {
+      frights_on_tired_patch += 1
+      expect news_of(world) == :shimmer
+    }
+  }
+
+  expect frights_on_tired_patch > 0
 }

@@ -2,6 +2,9 @@ test "the colony ticks 20 times in a second" {
   var world = World.new(1)
   for _ in 0..60 { world.step(none) }
   expect world.colony.now == 20 and world.time() == 1
+
+  world.step(none)
+  expect (world.ticks_since(18) - 7.0 / 3.0).abs() < 0.001
 }
 
 const edge = shading.vec2(-33, 26)
@@ -17,6 +20,32 @@ test "feinting at one edge leaves a tired patch there, which heals once the horn
 
   run(edit world, 50, Steering { target: offstage })
   expect world.energy_near(edge) > 850
+}
+
+test "a trade is counted and dated just where another bee comes to the surface" {
+  var world = World.new(1), changes = 0
+  var ids = world.colony.surface.map(bee => bee.id)
+  var changed_at = List<Int?>.filled(ids.size, none)
+  for _ in 0..10 * steps_per_second {
+    world.step(Steering { target: edge, is_diving: true })
+    for place, bee in world.colony.surface {
+      if bee.id == ids[place] { continue }
+      (ids[place], changed_at[place]) = (bee.id, world.colony.now)
+      changes += 1
+    }
+  }
+
+  expect changes > 100 and world.trades == changes and world.traded_at == changed_at
+}
+
+test "fewer loads come home in a minute of night than in a minute of day" {
+  var world = World.new(1), loads = List<Int>()
+  for _ in 0..3 {
+    run(edit world, 60, Steering { target: offstage })
+    loads.push(world.loads_delivered)
+  }
+
+  expect loads[2] - loads[1] < loads[0] * 4 / 5
 }
 
 test "foragers fill the comb when the colony is left in peace" {
@@ -120,4 +149,5 @@ test "the hornet robs one forager at a time, and drinks her load before it holds
   // A hold takes 36 steps and a drink takes 150, give or take one for rounding.
   expect robbed_at is [first, second] and 36 <= first <= 37 and 185 <= second - first <= 187
   expect world.foragers.map(bee => bee.is_laden()) == [false, false, true]
+  expect world.last_robbery?.at == world.foragers[1].at
 }
