@@ -98,6 +98,11 @@ pub fn World.step(edit self, steering: Steering?) {
 }
 
 fn World.move_foragers(edit self) {
+  // A load comes home for each forager whose dance has just ended, and for no other.
+  claim @foragers.size == old @foragers.size
+  claim @loads_delivered - old @loads_delivered
+    == range_list(0, @foragers.size).count(k => has_left((old @foragers)[k], @foragers[k]))
+
   time = @time()
   night = Daylight.at(time).night
   for edit bee in @foragers {
@@ -108,11 +113,21 @@ fn World.move_foragers(edit self) {
   }
 }
 
+spec fn has_left(before: Forager, after: Forager) -> Bool {
+  before.errand is :dancing(_) and after.errand is :leaving
+}
+
 // The hornet holds one forager at a time, and has to drink her load before it takes another.
 fn World.let_hornet_rob(edit self) {
   claim @loads_stolen == old @loads_stolen
     or (@loads_stolen == old @loads_stolen + 1
       and any prey in old @foragers { prey.errand is :dancing(_) and @hornet.can_seize(prey.at) })
+
+  // No forager loses her load without its being counted as stolen.
+  claim every k, before in old @foragers {
+    identical(@foragers[k].errand, before.errand)
+      or (has_left(before, @foragers[k]) and @loads_stolen > old @loads_stolen)
+  }
 
   time = @time()
   is_drinking = @last_robbery is some(robbery) and time - robbery.time < drinking_seconds
