@@ -16,29 +16,44 @@ It's written in Stet, and needs a browser that has WebGPU.
 
 ## The rules
 
+Distances are in *gaps*. A gap is the space from one bee to the next, and the nest is about 86 wide. A bee's neighbors are the bees within 1.85 gaps of her, and the hornet is *within her sight* when it's under 17 gaps away. Seconds are the world's, which stops while the tab is hidden.
+
 These are **proved** of the colony, wherever the hornet goes and whichever trades are offered.
 
-- **A flip has a cause.** A bee flips only if a neighbor flipped in the last tenth of a second, or if she's a watchful bee and the hornet is within her sight.
+- **A flip has a cause.** A bee flips only if a neighbor flipped in the last tenth of a second, or if she's a watchful bee and the hornet is within her sight. A new colony has no flip to copy.
 - **No bee flips during her recovery pause,** which is at least half a second. A bee beneath the surface never flips.
 - **The curtain does answer.** A bee on the surface who has all her energy, and has been still for three seconds, always copies a neighbor's flip unless its alarm has all but faded. If she's watchful, she always flips at a hornet that's right over her.
-- **It also calms down.** No bee flips more than 17 seconds after the hornet was last within sight of any bee. A bee sees it from under 17 gaps away, where a gap is the space from one bee to the next, and the nest is about 86 wide.
+- **Fatigue holds a bee back.** She's only willing to flip at an alarm of more than two thirds of her fatigue, and whatever moves a tired bee would have moved her when she had more energy.
+- **The curtain calms down.** No bee flips more than 17 seconds after the hornet was last within sight of any bee. A hornet that none of them can see doesn't put that off.
 - **Trading keeps every bee.** Each is always in exactly one place. A trade swaps the two bees at one place, moves no other, and leaves the stronger on the surface.
+- **The exhausted are relieved and fed.** When a trade is offered, a bee with under 30% of her energy always goes in if the one beneath her has at least 90%. A hungry bee beneath the surface eats in every tick, unless the honey runs out.
 - **Every flip spends energy that came from the honey.** All the honey that the comb has ever been given is still there, is in a bee, or was spent on flips. Neither the honey nor a bee's energy goes below zero.
+
+These are **proved** of each step of the world, and of the controls.
+
+- **Only a diving hornet robs.** A load is stolen only from a dancing forager, by a hornet that has dropped over 70% of the way to the curtain and has all but got over the last wave. A hornet that the viewer steers never begins a dive unless they ask for one. That it pulls out of one within a twentieth of a second, and has to be close to her, are only tested.
+- **The comb gains just the loads that come home,** or as much of them as fits. A load comes home when a forager finishes her dance. One who's robbed has to go back to the flowers before she dances again.
+- **The colony keeps the world's time, and is never told of a hornet in the wrong place.** It isn't told of one that's far from the nest. That no bee could have seen that one, and the rounding of its place to a hundredth of a gap, are only tested.
+- **The controls ask for a dive only while they count the pointer or Space as held.** The pointer never lets go of Space, nor a key of the pointer, and losing the focus lets go of both. Pressing any button but the main one changes nothing, and nor does a key with Ctrl, Alt or Meta. Counting the pointers that are down, a pinch (which leaves the hornet to itself), aiming, and passing the page's events to the controls are only tested.
+
+The proofs are about calls that return, and don't rule out a panic. Some sums and indexes are checked at run time instead, and `stet check -v` lists them. No proof says what's drawn.
 
 These are **only tested.**
 
-- The colony is told where the hornet really is, and is given just the loads that foragers deliver.
+- The sizes of a bee's sight and of her neighborhood, and that the page steps the world 60 times a second.
 - Waves spread as rings, and a close attack often leaves waves that keep turning. Their spiral shape was judged by eye.
-- A tired bee ignores a faint alarm. Feinting leaves a tired patch, which heals.
-- A wave drives the hornet off, so foragers are robbed on a tired patch and not on a fresh curtain.
+- Trades are offered all over the nest. Feinting leaves a tired patch, which heals.
+- A wave drives the hornet off, so foragers are robbed on a tired patch and not on a fresh curtain. It drinks one load before it takes another.
 - Ten minutes of the hornet's own raids don't starve the colony. A viewer who never lets up can.
-- The picture shows the bees, waves, tired patch, trades, hornet, foragers, honey, tree and sky, and the panel and controls work. The tests draw on a software GPU, so the frame rate on a real one hasn't been measured.
+- The keys still work after a button has been clicked, and after the Guide has closed.
+- The picture shows the bees, waves, tired patch, trades, hornet, foragers, honey, tree and sky, and the panel and controls work. The tests run in Chromium and draw on a software GPU, so the frame rate on a real one hasn't been measured.
 
 ## Choices that the brief left open
 
 - Foragers aren't among the 8,006 bees of the curtain. One who's robbed loses her load, and flies off unhurt.
 - An alarm fades as it's passed on, and a bee flips if it outweighs her fatigue. A flip costs more the more plainly she sees the hornet, which is why a patch tires before the rest.
 - Spirals aren't scripted. Some bees are slower to recover, and a wave that follows too closely on another breaks on them.
+- The hornet's own raids take over when the pointer leaves the picture, or when the viewer has left it hovering for 15 seconds.
 - Honey that doesn't fit in a full comb is never gathered.
 
 ## The code
@@ -47,9 +62,9 @@ It's all in site/src. There are no images, since every shape is cut out by a sha
 
 | Part | Files |
 |-|-|
-| The proved rules, in whole numbers | colony, layer, bee, sighting, layout |
+| The colony, in whole numbers | colony, layer, bee, sighting, layout |
 | The rest of the world | world, which steps it all, and nest, comb, hornet, instinct, forager |
 | The picture | picture, which draws it all, and curtain, traffic, figure, hornet_figure, mote, wax, tree, forest, daylight, lens, scene, paint |
-| The page | app, controls, panel, report, guide |
+| The page | app, controls, helm, panel, report, guide |
 
 The page uses Stet's look, dialog, tooltips and gestures, and the rules and buttons of extra/zoomable. It leaves the `Zoomable` view, because a drag steers the hornet and the GPU redraws each zoom sharply. It leaves widgets/shortcuts, because its keys are held and not just pressed, and widgets/tabs, because the three views are one canvas and not panels.
