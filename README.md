@@ -31,7 +31,7 @@ These are **proved** of the colony, wherever the hornet goes and whichever trade
 
 These are **proved** of each step of the world, and of the controls.
 
-- **Only a diving hornet robs.** A load is stolen only from a dancing forager, by a hornet that has dropped over 70% of the way to the curtain and has all but got over the last wave. A hornet that the viewer steers never begins a dive unless they ask for one. That it pulls out of one within a twentieth of a second, and has to be close to her, are only tested.
+- **Only a diving hornet robs.** A load is stolen only from a dancing forager, by a hornet that is over 70% of the way into a dive and has all but got over the last wave. A hornet that the viewer steers never begins a dive unless they ask for one. That it pulls out of one within a twentieth of a second, and has to be close to her, are only tested.
 - **The comb gains just the loads that come home,** or as much of them as fits. A load comes home when a forager finishes her dance. One who's robbed has to go back to the flowers before she dances again.
 - **The colony keeps the world's time, and is never told of a hornet in the wrong place.** It isn't told of one that's far from the nest. That no bee could have seen that one, and the rounding of its place to a hundredth of a gap, are only tested.
 - **The controls ask for a dive only while they count the pointer or Space as held.** The pointer never lets go of Space, nor a key of the pointer, and losing the focus lets go of both. Pressing any button but the main one changes nothing, and nor does a key with Ctrl, Alt or Meta. Counting the pointers that are down, a pinch (which leaves the hornet to itself), aiming, and passing the page's events to the controls are only tested.
@@ -43,6 +43,7 @@ These are **only tested.**
 - The sizes of a bee's sight and of her neighborhood, and that the page steps the world 60 times a second.
 - Waves spread as rings, and a close attack often leaves waves that keep turning. Their spiral shape was judged by eye.
 - Trades are offered all over the nest. Feinting leaves a tired patch, which heals.
+- The hornet does dive and rob, and foragers do come home.
 - A wave drives the hornet off, so foragers are robbed on a tired patch and not on a fresh curtain. It drinks one load before it takes another.
 - Ten minutes of the hornet's own raids don't starve the colony. A viewer who never lets up can.
 - The keys still work after a button has been clicked, and after the Guide has closed.
