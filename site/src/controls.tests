@@ -63,6 +63,17 @@ test "a dive ends when the touch is interrupted" {
   expect if is_interrupted { tired == 0 } else { tired > 100 }
 }
 
+test "the finger that's left from a pinch doesn't dive" {
+  set_time_limit(6m)
+  tab = open_world()
+  at = pixel_of(middle)
+  tab.finger_down(css("canvas"), at.x, at.y + 10, finger: 1)
+  tab.finger_down(css("canvas"), at.x + 40, at.y, finger: 2)
+  tab.finger_up(finger: 2)
+  tab.finger_move(css("canvas"), at.x, at.y, finger: 1)
+  expect tired_soon(tab) == 0
+}
+
 test "the hornet backs off when the pointer leaves the canvas" {
   set_time_limit(6m)
   tab = open_world()

@@ -50,6 +50,14 @@ test "two fingers are a pinch, which lets the hornet go" {
   expect helm.steering(whole) is none
 }
 
+test "a pinch doesn't end a dive with Space" {
+  var helm = Helm.new()
+  _ = helm.press_key(space)
+  helm.press(pointer(100.0, 100.0, id: 1))
+  helm.press(pointer(200.0, 100.0, id: 2))
+  expect is_diving(helm)
+}
+
 test "each arrow key nudges the hornet its own way, as far as the window's edge" {
   (key, first, last) = each(
     ("ArrowLeft", vec2(190, 100), vec2(0, 100)),
