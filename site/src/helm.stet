@@ -18,6 +18,8 @@ pub type Helm {
   is_space_held: Bool = false,
   idle_for: F32 = 0,
 }
+  // The hornet is never left to itself while the viewer is holding it in a dive.
+  claim if @is_pointer_held or @is_space_held { @aim is not none }
 
 pub fn Helm.new() -> Helm {
   claim result.aim is none and not result.is_pointer_held and not result.is_space_held
@@ -54,7 +56,7 @@ pub fn Helm.press(edit self, event: PointerEvent) {
 
 // Returns the motion of a pinch, if this move is part of one.
 pub fn Helm.move(edit self, event: PointerEvent) -> Motion? {
-  claim @is_space_held == old @is_space_held
+  claim @is_pointer_held == old @is_pointer_held and @is_space_held == old @is_space_held
 
   moved = @pointers.move(event)
   @follow(event)
@@ -62,6 +64,7 @@ pub fn Helm.move(edit self, event: PointerEvent) -> Motion? {
 }
 
 pub fn Helm.lift(edit self, event: PointerEvent) {
+  claim if @is_pointer_held { old @is_pointer_held }
   claim @is_space_held == old @is_space_held
 
   @pointers.lift(event)

@@ -137,3 +137,42 @@ test "it dives just while the main button or Space is held, however they're mixe
     expect is_diving(helm) == (has_button or has_space)
   }
 }
+
+type Finger = Int where 1 <= it <= 3
+type Touch = put(Finger) | slide(Finger) | raise(Finger)
+
+fn finger(id: Int, x: F64 = 100.0) -> PointerEvent {
+  PointerEvent { ..pointer(x, 150.0, id: id), touch: true }
+}
+
+// A browser says that a finger has left as soon as it's lifted.
+fn raise(edit helm: Helm, id: Int, x: F64 = 100.0) {
+  helm.lift(finger(id, x: x))
+  helm.leave(finger(id, x: x))
+}
+
+test "a finger steers and dives only if no other has joined it, however they come and go" (
+  touches: List<Touch>,
+) {
+  var helm = Helm.new(), down = Set<Int>(), has_pinched = false
+  for k, touch in touches {
+    x = F64(k % 20) * 20.0
+    match touch {
+      :put(id) if not down.has(id) => {
+        has_pinched = down.size > 0
+        down.add(id)
+        helm.press(finger(id, x: x))
+      }
+      :slide(id) if down.has(id) => _ = helm.move(finger(id, x: x))
+      :raise(id) if down.has(id) => {
+        _ = down.swap_remove(id)
+        raise(edit helm, id, x: x)
+      }
+      else => continue
+    }
+
+    expect is_diving(helm) == (down.size == 1 and not has_pinched)
+    if has_pinched { expect helm.steering(whole) is none }
+    if is_diving(helm) { expect aims_at(helm, vec2(F32(x), 150)) }
+  }
+}
