@@ -9,36 +9,40 @@ const idle_seconds: F32 = 15
 // An arrow key moves the aim across this much of the window.
 const nudge: F32 = 0.025
 
+// One pointer that's down holds the hornet in a dive. A second makes a pinch, which lasts until the
+// last of them is up.
+type Grip = loose | holding | pinching
+
 // `aim` runs from (0, 0) to (1, 1) across the window, and is none while nobody is steering. The
 // pointer and Space are kept apart, so that neither can end a dive that the other is holding.
 pub type Helm {
   aim: Vec2? = none,
   pointers: Pointers = Pointers.new(),
-  is_pointer_held: Bool = false,
+  grip: Grip = :loose,
   is_space_held: Bool = false,
   idle_for: F32 = 0,
 }
   // The hornet is never left to itself while the viewer is holding it in a dive.
-  claim if @is_pointer_held or @is_space_held { @aim is not none }
+  claim if @grip == :holding or @is_space_held { @aim is not none }
 
 pub fn Helm.new() -> Helm {
-  claim result.aim is none and not result.is_pointer_held and not result.is_space_held
+  claim result.aim is none and result.grip == :loose and not result.is_space_held
 
   Helm {}
 }
 
-fn Helm.is_diving(self) -> Bool { @is_pointer_held or @is_space_held }
+fn Helm.is_diving(self) -> Bool { @grip == :holding or @is_space_held }
 
 pub fn Helm.steering(self, camera: Camera2d) -> Steering? {
   claim (result is none) == (@aim is none)
-  claim if result is some(asked) { asked.is_diving == (@is_pointer_held or @is_space_held) }
+  claim if result is some(asked) { asked.is_diving == (@grip == :holding or @is_space_held) }
 
   Steering { target: camera.top_left + (try @aim) * camera.size, is_diving: @is_diving() }
 }
 
 pub fn Helm.pass_time(edit self, seconds: F32) {
-  claim @is_pointer_held == old @is_pointer_held and @is_space_held == old @is_space_held
-  claim if @is_pointer_held or @is_space_held { identical(self, old self) }
+  claim @grip == old @grip and @is_space_held == old @is_space_held
+  claim if @grip == :holding or @is_space_held { identical(self, old self) }
 
   if @is_diving() { return }
   @idle_for += seconds
@@ -51,40 +55,49 @@ pub fn Helm.press(edit self, event: PointerEvent) {
 
   if event.button != 0 { return }
   @pointers.press(event)
-  @follow(event)
+  if @pointers.count() > 1 {
+    @grip = :pinching
+    @let_go()
+  } else {
+    @aim_at(event)
+    @grip = :holding
+  }
 }
 
 // Returns the motion of a pinch, if this move is part of one.
 pub fn Helm.move(edit self, event: PointerEvent) -> Motion? {
-  claim @is_pointer_held == old @is_pointer_held and @is_space_held == old @is_space_held
+  claim @grip == old @grip and @is_space_held == old @is_space_held
 
   moved = @pointers.move(event)
-  @follow(event)
+  if @grip != :pinching { @aim_at(event) }
   if moved is some(motion) and motion.pointer_count > 1 { motion } else { none }
 }
 
 pub fn Helm.lift(edit self, event: PointerEvent) {
-  claim if @is_pointer_held { old @is_pointer_held }
+  claim if @grip == :holding { old @grip == :holding }
   claim @is_space_held == old @is_space_held
 
   @pointers.lift(event)
-  @follow(event)
+  if @grip != :pinching { @aim_at(event) }
+  if @pointers.count() == 0 { @grip = :loose }
 }
 
 pub fn Helm.leave(edit self, event: PointerEvent) {
-  claim not @is_pointer_held and @is_space_held == old @is_space_held
+  claim @grip != :holding and @is_space_held == old @is_space_held
 
   @pointers.cancel(event)
-  @is_pointer_held = false
-  if not @is_space_held { @aim = none }
+  if @grip == :holding or @pointers.count() == 0 { @grip = :loose }
+  @let_go()
 }
 
-// One pointer steers the hornet. Two are a pinch, which leaves it alone.
-fn Helm.follow(edit self, event: PointerEvent) {
-  at = vec2(F32(event.x / max(event.width, 1.0)), F32(event.y / max(event.height, 1.0)))
-  @aim = if @pointers.count() > 1 { none } else { at }
-  @is_pointer_held = @pointers.count() == 1
+fn Helm.aim_at(edit self, event: PointerEvent) {
+  @aim = vec2(F32(event.x / max(event.width, 1.0)), F32(event.y / max(event.height, 1.0)))
   @idle_for = 0
+}
+
+// Leaves the hornet to itself, unless it's being held in a dive.
+fn Helm.let_go(edit self) {
+  if not @is_diving() { @aim = none }
 }
 
 // The arrow keys nudge the hornet, and it dives while Space is held. Returns whether the key was
@@ -93,7 +106,7 @@ pub fn Helm.press_key(edit self, event: KeyEvent) -> Bool {
   claim if event.ctrl or event.alt or event.meta { not result } else if event.key == " " { result }
   claim if result { @aim is not none } else { identical(self, old self) }
   claim @is_space_held == (old @is_space_held or (result and event.key == " "))
-  claim @is_pointer_held == old @is_pointer_held
+  claim @grip == old @grip
 
   if event.ctrl or event.alt or event.meta { return false }
   heading = match event.key {
@@ -119,7 +132,7 @@ pub fn Helm.lift_key(edit self, event: KeyEvent) {
 
 // The page may never hear the release of what was held when it lost the focus.
 pub fn Helm.lose_focus(edit self) {
-  claim not @is_pointer_held and not @is_space_held
+  claim @grip == :loose and not @is_space_held
 
-  (@pointers, @is_pointer_held, @is_space_held) = (Pointers.new(), false, false)
+  (@pointers, @grip, @is_space_held) = (Pointers.new(), :loose, false)
 }
