@@ -63,6 +63,16 @@ test "a dive ends when the touch is interrupted" {
   expect if is_interrupted { tired == 0 } else { tired > 100 }
 }
 
+test "a tap sends the hornet there to hover" {
+  set_time_limit(6m)
+  tab = open_world()
+  tab.finger_down(css("canvas"), pixel_of(middle).x, pixel_of(middle).y)
+  wait(100ms)
+  tab.finger_up()
+  expect tired_soon(tab) == 0
+  expect tab.has_text(css(".news"), "flip at the hornet")
+}
+
 test "the finger that's left from a pinch doesn't dive" {
   set_time_limit(6m)
   tab = open_world()
