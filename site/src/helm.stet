@@ -84,6 +84,8 @@ pub fn Helm.lift(edit self, event: PointerEvent) {
 
 pub fn Helm.leave(edit self, event: PointerEvent) {
   claim @grip != :holding and @is_space_held == old @is_space_held
+  claim if event.touch or event.pen { identical(@aim, old @aim) }
+  claim if not (event.touch or event.pen or @is_space_held) { @aim is none }
 
   @pointers.cancel(event)
   if @grip == :holding or @pointers.count() == 0 { @grip = :loose }

@@ -172,7 +172,6 @@ test "a finger steers and dives only if no other has joined it, however they com
     }
 
     expect is_diving(helm) == (down.size == 1 and not has_pinched)
-    if has_pinched { expect helm.steering(whole) is none }
-    if is_diving(helm) { expect aims_at(helm, vec2(F32(x), 150)) }
+    expect if has_pinched { helm.steering(whole) is none } else { aims_at(helm, vec2(F32(x), 150)) }
   }
 }
