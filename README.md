@@ -2,7 +2,7 @@
 
 Eight thousand giant honeybees hang two deep over their comb, high above a rainforest. Bring a hornet close, and a few watchful bees flip. Their neighbors copy them, and rings and spirals run over the nest. Tired bees trade places with rested ones beneath, who have been feeding on the honey that foragers bring home. A day lasts five minutes.
 
-- **Move the pointer** to fly the hornet, and **hold it down** to dive. The arrow keys and Space do the same, except while the Guide is open. If you tab to a button, Space presses it, and an arrow key goes back to the nest.
+- **Move the pointer** to fly the hornet, and **hold it down** to dive. On a touch screen, a tap sends it. The arrow keys and Space do the same, except while the Guide is open. If you tab to a button, Space presses it, and an arrow key goes back to the nest.
 - **Dive for a moment and back away.** Hurried waves break, and often curl into spirals.
 - **Keep diving at one edge** until both layers are spent and the patch goes gray. Then dive at a forager who's dancing there, and take her pink bead of nectar.
 - **Scroll or pinch** to see single bees. The **Energy** view colors them by fatigue, and **Beneath** shows the comb and the bees who are feeding.
@@ -54,7 +54,7 @@ These are **only tested.**
 - Foragers aren't among the 8,006 bees of the curtain. One who's robbed loses her load, and flies off unhurt.
 - An alarm fades as it's passed on, and a bee flips if it outweighs her fatigue. A flip costs more the more plainly she sees the hornet, which is why a patch tires before the rest.
 - Spirals aren't scripted. Some bees are slower to recover, and a wave that follows too closely on another breaks on them.
-- The hornet's own raids take over when the pointer leaves the picture, or when the viewer has left it hovering for 15 seconds.
+- The hornet's own raids take over when the mouse leaves the picture, or when the viewer has left it hovering for 15 seconds. A finger that's lifted leaves it hovering there.
 - Honey that doesn't fit in a full comb is never gathered.
 
 ## The code

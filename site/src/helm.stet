@@ -82,6 +82,7 @@ pub fn Helm.lift(edit self, event: PointerEvent) {
   if @pointers.count() == 0 { @grip = :loose }
 }
 
+// A finger or a pen leaves whenever it's lifted, so the hornet stays where one of those sent it.
 pub fn Helm.leave(edit self, event: PointerEvent) {
   claim @grip != :holding and @is_space_held == old @is_space_held
   claim if event.touch or event.pen { identical(@aim, old @aim) }
@@ -89,7 +90,7 @@ pub fn Helm.leave(edit self, event: PointerEvent) {
 
   @pointers.cancel(event)
   if @grip == :holding or @pointers.count() == 0 { @grip = :loose }
-  @let_go()
+  if not (event.touch or event.pen) { @let_go() }
 }
 
 fn Helm.aim_at(edit self, event: PointerEvent) {
