@@ -53,6 +53,17 @@ test "a dive ends when the canvas loses the focus, and moving the pointer doesn'
   expect tired_soon(tab) == 0
 }
 
+// A tab can't hold two buttons or open a menu, so this sends the one event that Chromium then does.
+test "a dive ends when the main button comes up with another still down, or under a menu" {
+  set_time_limit(6m)
+  tab = open_world()
+  point_at(tab, middle)
+  tab.pointer_down()
+  tab.fire_event(css("canvas"), each("mouseup", "lostpointercapture"))
+  expect tired_soon(tab) == 0
+  expect tab.has_text(css(".news"), "flip at the hornet")
+}
+
 test "a dive ends when the touch is interrupted" {
   set_time_limit(6m)
   tab = open_world()
