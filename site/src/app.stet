@@ -81,6 +81,8 @@ view Page() {
         on.pointerdown={controls.press(event)}
         on.pointermove={controls.move(event)}
         on.pointerup={controls.lift(event)}
+        on.mouseup={controls.lift_button(event)}
+        on.lostpointercapture={controls.lose_pointer(event)}
         on.pointercancel={controls.leave(event)}
         on.pointerleave={controls.leave(event)}
         on.wheel={controls.turn_wheel(event)}

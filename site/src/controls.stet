@@ -30,6 +30,10 @@ pub fn move(event: PointerEvent) {
 
 pub fn lift(event: PointerEvent) { @helm.lift(event) }
 
+pub fn lift_button(event: PointerEvent) { @helm.lift_button(event) }
+
+pub fn lose_pointer(event: PointerEvent) { @helm.lose_pointer(event) }
+
 pub fn leave(event: PointerEvent) { @helm.leave(event) }
 
 pub fn press_key(event: KeyEvent) {

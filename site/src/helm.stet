@@ -82,14 +82,30 @@ pub fn Helm.lift(edit self, event: PointerEvent) {
   if @pointers.count() == 0 { @grip = :loose }
 }
 
+// While another button of the mouse is down, this is all that the page hears of one coming up.
+pub fn Helm.lift_button(edit self, event: PointerEvent) {
+  claim if event.button == 0 { @grip != :holding } else { identical(self, old self) }
+  claim identical(@aim, old @aim) and @is_space_held == old @is_space_held
+
+  if event.button == 0 { @lose_pointer(event) }
+}
+
+// The page won't hear this pointer lifted, as when a menu has opened over it.
+pub fn Helm.lose_pointer(edit self, event: PointerEvent) {
+  claim @grip != :holding
+  claim identical(@aim, old @aim) and @is_space_held == old @is_space_held
+
+  @pointers.cancel(event)
+  if @grip == :holding or @pointers.count() == 0 { @grip = :loose }
+}
+
 // A finger or a pen leaves whenever it's lifted, so the hornet stays where one of those sent it.
 pub fn Helm.leave(edit self, event: PointerEvent) {
   claim @grip != :holding and @is_space_held == old @is_space_held
   claim if event.touch or event.pen { identical(@aim, old @aim) }
   claim if not (event.touch or event.pen or @is_space_held) { @aim is none }
 
-  @pointers.cancel(event)
-  if @grip == :holding or @pointers.count() == 0 { @grip = :loose }
+  @lose_pointer(event)
   if not (event.touch or event.pen) { @let_go() }
 }
 

@@ -103,6 +103,9 @@ type Act =
   | press_other
   | move
   | lift
+  | lift_main_of_two
+  | lift_other_of_two
+  | lose_pointer
   | leave
   | press_space
   | lift_space
@@ -121,6 +124,9 @@ test "it dives just while the main button or Space is held, however they're mixe
       :press_other => helm.press(PointerEvent { ..here, button: 2 })
       :move => _ = helm.move(pointer(200.0, 50.0))
       :lift => helm.lift(here)
+      :lift_main_of_two => helm.lift_button(here)
+      :lift_other_of_two => helm.lift_button(PointerEvent { ..here, button: 2 })
+      :lose_pointer => helm.lose_pointer(here)
       :leave => helm.leave(here)
       :press_space => _ = helm.press_key(space)
       :lift_space => helm.lift_key(KeyEvent { ..space, ctrl: true })
@@ -132,7 +138,8 @@ test "it dives just while the main button or Space is held, however they're mixe
       :wait => helm.pass_time(20)
     }
 
-    has_button = act == :press or (has_button and act is not (:lift | :leave | :lose_focus))
+    is_release = act is :lift | :lift_main_of_two | :lose_pointer | :leave | :lose_focus
+    has_button = act == :press or (has_button and not is_release)
     has_space = act == :press_space or (has_space and act is not (:lift_space | :lose_focus))
     expect is_diving(helm) == (has_button or has_space)
   }
@@ -145,9 +152,10 @@ fn finger(id: Int, x: F64 = 100.0) -> PointerEvent {
   PointerEvent { ..pointer(x, 150.0, id: id), touch: true }
 }
 
-// A browser says that a finger has left as soon as it's lifted.
+// A browser says that a finger is lost, and has left, as soon as it's lifted.
 fn raise(edit helm: Helm, id: Int, x: F64 = 100.0) {
   helm.lift(finger(id, x: x))
+  helm.lose_pointer(finger(id, x: x))
   helm.leave(finger(id, x: x))
 }
 
