@@ -151,3 +151,35 @@ test "the hornet robs one forager at a time, and drinks her load before it holds
   expect world.foragers.map(bee => bee.is_laden()) == [false, false, true]
   expect world.last_robbery?.at == world.foragers[1].at
 }
+
+// Two dancers who are this far apart, give or take a tenth of a gap.
+fn dancers_apart(gaps: F32) -> (Forager, Forager) {
+  var world = World.new(1)
+  loop {
+    world.move_foragers()
+    dancers = world.foragers.filter(bee => bee.errand is :dancing(_))
+    for one in dancers {
+      other = dancers.first_where(bee => ((bee.at - one.at).length() - gaps).abs() < 0.1)
+      if other is some(found) { return (copy one, copy found) }
+    }
+  }
+}
+
+// Keeps a diving hornet over a place for some steps, in which nothing else moves.
+fn pounce(edit world: World, at: Vec2, steps: Int) {
+  world.hornet = Hornet.new(at)
+  for _ in 0..30 {
+    world.hornet.fly(Steering { target: at, is_diving: true }, 0, step_seconds)
+  }
+
+  for _ in 0..steps { world.let_hornet_rob() }
+}
+
+test "of two dancers within its reach, the hornet robs the one that it dives at" {
+  (first, second) = dancers_apart(4)
+  var world = World.new(1)
+  world.foragers = [first, second]
+  target = each(0, 1)
+  pounce(edit world, world.foragers[target].at, 40)
+  expect world.foragers.map(bee => bee.is_laden()) == [target != 0, target != 1]
+}
