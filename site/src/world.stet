@@ -123,6 +123,14 @@ fn World.let_hornet_rob(edit self) {
     or (@loads_stolen == old @loads_stolen + 1
       and any prey in old @foragers { prey.errand is :dancing(_) and @hornet.can_seize(prey.at) })
 
+  // The one who's robbed is in its reach, and it passes over none who's much nearer.
+  claim every k, before in old @foragers {
+    if has_left(before, @foragers[k]) {
+      @hornet.can_seize(before.at)
+        and every other in old @foragers { not is_passed_over(other, before, @hornet) }
+    }
+  }
+
   // No forager loses her load without its being counted as stolen.
   claim every k, before in old @foragers {
     identical(@foragers[k].errand, before.errand)
@@ -138,6 +146,15 @@ fn World.let_hornet_rob(edit self) {
       @last_robbery = Robbery { at: bee.at, time }
     }
   }
+}
+
+// Comparing the squares like this allows less than two gaps between the distances themselves.
+spec fn is_passed_over(other: Forager, robbed: Forager, hornet: Hornet) -> Bool {
+  here = comb.to_point(hornet.at)
+  other.errand is :dancing(_)
+    and hornet.can_seize(other.at)
+    and comb.to_point(robbed.at).distance_squared(here)
+      > comb.to_point(other.at).distance_squared(here) + 200 * 200
 }
 
 fn World.tick(edit self) {
