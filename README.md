@@ -31,7 +31,7 @@ These are **proved** of the colony, wherever the hornet goes and whichever trade
 
 These are **proved** of each step of the world, and of the controls.
 
-- **Only a diving hornet robs.** A load is stolen only from a dancing forager, by a hornet that is over 70% of the way into a dive and has all but got over the last wave. A hornet that the viewer steers never begins a dive unless they ask for one. That it pulls out of one within a twentieth of a second, and has to be close to her, are only tested.
+- **Only a diving hornet robs.** A load is stolen only from a dancing forager, by a hornet that is over 70% of the way into a dive and has all but got over the last wave. Of the dancers in its reach, it never robs one who's over two gaps farther from it than another. A hornet that the viewer steers never begins a dive unless they ask for one. That it pulls out of one within a twentieth of a second, and has to be close to her, are only tested.
 - **The comb gains just the loads that come home,** or as much of them as fits. A load comes home when a forager finishes her dance. One who's robbed has to go back to the flowers before she dances again.
 - **The colony keeps the world's time, and is never told of a hornet in the wrong place.** It isn't told of one that's far from the nest. That no bee could have seen that one, and the rounding of its place to a hundredth of a gap, are only tested.
 - **The controls ask for a dive only while they count the pointer or Space as held.** Moving or lifting a pointer never begins a dive, and the hornet is never left to itself while one is held. The pointer never lets go of Space, nor a key of the pointer, and losing the focus lets go of both. Pressing any button but the main one changes nothing, and nor does a key with Ctrl, Alt or Meta. Counting the pointers that are down, a pinch (which leaves the hornet to itself until the last finger is up), aiming, and passing the page's events to the controls are only tested.

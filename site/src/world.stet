@@ -21,6 +21,9 @@ const offers_per_tick = 130
 const forager_count = 56
 pub const drinking_seconds: F32 = 2.5
 
+// No other forager can break the hornet's hold on one who's this close to it.
+const grip_slack = 2 * layout.units_per_gap
+
 pub data Robbery { at: Vec2, time: F32 }
 
 // `traded_at` is the tick of each place's last trade.
@@ -139,8 +142,15 @@ fn World.let_hornet_rob(edit self) {
 
   time = @time()
   is_drinking = @last_robbery is some(robbery) and time - robbery.time < drinking_seconds
-  seized = @foragers.find_where(bee => bee.errand is :dancing(_) and @hornet.can_seize(bee.at))
+  seized = prey_of(@hornet, @foragers)
+  prove if seized is some(k) {
+    @foragers[k].errand is :dancing(_) and @hornet.can_seize(@foragers[k].at)
+  }
+
   for k, edit bee in @foragers {
+    invariant @loads_stolen == old @loads_stolen
+      or (@loads_stolen == old @loads_stolen + 1 and seized is some(prey) and prey < k)
+
     if bee.struggle(edit @rng, seized == k and not is_drinking, step_seconds) {
       @loads_stolen += 1
       @last_robbery = Robbery { at: bee.at, time }
@@ -148,7 +158,47 @@ fn World.let_hornet_rob(edit self) {
   }
 }
 
-// Comparing the squares like this allows less than two gaps between the distances themselves.
+// The nearest dancer in the hornet's reach. One whom it already holds gets some slack, or two who
+// danced side by side would keep freeing each other.
+fn prey_of(hornet: Hornet, foragers: [Forager]) -> Int? {
+  claim (result is none) == not foragers.any(bee => is_in_reach(bee, hornet))
+  claim if result is some(k) {
+    0 <= k < foragers.size
+      and is_in_reach(foragers[k], hornet)
+      and every other in foragers { not is_passed_over(other, foragers[k], hornet) }
+  }
+
+  here = comb.to_point(hornet.at)
+  var nearest: Int? = none, least = 0
+  for k, bee in foragers {
+    invariant (nearest is none) == not foragers[..k].any(other => is_in_reach(other, hornet))
+    invariant if nearest is some(best) {
+      0 <= best < k
+        and is_in_reach(foragers[best], hornet)
+        and comb.to_point(foragers[best].at).distance_squared(here)
+          <= least + grip_slack * grip_slack
+    }
+
+    invariant every j in 0..k {
+      if is_in_reach(foragers[j], hornet) {
+        least <= comb.to_point(foragers[j].at).distance_squared(here)
+      }
+    }
+
+    if not is_in_reach(bee, hornet) { continue }
+    slack = if bee.drained > 0 { grip_slack * grip_slack } else { 0 }
+    remoteness = comb.to_point(bee.at).distance_squared(here) - slack
+    if nearest is none or remoteness < least { (nearest, least) = (k, remoteness) }
+  }
+
+  nearest
+}
+
+fn is_in_reach(bee: Forager, hornet: Hornet) -> Bool {
+  bee.errand is :dancing(_) and hornet.can_seize(bee.at)
+}
+
+// Comparing the squares like this allows at most two gaps between the distances themselves.
 spec fn is_passed_over(other: Forager, robbed: Forager, hornet: Hornet) -> Bool {
   here = comb.to_point(hornet.at)
   other.errand is :dancing(_)

@@ -183,3 +183,14 @@ test "of two dancers within its reach, the hornet robs the one that it dives at"
   pounce(edit world, world.foragers[target].at, 40)
   expect world.foragers.map(bee => bee.is_laden()) == [target != 0, target != 1]
 }
+
+test "it keeps hold of one of two who dance side by side, but lets go of a far one for a near one" {
+  (gaps, is_kept) = each((F32(1.5), true), (F32(4), false))
+  (first, second) = dancers_apart(gaps)
+  var world = World.new(1)
+  world.foragers = [first, second]
+  held = each(0, 1)
+  pounce(edit world, world.foragers[held].at, 20)
+  pounce(edit world, world.foragers[1 - held].at, 40)
+  expect world.loads_stolen == 1 and world.foragers[held].is_laden() != is_kept
+}
