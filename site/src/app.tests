@@ -255,6 +255,17 @@ test "zooming in fills the window with bees, and a button shows the whole nest a
   expect not is_amber(color_near(tab, sky, radius: 4))
 }
 
+test "with the keys alone, a viewer can look closely at the rim" {
+  set_time_limit(6m)
+  tab = open_world()
+  for _ in 0..15 { tab.press("left") }
+  tab.press_in("Zoom in", "enter")
+  tab.press("enter")
+  look(tab)
+  expect not is_amber(color_near(tab, vec2(-30, 10), radius: 4))
+  expect is_amber(color_near(tab, vec2(30, 10), radius: 4))
+}
+
 test "the wheel and a pinch both zoom in" {
   set_time_limit(6m)
   tab = open_world()
