@@ -43,9 +43,9 @@ fn wave_front(tab: BrowserTab) -> Int? {
 }
 
 // The hornet's head and bands are a purer orange and yellow than any bee's.
-fn has_hornet(tab: BrowserTab, at: Vec2) -> Bool {
-  shows_near(tab, at, 5, color => color.r > 170 and color.b < 20)
-}
+fn is_hornet(color: Rgb) -> Bool { color.r > 170 and color.b < 20 }
+
+fn has_hornet(tab: BrowserTab, at: Vec2) -> Bool { shows_near(tab, at, 5, is_hornet) }
 
 test "the hornet goes where the pointer is" {
   set_time_limit(6m)
@@ -264,6 +264,20 @@ test "with the keys alone, a viewer can look closely at the rim" {
   look(tab)
   expect not is_amber(color_near(tab, vec2(-30, 10), radius: 4))
   expect is_amber(color_near(tab, vec2(30, 10), radius: 4))
+}
+
+test "wherever the keys have sent the hornet, zooming in and out leaves it at that spot on screen" {
+  set_time_limit(6m)
+  tab = open_world()
+  (across, down, at) = each(("left", "down", vec2(-49, 49.5)), ("right", "up", vec2(49, 4.5)))
+  for _ in 0..15 { tab.press(across) }
+  for _ in 0..11 { tab.press(down) }
+  wait(3s)
+  for button in ["Zoom in", "Zoom in", "Zoom out"] {
+    tab.press_in(button, "enter")
+    look(tab)
+    expect shows_near(tab, at, 12, is_hornet)
+  }
 }
 
 test "the wheel and a pinch both zoom in" {
