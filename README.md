@@ -5,7 +5,7 @@ Eight thousand giant honeybees hang two deep over their comb, high above a rainf
 - **Move the pointer** to fly the hornet, and **hold it down** to dive. On a touch screen, a tap sends it. The arrow keys and Space do the same, except while the Guide is open. If you tab to a button, Space presses it, and an arrow key goes back to the nest.
 - **Dive for a moment and back away.** Hurried waves break, and often curl into spirals.
 - **Keep diving at one edge** until both layers are spent and the patch goes gray. Then dive at a forager who's dancing there, and take her pink bead of nectar.
-- **Scroll or pinch** to see single bees. The **Energy** view colors them by fatigue, and **Beneath** shows the comb and the bees who are feeding.
+- **Scroll or pinch** to see single bees. The zoom buttons close in on where the keys or a tap have sent the hornet. The **Energy** view colors them by fatigue, and **Beneath** shows the comb and the bees who are feeding.
 - **Let go,** and the hornet raids by itself.
 
 It's written in Stet, and needs a browser that has WebGPU.

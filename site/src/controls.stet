@@ -54,9 +54,10 @@ pub fn turn_wheel(event: PointerEvent) {
   magnify(gestures.wheel(event, always_zooms: true), event.width, event.height)
 }
 
-// Zooms about the middle of the window.
+// Zooms about the place where the hornet has been sent, so that the keys can look closely anywhere.
 pub fn zoom_by(scale: F64) {
-  magnify(Motion { x: 500.0, y: 500.0, scale }, 1000.0, 1000.0)
+  at = @helm.aim_or_middle() * 1000
+  magnify(Motion { x: F64(at.x), y: F64(at.y), scale }, 1000.0, 1000.0)
 }
 
 fn magnify(motion: Motion, width: F64, height: F64) {

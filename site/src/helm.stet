@@ -33,6 +33,8 @@ pub fn Helm.new() -> Helm {
 
 fn Helm.is_diving(self) -> Bool { @grip == :holding or @is_space_held }
 
+pub fn Helm.aim_or_middle(self) -> Vec2 { @aim else vec2(0.5, 0.5) }
+
 pub fn Helm.steering(self, camera: Camera2d) -> Steering? {
   claim (result is none) == (@aim is none)
   claim if result is some(asked) { asked.is_diving == (@grip == :holding or @is_space_held) }
@@ -137,7 +139,7 @@ pub fn Helm.press_key(edit self, event: KeyEvent) -> Bool {
     else => return false
   }
 
-  @aim = ((@aim else vec2(0.5, 0.5)) + heading * nudge).map(saturate)
+  @aim = (@aim_or_middle() + heading * nudge).map(saturate)
   @is_space_held = @is_space_held or event.key == " "
   @idle_for = 0
   true
