@@ -331,6 +331,24 @@ test "the panel fits a phone, and leaves the nest clear" {
   }
 }
 
+fn open_phone() -> BrowserTab { open_world(has_touch_screen: true) }
+
+test "on a phone that's on its side, the guide opens at its heading" {
+  set_time_limit(6m)
+  tab = open_phone()
+  tab.resize(740, 340)
+  tab.tap("Guide")
+  expect tab.bounding_box(css("h2")).y >= tab.bounding_box(css("dialog")).y
+}
+
+test "on the narrowest phone, the Guide button isn't cut off" {
+  set_time_limit(6m)
+  tab = open_phone()
+  tab.resize(320, 568)
+  box = tab.bounding_box("Guide")
+  expect box.x + box.width <= 320.0
+}
+
 test "a tired patch gleams as rested bees come out, and turns amber again" {
   set_time_limit(6m)
   tab = open_world()
