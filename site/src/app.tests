@@ -1,5 +1,5 @@
 import shading { Rgb, Vec2, vec2 }
-import test_tabs { BrowserTab, becomes_true, css, open_tab, wait }
+import test_tabs { BoundingBox, BrowserTab, becomes_true, css, open_tab, wait }
 import ./comb
 import ./hornet { Steering }
 import ./mote
@@ -347,6 +347,38 @@ test "on the narrowest phone, the Guide button isn't cut off" {
   tab.resize(320, 568)
   box = tab.bounding_box("Guide")
   expect box.x + box.width <= 320.0
+}
+
+fn holds(outer: BoundingBox, inner: BoundingBox) -> Bool {
+  outer.x <= inner.x
+    and inner.x + inner.width <= outer.x + outer.width
+    and outer.y <= inner.y
+    and inner.y + inner.height <= outer.y + outer.height
+}
+
+test "on any screen, all of the panel shows, its figures stay apart, and the guide opens at its top" {
+  set_time_limit(6m)
+  tab = open_phone()
+
+  // By now some of the figures are in the thousands.
+  wait(35s)
+  for (width, height) in [(320, 568), (360, 640), (412, 915), (568, 320), (740, 340), (1024, 768)] {
+    tab.resize(width, height)
+    window = tab.bounding_box(css("canvas"))
+    expect tab.bounding_boxes(css("button, .news, dt, dd")).all(box => holds(window, box))
+
+    figures = tab.bounding_boxes(css("dd"))
+    for k in 1..figures.size {
+      widened = BoundingBox { ..figures[k - 1], width: figures[k - 1].width + 6.0 }
+      expect not widened.overlaps(figures[k])
+    }
+
+    tab.tap("Guide")
+    guide = tab.bounding_box(css("dialog"))
+    expect holds(window, guide) and holds(guide, tab.bounding_box(css("h2")))
+    expect holds(guide, tab.bounding_box("Back to the nest"))
+    tab.tap("Back to the nest")
+  }
 }
 
 test "a tired patch gleams as rested bees come out, and turns amber again" {
