@@ -28,6 +28,10 @@ canvas:focus-visible { outline: 1px solid rgb(255 215 126 / 0.35); outline-offse
 .tips { display: grid; gap: 0.6rem; padding: 0; list-style: none; }
 .tips strong { color: #ffd77e; }
 
+/* The guide's button takes the focus, so a guide that had to scroll to it would open at its end. */
+dialog:has(.guide-exit) { padding-bottom: 0; }
+.guide-exit { position: sticky; bottom: 0; margin: 0; padding-block: 0.75rem 1rem; background: inherit; }
+
 .zoom { position: fixed; top: 0.5rem; right: 0.5rem; width: 10rem; height: 3.5rem; pointer-events: none; }
 .zoom button { pointer-events: auto; }
 
@@ -38,7 +42,14 @@ canvas:focus-visible { outline: 1px solid rgb(255 215 126 / 0.35); outline-offse
 
 @media (max-width: 760px) {
   .panel { padding-inline: 1rem; }
-  .figures { flex: 1 1 20rem; justify-content: space-between; gap: 0; }
+  .figures { flex: 1 1 20rem; flex-wrap: wrap; justify-content: space-between; gap: 0 0.4rem; }
+  .figures div { min-width: 2.2rem; }
+}
+
+@media (max-width: 350px) {
+  .figures dt { font-size: 0.66rem; }
+  .figures dd { font-size: 0.95rem; }
+  .buttons button { padding-inline: 0.5rem; }
 }
 
 /* A phone on its side has room for little but the nest. */

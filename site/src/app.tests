@@ -360,8 +360,8 @@ test "on any screen, all of the panel shows, its figures stay apart, and the gui
   set_time_limit(6m)
   tab = open_phone()
 
-  // By now some of the figures are in the thousands.
-  wait(35s)
+  // By then the trades are in the thousands.
+  wait(60s)
   for (width, height) in [(320, 568), (360, 640), (412, 915), (568, 320), (740, 340), (1024, 768)] {
     tab.resize(width, height)
     window = tab.bounding_box(css("canvas"))

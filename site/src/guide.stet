@@ -29,7 +29,7 @@ pub view Guide(on.close) {
         <Tip name="Let go.">"The hornet raids by itself."</Tip>
       </ul>
       <p class="muted">"The arrow keys move the hornet too, and Space makes it dive."</p>
-      <button class="primary" on.click={close()}>"Back to the nest"</button>
+      <div class="guide-exit"><button class="primary" on.click={close()}>"Back to the nest"</button></div>
     </dialog.Dialog>
   }
 }
