@@ -22,7 +22,7 @@ These are **proved** of the colony, wherever the hornet goes and whichever trade
 
 - **A flip has a cause.** A bee flips only if a neighbor flipped in the last tenth of a second, or if she's a watchful bee and the hornet is within her sight. A new colony has no flip to copy.
 - **No bee flips during her recovery pause,** which is at least half a second. A bee beneath the surface never flips.
-- **The curtain does answer.** A bee on the surface who has all her energy, and has been still for three seconds, always copies a neighbor's flip unless its alarm has all but faded. If she's watchful, she always flips at a hornet that's right over her.
+- **The curtain does answer.** A bee on the surface who has at least a fifth of her energy, and has been still for three seconds, always copies a neighbor's flip whose alarm reaches her at more than two thirds of her fatigue. If she's watchful, she always flips at a hornet within 8 gaps that's as menacing as a hovering one.
 - **Fatigue holds a bee back.** She's only willing to flip at an alarm of more than two thirds of her fatigue, and whatever moves a tired bee would have moved her when she had more energy.
 - **The curtain calms down.** No bee flips more than 17 seconds after the hornet was last within sight of any bee. A hornet that none of them can see doesn't put that off.
 - **Trading keeps every bee.** Each is always in exactly one place. A trade swaps the two bees at one place, moves no other, and leaves the stronger on the surface.
@@ -31,9 +31,9 @@ These are **proved** of the colony, wherever the hornet goes and whichever trade
 
 These are **proved** of each step of the world, and of the controls.
 
-- **Only a diving hornet robs.** A load is stolen only from a dancing forager, by a hornet that is over 70% of the way into a dive and has all but got over the last wave. Of the dancers in its reach, it never robs one who's over two gaps farther from it than another. A hornet that the viewer steers never begins a dive unless they ask for one. That it pulls out of one within a twentieth of a second, and has to be close to her, are only tested.
+- **Only a diving hornet robs.** A load is stolen only from a dancing forager under 5 gaps away, by a hornet that is over 70% of the way into a dive and has all but got over the last wave. Of the dancers in its reach, it never robs one who's over two gaps farther from it than another. A hornet that the viewer steers never begins a dive unless they ask for one. That it pulls out of one within a twentieth of a second is only tested.
 - **The comb gains just the loads that come home,** or as much of them as fits. A load comes home when a forager finishes her dance. One who's robbed has to go back to the flowers before she dances again.
-- **The colony keeps the world's time, and is never told of a hornet in the wrong place.** It isn't told of one that's far from the nest. That no bee could have seen that one, and the rounding of its place to a hundredth of a gap, are only tested.
+- **The colony keeps the world's time, and is never told of a hornet in the wrong place.** It's always told of one that's over the nest, as at least as menacing as a hovering one. That it's told of every other hornet that a bee could see, and the rounding of its place to a hundredth of a gap, are only tested.
 - **The controls ask for a dive only while they count the pointer or Space as held.** Moving or lifting a pointer never begins a dive, and the hornet is never left to itself while one is held. The pointer never lets go of Space, nor a key of the pointer, and losing the focus lets go of both. Pressing any button but the main one changes nothing, and nor does a key with Ctrl, Alt or Meta. Counting the pointers that are down, a pinch (which leaves the hornet to itself until the last finger is up), aiming, and passing the page's events to the controls are only tested.
 
 The proofs are about calls that return, and don't rule out a panic. Some sums and indexes are checked at run time instead, and `stet check -v` lists them. No proof says what's drawn.

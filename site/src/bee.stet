@@ -100,9 +100,7 @@ pub fn flip_cost(senses: Senses) -> Energy {
 
 pub fn Bee.will_flip(self, senses: Senses, now: Int) -> Bool {
   // The more tired she is, the more it takes to move her.
-  claim if result {
-    3 * max(senses.hornet, senses.neighbors) > 2 * (full_energy - @energy)
-  }
+  claim if result { outweighs(max(senses.hornet, senses.neighbors), self) }
 
   not @is_recovering(now) and @energy >= flip_cost(senses) and @threat(senses, now) > @reluctance()
 }
@@ -114,11 +112,19 @@ pub proof fn fatigue_never_emboldens(tired: Bee, fresher: Bee, senses: Senses, n
   claim if tired.will_flip(senses, now) { fresher.will_flip(senses, now) }
 }
 
-// She's fully rested, has been still for three seconds, and has noticed something that she heeds.
+// She has at least a fifth of her energy, and has been still for three seconds.
+pub spec fn is_ready(bee: Bee, now: Int) -> Bool {
+  5 * bee.energy >= full_energy and now - bee.flipped_at >= 3 * ticks_per_second
+}
+
+// The alarm is more than two thirds of her fatigue.
+pub spec fn outweighs(alarm: Int, bee: Bee) -> Bool { 3 * alarm > 2 * (full_energy - bee.energy) }
+
+// She's ready, and has noticed something that she heeds.
 pub spec fn must_flip(bee: Bee, senses: Senses, now: Int) -> Bool {
-  bee.energy == full_energy
-    and now - bee.flipped_at >= 3 * ticks_per_second
-    and (senses.neighbors > 0 or (bee.temper.is_watchful and senses.hornet > 0))
+  is_ready(bee, now)
+    and (outweighs(senses.neighbors, bee)
+      or (bee.temper.is_watchful and outweighs(senses.hornet, bee)))
 }
 
 // Flips if she's able and willing, and returns the energy that it cost her.

@@ -134,7 +134,7 @@ pub fn Colony.tick(edit self, hornet: Sighting?) {
       or (had_cause(old self, place, hornet) and is_fair_flip((old @surface)[place], after, @now))
   }
 
-  // She does flip if she's able and willing, as a fresh bee who's provoked always is.
+  // She does flip if she's able and willing, as a ready bee who's provoked always is.
   claim every place, before in old @surface {
     if before.will_flip((old self).senses(place, hornet), @now) {
       @surface[place].flipped_at == @now
@@ -142,7 +142,7 @@ pub fn Colony.tick(edit self, hornet: Sighting?) {
   }
 
   claim every place in 0..@size() {
-    if is_fresh(old self, place) and is_provoked(old self, place, hornet) {
+    if bee.is_ready((old @surface)[place], old @now) and is_provoked(old self, place, hornet) {
       @surface[place].flipped_at == @now
     }
   }
@@ -173,7 +173,8 @@ fn Colony.senses(self, place: Int, hornet: Sighting?) -> Senses {
   }
 
   claim if is_provoked(self, place, hornet) {
-    result.neighbors > 0 or (@surface[place].temper.is_watchful and result.hornet > 0)
+    bee.outweighs(result.neighbors, @surface[place])
+      or (@surface[place].temper.is_watchful and bee.outweighs(result.hornet, @surface[place]))
   }
 
   claim result.neighbors == 0 or has_faded(result.neighbors, @now + 1, @hornet_last_seen)
@@ -202,21 +203,18 @@ spec fn sees_flip(colony: Colony, place: Int) -> Bool {
   }
 }
 
-// She's fully rested, and hasn't flipped for three seconds.
-spec fn is_fresh(colony: Colony, place: Int) -> Bool {
-  colony.surface[place].energy == bee.full_energy
-    and colony.now - colony.surface[place].flipped_at >= 3 * bee.ticks_per_second
-}
-
-// She's watchful and has the hornet right over her, or a neighbor has just flipped in real alarm.
+// She's watchful and has the hornet close by, or a neighbor has just flipped, and either is enough
+// to outweigh her fatigue.
 spec fn is_provoked(colony: Colony, place: Int, hornet: Sighting?) -> Bool {
   (colony.surface[place].temper.is_watchful
       and hornet is some(seen)
-      and seen.at == colony.layout.points[place]
-      and seen.menace > 0)
+      and bee.outweighs(
+        sighting.least_threat(seen, colony.layout.points[place]),
+        colony.surface[place],
+      ))
     or any other, neighbor in colony.surface {
       layout.are_neighbors(colony.layout.points, place, other)
         and neighbor.flipped_at == colony.now
-        and neighbor.alarm > bee.alarm_fade
+        and bee.outweighs(neighbor.alarm - bee.alarm_fade, colony.surface[place])
     }
 }

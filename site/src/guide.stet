@@ -29,7 +29,9 @@ pub view Guide(on.close) {
         <Tip name="Let go.">"The hornet raids by itself."</Tip>
       </ul>
       <p class="muted">"The arrow keys move the hornet too, and Space makes it dive."</p>
-      <div class="guide-exit"><button class="primary" on.click={close()}>"Back to the nest"</button></div>
+      <div class="guide-exit">
+        <button class="primary" on.click={close()}>"Back to the nest"</button>
+      </div>
     </dialog.Dialog>
   }
 }

@@ -61,6 +61,9 @@ pub fn Hornet.fly(edit self, steering: Steering, time: F32, seconds: F32) {
 pub fn Hornet.sighting(self) -> Sighting? {
   claim if result is some(seen) { seen.at == comb.to_point(@at) }
 
+  // Over the nest, it looks bad enough to move any watchful bee who's ready and within eight gaps.
+  claim if comb.covers(@at) { result is some(seen) and seen.menace >= 720 }
+
   if comb.inset(@at) < -20 { return none }
   menace = mix(hovering_menace, bee.full_alarm, @dive)
   Sighting { at: comb.to_point(@at), menace: menace.to_int_clamped(0, bee.full_alarm) }
@@ -68,7 +71,9 @@ pub fn Hornet.sighting(self) -> Sighting? {
 
 // It can only get at something on the curtain while it's diving, and has got over the last wave.
 pub fn Hornet.can_seize(self, prey: Vec2) -> Bool {
-  claim if result { is_in_dive(self) and @fright < 0.2 }
+  claim if result {
+    is_in_dive(self) and @fright < 0.2 and (prey - @at).length() < 5
+  }
 
   @dive > 0.7 and @fright < 0.2 and (prey - @at).length() < seizing_range
 }

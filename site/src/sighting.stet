@@ -12,10 +12,18 @@ pub spec fn is_seen(hornet: Sighting?, from: Point) -> Bool {
   hornet is some(seen) and seen.at.distance_squared(from) < sight_range * sight_range
 }
 
+// A bee right under the hornet feels all its menace, and one within eight gaps three quarters of
+// it.
+pub spec fn least_threat(seen: Sighting, from: Point) -> Int {
+  if seen.at == from { return seen.menace }
+  if seen.at.distance_squared(from) <= 800 * 800 { seen.menace * 3 / 4 } else { 0 }
+}
+
 // How threatening the hornet looks from a point. That fades to nothing at the edge of sight.
 pub fn threat(hornet: Sighting?, from: Point) -> Alarm {
   claim if result > 0 { is_seen(hornet, from) }
   claim if hornet is some(seen) and seen.at == from { result == seen.menace }
+  claim if hornet is some(seen) { result >= least_threat(seen, from) }
 
   seen = hornet else return 0
   nearness = max(sight_range * sight_range - seen.at.distance_squared(from), 0)

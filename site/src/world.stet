@@ -10,6 +10,7 @@ import ./hornet { Hornet, Steering, is_in_dive }
 import ./instinct { Instinct, offstage }
 import ./layout
 import ./nest
+import ./sighting
 
 pub const steps_per_second = 60
 pub const step_seconds: F32 = 1.0 / steps_per_second
@@ -80,6 +81,11 @@ pub fn World.energy_near(self, at: Vec2) -> Int {
 pub fn World.step(edit self, steering: Steering?) {
   claim @steps == old @steps + 1 and identical(@colony.layout, old @colony.layout)
   claim if keeps_time(old self) { keeps_time(self) }
+
+  // The colony is told just what can be seen of the hornet, and sees none that's out of sight.
+  claim before Colony.tick(_, seen) { last Hornet.sighting returned seen }
+  claim @colony.hornet_last_seen == old @colony.hornet_last_seen
+    or any point in @colony.layout.points { sighting.is_seen(@hornet.sighting(), point) }
 
   // The comb gains only the loads that come home, and gains all of them if it has room.
   spec room = max(old @colony.capacity() - old @colony.honey, 0)
