@@ -41,7 +41,7 @@ The proofs are about calls that return, and don't rule out a panic. Some sums an
 These are **only tested.**
 
 - The sizes of a bee's sight and of her neighborhood, and that the page steps the world 60 times a second.
-- Waves spread as rings, and a close attack often leaves waves that keep turning. Their spiral shape was judged by eye.
+- Waves spread as rings, and a close attack often leaves a spiral, which is a wave that keeps turning about its loose end.
 - Trades are offered all over the nest. Feinting leaves a tired patch, which heals.
 - The hornet does dive and rob, and foragers do come home.
 - A wave drives the hornet off, so foragers are robbed on a tired patch and not on a fresh curtain. It drinks one load before it takes another.
