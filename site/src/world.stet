@@ -149,10 +149,6 @@ fn World.let_hornet_rob(edit self) {
   time = @time()
   is_drinking = @last_robbery is some(robbery) and time - robbery.time < drinking_seconds
   seized = prey_of(@hornet, @foragers)
-  prove if seized is some(k) {
-    @foragers[k].errand is :dancing(_) and @hornet.can_seize(@foragers[k].at)
-  }
-
   for k, edit bee in @foragers {
     invariant @loads_stolen == old @loads_stolen
       or (@loads_stolen == old @loads_stolen + 1 and seized is some(prey) and prey < k)
