@@ -2,10 +2,10 @@
 
 Eight thousand giant honeybees hang two deep over their comb, high above a rainforest. Bring a hornet close, and a few watchful bees flip. Their neighbors copy them, and rings and spirals run over the nest. Tired bees trade places with rested ones beneath, who have been feeding on the honey that foragers bring home. A day lasts five minutes.
 
-- **Move the pointer** to fly the hornet, and **hold it down** to dive. On a touch screen, a tap sends it. The arrow keys and Space do the same, except while the Guide is open. If you tab to a button, Space presses it, and an arrow key goes back to the nest.
+- **Move the pointer** to fly the hornet, and **hold it down** to dive. The arrow keys and Space do the same, except while the Guide is open. If you tab to a button, Space presses it, and an arrow key goes back to the nest. On a touch screen, tap to send the hornet, and hold to dive.
 - **Dive for a moment and back away.** Hurried waves break, and often curl into spirals.
 - **Keep diving at one edge** until both layers are spent and the patch goes gray. Then dive at a forager who's dancing there, and take her pink bead of nectar.
-- **Scroll or pinch** to see single bees. The zoom buttons close in on where the keys or a tap have sent the hornet. The **Energy** view colors them by fatigue, and **Beneath** shows the comb and the bees who are feeding.
+- **Scroll or pinch** to see single bees. The zoom buttons close in on where the keys or a tap have sent the hornet. The **Energy** view colors the bees by fatigue, and **Beneath** shows the comb and the bees who are feeding.
 - **Let go,** and the hornet raids by itself.
 
 It's written in Stet, and needs a browser that has WebGPU.
@@ -31,10 +31,10 @@ These are **proved** of the colony, wherever the hornet goes and whichever trade
 
 These are **proved** of each step of the world, and of the controls.
 
-- **Only a diving hornet robs.** A load is stolen only from a dancing forager under 5 gaps away, by a hornet that is over 70% of the way into a dive and has all but got over the last wave. Of the dancers in its reach, it never robs one who's over two gaps farther from it than another. A hornet that the viewer steers never begins a dive unless they ask for one. That it pulls out of one within a twentieth of a second is only tested.
+- **Only a diving hornet robs.** A load is stolen only from a dancing forager under 5 gaps away, by a hornet that is over 70% of the way into a dive and has all but got over the last wave. Of the dancers in its reach, it never robs one who's over two gaps farther from it than another, with places rounded to a hundredth of a gap. A hornet that the viewer steers never begins a dive unless they ask for one. That it pulls out of one within a twentieth of a second is only tested.
 - **The comb gains just the loads that come home,** or as much of them as fits. A load comes home when a forager finishes her dance. One who's robbed has to go back to the flowers before she dances again.
-- **The colony keeps the world's time, and is never told of a hornet in the wrong place.** It's always told of one that's over the nest, as at least as menacing as a hovering one. That it's told of every other hornet that a bee could see, and the rounding of its place to a hundredth of a gap, are only tested.
-- **The controls ask for a dive only while they count the pointer or Space as held.** Moving or lifting a pointer never begins a dive, and the hornet is never left to itself while one is held. The pointer never lets go of Space, nor a key of the pointer, and losing the focus lets go of both. Pressing any button but the main one changes nothing, and nor does a key with Ctrl, Alt or Meta. Counting the pointers that are down, a pinch (which leaves the hornet to itself until the last finger is up), aiming, and passing the page's events to the controls are only tested.
+- **The colony keeps the world's time, and is never told of a hornet in the wrong place.** It's always told of one that's over the nest, and that one is at least as menacing as when it hovers. That it's told of every other hornet that a bee could see, and the rounding of its place to a hundredth of a gap, are only tested.
+- **The controls ask for a dive only while they count the pointer or Space as held.** Moving or lifting a pointer never begins a dive, and the hornet is never left to itself during one that's held. The pointer never lets go of Space, nor a key of the pointer, and losing the focus lets go of both. Pressing any button but the main one changes nothing, and nor does a key with Ctrl, Alt or Meta. Counting the pointers that are down, a pinch (which leaves the hornet to itself until the last finger is up), aiming, and passing the page's events to the controls are only tested.
 
 The proofs are about calls that return, and don't rule out a panic. Some sums and indexes are checked at run time instead, and `stet check -v` lists them. No proof says what's drawn.
 
@@ -44,9 +44,11 @@ These are **only tested.**
 - Waves spread as rings, and a close attack often leaves a spiral, which is a wave that keeps turning about its loose end.
 - Trades are offered all over the nest. Feinting leaves a tired patch, which heals.
 - The hornet does dive and rob, and foragers do come home.
-- A wave drives the hornet off, so foragers are robbed on a tired patch and not on a fresh curtain. It drinks one load before it takes another.
+- A wave drives the hornet off, so foragers are robbed on a tired patch and not on a fresh curtain. It keeps hold of a forager who's right under it, and drinks one load before it takes another.
 - Ten minutes of the hornet's own raids don't starve the colony. A viewer who never lets up can.
 - The keys still work after a button has been clicked, and after the Guide has closed.
+- A dive ends when the main button comes up, even with another still down or a menu open. The tests send the events that Chromium does then, since they can't hold two buttons.
+- The panel and the Guide fit screens from 320 pixels wide.
 - The picture shows the bees, waves, tired patch, trades, hornet, foragers, honey, tree and sky, and the panel and controls work. The tests run in Chromium and draw on a software GPU, so the frame rate on a real one hasn't been measured.
 
 ## Choices that the brief left open
@@ -55,6 +57,9 @@ These are **only tested.**
 - An alarm fades as it's passed on, and a bee flips if it outweighs her fatigue. A flip costs more the more plainly she sees the hornet, which is why a patch tires before the rest.
 - Spirals aren't scripted. Some bees are slower to recover, and a wave that follows too closely on another breaks on them.
 - The hornet's own raids take over when the mouse leaves the picture, or when the viewer has left it hovering for 15 seconds. A finger that's lifted leaves it hovering there.
+- A dive doesn't begin while another button of the mouse is already down.
+- A forager can be robbed only as she dances, and not in the air.
+- There's no pause, and the waves flash as usual for a viewer who has asked for reduced motion.
 - Honey that doesn't fit in a full comb is never gathered.
 
 ## The code
