@@ -1,3 +1,5 @@
+import ./scene
+
 test "a robbed forager's nectar is drawn at the hornet's jaws, until it has been drunk" {
   var world = World.new(1)
   while world.loads_stolen == 0 { world.step(none) }
@@ -14,4 +16,28 @@ test "each forager who has a load is drawn with one bead of nectar, and the othe
   beads = motes(world).filter(mote => mote.color == nectar and mote.radius != 0.14)
   expect beads.size == laden.size
   for k, bee in laden { expect (beads[k].at - bee.at).length() < 1 }
+}
+
+// How solidly a forager is drawn. Her seed tells her from the others.
+fn opacity_of(bee: Forager, drawn: [Figure]) -> F32 {
+  drawn.first_where(figure => figure.seed == bee.seed)?.opacity else 0
+}
+
+test "left alone for a minute, a wide or a tall window has no forager pop into view or out of it" {
+  camera = scene.whole_nest(each(F32(1920) / 480, F32(400) / 1200))
+  var world = World.new(1), appearances = 0, vanishings = 0
+  for _ in 0..60 * 60 {
+    before = figures(world)
+    world.step(none)
+    after = figures(world)
+    for bee in world.foragers {
+      on_screen = (bee.at - camera.top_left) / camera.size
+      if not (0 < on_screen.x < 1 and 0 < on_screen.y < 1) { continue }
+      change = opacity_of(bee, after) - opacity_of(bee, before)
+      if change > 0.1 { appearances += 1 }
+      if change < -0.1 { vanishings += 1 }
+    }
+  }
+
+  expect (appearances, vanishings) == (0, 0)
 }
