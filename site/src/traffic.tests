@@ -1,3 +1,5 @@
+import ./comb
+import ./hornet { Steering }
 import ./scene
 
 test "a robbed forager's nectar is drawn at the hornet's jaws, until it has been drunk" {
@@ -40,4 +42,40 @@ test "left alone for a minute, a wide or a tall window has no forager pop into v
   }
 
   expect (appearances, vanishings) == (0, 0)
+}
+
+// Some window shows any place, so this has no camera. The dive at one edge robs a few foragers.
+test "wherever she is, a forager takes half a second to fade, and her bead fades with her" (
+  seed: u16,
+  is_hunted: Bool,
+) {
+  set_time_limit(2m)
+  steering: Steering? = if is_hunted {
+    Steering { target: vec2(-32, 22), is_diving: true }
+  } else {
+    none
+  }
+
+  var world = World.new(seed)
+  for _ in 0..25 * 60 {
+    before = figures(world)
+    world.step(steering)
+    (after, lights) = (figures(world), motes(world))
+    for bee in world.foragers {
+      opacity = opacity_of(bee, after)
+      expect (opacity - opacity_of(bee, before)).abs() <= 1.0 / 30.0
+      if comb.inset(bee.at) > -30 {
+        expect opacity == 1
+      } else if bee.is_laden() {
+        expect lights.any(
+          bead => (bead.at - bee.at).length() < 1 and bead.color == nectar * opacity
+        )
+      }
+    }
+
+    // Nor does she jump from one place to another.
+    for was in before {
+      expect after.all(figure => figure.seed != was.seed or (figure.at - was.at).length() < 1)
+    }
+  }
 }
