@@ -44,6 +44,7 @@ These are **only tested.**
 - Waves spread as rings, and a close attack often leaves a spiral, which is a wave that keeps turning about its loose end.
 - Trades are offered all over the nest. Feinting leaves a tired patch, which heals.
 - The hornet does dive and rob, and foragers do come home.
+- No forager appears or vanishes abruptly, whatever the window's shape. Where a window shows the flowers, she and her bead fade in or out there, over more than half a second. The window's shape doesn't change when a load comes home.
 - A wave drives the hornet off, so foragers are robbed on a tired patch and not on a fresh curtain. It keeps hold of a forager who's right under it, and drinks one load before it takes another.
 - Ten minutes of the hornet's own raids don't starve the colony. A viewer who never lets up can.
 - The keys still work after a button has been clicked, and after the Guide has closed.

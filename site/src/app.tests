@@ -156,6 +156,20 @@ test "the panel's figures and caption follow the hornet's first raid" {
   expect twin.loads_stolen > 0
 }
 
+test "a minute ends with the same figures in a window of any shape" {
+  set_time_limit(6m)
+  var endings = List<List<Text>>()
+  for (width, height) in [(1280, 760), (1920, 480), (400, 1200)] {
+    tab = open_world()
+    tab.resize(width, height)
+    wait(60s)
+    endings.push(tab.texts(css("dd")))
+    tab.close()
+  }
+
+  expect endings[0][4] != "0" and endings[1] == endings[0] and endings[2] == endings[0]
+}
+
 fn lines_of(seen: Report) -> List<Text> {
   counts = [seen.bees, seen.tired, seen.trades, seen.delivered, seen.stolen]
   ["{seen.honey_percent}%"] + counts.map(count => count.with_commas()) + ["{seen.news.caption}"]

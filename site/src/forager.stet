@@ -1,7 +1,7 @@
 // A forager, who brings a load of nectar home, dances on the curtain, and then hands it over.
 import math { tau }
 import random { Rng }
-import shading { Vec2, direction, mix, sin, vec2 }
+import shading { Vec2, direction, mix, sin, smoothstep, vec2 }
 import ./comb
 
 // A load is measured in the honey that it makes.
@@ -11,8 +11,12 @@ pub const dance_seconds: F32 = 4.5
 const robbery_seconds: F32 = 0.6
 const cruising_speed: F32 = 30
 
-// The flowers are this far off, which is out of sight in any likely window.
+// The flowers are this far off, and she has reached them once she's within their radius.
 const flower_distance: F32 = 125
+const flower_radius: F32 = 5
+
+// A wide or a tall window shows the flowers, so she fades over the last second of her way there.
+const fading_distance = cruising_speed
 
 pub type Errand = at_flowers(seconds_left: F32) | returning | dancing(seconds: F32) | leaving
 
@@ -54,6 +58,11 @@ fn pick_flowers(edit rng: Rng) -> Vec2 {
 
 pub fn Forager.is_laden(self) -> Bool { @errand is :returning | :dancing(_) }
 
+// How much of her can be seen, from 0 at the flowers to 1 for most of her round.
+pub fn Forager.opacity(self) -> F32 {
+  smoothstep(0, fading_distance, (@at - @flowers).length() - flower_radius)
+}
+
 // Returns whether she has just handed over her load. Flowers are slower to find by night.
 pub fn Forager.step(edit self, edit rng: Rng, night: F32, time: F32, seconds: F32) -> Bool {
   // She hands over a load just as her dance ends, and only gets another at the flowers.
@@ -72,7 +81,7 @@ pub fn Forager.step(edit self, edit rng: Rng, night: F32, time: F32, seconds: F3
       @leave(edit rng)
       return true
     }
-    :leaving => if @fly_to(@flowers, time, seconds) < 5 {
+    :leaving => if @fly_to(@flowers, time, seconds) < flower_radius {
       @errand = :at_flowers(1 + F32(rng.float()) * 6)
     }
   }

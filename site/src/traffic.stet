@@ -7,7 +7,7 @@ import ./world { World, drinking_seconds }
 
 pub fn figures(world: World) -> List<Figure> {
   world.foragers
-    .filter(forager => forager.errand is not :at_flowers(_))
+    .filter(forager => forager.opacity() > 0)
     .map(forager => figure_of(forager, world.time()))
 }
 
@@ -22,6 +22,7 @@ fn figure_of(forager: Forager, time: F32) -> Figure {
     seed: forager.seed,
     size: 1.35 + height * forager.seed * 0.35,
     exposure: 1.5,
+    opacity: forager.opacity(),
     flight: if is_dancing { 0 } else { 1 },
   }
 }
@@ -51,7 +52,7 @@ fn add_load(edit motes: List<Mote>, forager: Forager, jaws: Vec2) {
   motes.push(Mote {
     at: mouth.mix(jaws, forager.drained),
     radius: 0.34 * (1 - shared * 0.9),
-    color: nectar,
+    color: nectar * forager.opacity(),
   })
 
   if shared == 0 { return }

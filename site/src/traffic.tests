@@ -15,9 +15,11 @@ test "each forager who has a load is drawn with one bead of nectar, and the othe
   var world = World.new(1)
   while not world.foragers.any(bee => bee.errand is :leaving) { world.step(none) }
   laden = world.foragers.filter(bee => bee.errand is :returning | :dancing(_))
-  beads = motes(world).filter(mote => mote.color == nectar and mote.radius != 0.14)
+  beads = motes(world).filter(mote => mote.radius != 0.14)
   expect beads.size == laden.size
-  for k, bee in laden { expect (beads[k].at - bee.at).length() < 1 }
+  for k, bee in laden {
+    expect (beads[k].at - bee.at).length() < 1 and beads[k].color == nectar * bee.opacity()
+  }
 }
 
 // How solidly a forager is drawn. Her seed tells her from the others.
