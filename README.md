@@ -7,6 +7,7 @@ Eight thousand giant honeybees hang two deep over their comb, high above a rainf
 - **Keep diving at one edge** until both layers are spent and the patch goes gray. Then dive at a forager who's dancing there, and take her pink bead of nectar.
 - **Scroll or pinch** to see single bees. The zoom buttons close in on where the keys or a tap have sent the hornet. The **Energy** view colors the bees by fatigue, and **Beneath** shows the comb and the bees who are feeding.
 - **Let go,** and the hornet raids by itself.
+- **Pause,** or press **P**, to stop the world and study a frozen wave. Zooming, the views and the Guide still work. If you've asked for reduced motion, the page opens paused, and says that the waves flash.
 
 It's written in Stet, and needs a browser that has WebGPU.
 
@@ -16,7 +17,7 @@ It's written in Stet, and needs a browser that has WebGPU.
 
 ## The rules
 
-Distances are in *gaps*. A gap is the space from one bee to the next, and the nest is about 86 wide. A bee's neighbors are the bees within 1.85 gaps of her, and the hornet is *within her sight* when it's under 17 gaps away. Seconds are the world's, which stops while the tab is hidden.
+Distances are in *gaps*. A gap is the space from one bee to the next, and the nest is about 86 wide. A bee's neighbors are the bees within 1.85 gaps of her, and the hornet is *within her sight* when it's under 17 gaps away. Seconds are the world's, which stops during a pause and while the tab is hidden.
 
 These are **proved** of the colony, wherever the hornet goes and whichever trades are offered.
 
@@ -52,6 +53,14 @@ These are **only tested.**
 - The panel and the Guide fit screens from 320 pixels wide.
 - The picture shows the bees, waves, tired patch, trades, hornet, foragers, honey, tree and sky, and the panel and controls work. The tests run in Chromium and draw on a software GPU, so the frame rate on a real one hasn't been measured.
 
+## Pausing
+
+- Nothing in the world moves during a pause, and the panel's figures are those of the moment shown. Only Play or P starts it again.
+- A pause changes nothing but when things happen. Play makes up no lost time, and paused time doesn't count toward the 15 seconds for which a hornet hovers.
+- The pointer and the keys are still heard, so after Play the hornet goes where they now send it, and dives only if one is still held. Pressing Pause or Play never begins a dive.
+- P does nothing with Ctrl, Alt or Meta, or while the Guide is open. Holding it counts as one press.
+- A viewer who has asked for reduced motion sees no wave until they choose to play.
+
 ## Choices that the brief left open
 
 - Foragers aren't among the 8,006 bees of the curtain. One who's robbed loses her load, and flies off unhurt.
@@ -60,7 +69,7 @@ These are **only tested.**
 - The hornet's own raids take over when the mouse leaves the picture, or when the viewer has left it hovering for 15 seconds. A finger that's lifted leaves it hovering there.
 - A dive doesn't begin while another button of the mouse is already down.
 - A forager can be robbed only as she dances, and not in the air.
-- There's no pause, and the waves flash as usual for a viewer who has asked for reduced motion.
+- Reduced motion is read once, as the page opens. After Play, the waves flash as they do for anyone.
 - Honey that doesn't fit in a full comb is never gathered.
 
 ## The code
