@@ -17,6 +17,7 @@ canvas:focus-visible { outline: 1px solid rgb(255 215 126 / 0.35); outline-offse
 .story p { margin: 0; }
 .news { font-size: 0.95rem; }
 .hint { font-size: 0.8rem; opacity: 0.75; }
+.notice { font-size: 0.8rem; color: #ffd77e; }
 .for-touch { display: none; }
 
 .figures { display: flex; gap: 1.1rem; margin: 0 auto 0 0; }
@@ -24,7 +25,8 @@ canvas:focus-visible { outline: 1px solid rgb(255 215 126 / 0.35); outline-offse
 .figures dt { font-size: 0.72rem; color: inherit; opacity: 0.75; white-space: nowrap; }
 .figures dd { margin: 0; font-size: 1.1rem; font-variant-numeric: tabular-nums; }
 
-.buttons { display: flex; align-items: center; gap: 0.5rem; pointer-events: auto; }
+.buttons { display: flex; flex-wrap: wrap; align-items: center; gap: 0.5rem; pointer-events: auto; }
+.pause { min-width: 4.6em; }
 .tips { display: grid; gap: 0.6rem; padding: 0; list-style: none; }
 .tips strong { color: #ffd77e; }
 
@@ -46,10 +48,16 @@ dialog:has(.guide-exit) { padding-bottom: 0; }
   .figures div { min-width: 2.2rem; }
 }
 
+@media (max-width: 440px) {
+  .buttons button { padding-inline: 0.45rem; font-size: 0.875rem; }
+  .pause { min-width: 3.7em; }
+}
+
 @media (max-width: 350px) {
   .figures dt { font-size: 0.66rem; }
   .figures dd { font-size: 0.95rem; }
-  .buttons button { padding-inline: 0.5rem; }
+  .buttons { gap: 0.2rem; }
+  .buttons button { padding-inline: 0.25rem; }
 }
 
 /* A phone on its side has room for little but the nest. */

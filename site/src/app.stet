@@ -2,19 +2,21 @@
 import browser
 import gpu
 import graphics
+import shading { Camera2d }
 import extra/zoomable/buttons
 import ./controls
 import ./guide { Guide }
 import ./lens { Blend, Lens }
-import ./panel { LensPicker, Panel }
+import ./panel { LensPicker, Panel, PauseButton }
 import ./picture
+import ./playback { Playback }
 import ./report { Report }
 import ./scene
 import ./world { World, step_seconds }
 
 // The seed is fixed, so that a test can run a twin of the page's world.
 const world_seed = 1
-const report_every_ms = 500.0
+const report_every_seconds: F32 = 0.5
 const step_ms = 1000.0 / world.steps_per_second
 
 var screen: HTMLCanvasElement? = none
@@ -40,7 +42,8 @@ task play {
   run while @screen is some(canvas)
 
   var world = World.new(world_seed), blend = Blend {}
-  var last_frame = await Window.next_frame(), unspent_ms = step_ms / 4.0, next_report = 0.0
+  var last_frame = await Window.next_frame(), unspent_ms = step_ms / 4.0
+  var next_report: F32 = 0
   loop {
     now = await Window.next_frame()
     elapsed_ms = now - replace(edit last_frame, now)
@@ -50,19 +53,41 @@ task play {
     camera =
       controls.camera(scene.whole_nest(F32(max(canvas.width, 1)) / F32(max(canvas.height, 1))))
 
-    // Steps are all the same length. A hidden tab gets no frames, so the gap is limited.
-    unspent_ms = min(unspent_ms + elapsed_ms, 6.25 * step_ms)
-    while unspent_ms >= step_ms {
-      world.step(controls.steering(camera))
-      controls.pass_time(step_seconds)
-      unspent_ms -= step_ms
-    }
-
+    advance(edit world, edit unspent_ms, elapsed_ms, controls.playback, camera)
     blend.approach(@chosen_lens, F32(elapsed_ms / 1000.0))
     picture.draw(canvas, world, camera, blend)
-    if now >= next_report {
-      (@report, next_report) = (Report.of(world), now + report_every_ms)
+
+    // Figures that change on every frame can't be read, but a pause's have to be exact.
+    if world.time() >= next_report {
+      @report = Report.of(world)
+      next_report += report_every_seconds
+    } else if controls.playback != :playing {
+      @report = Report.of(world)
     }
+  }
+}
+
+// Steps are all the same length. A hidden tab gets no frames, so the gap is limited.
+fn advance(
+  edit world: World,
+  edit unspent_ms: F64,
+  elapsed_ms: F64,
+  playback: Playback,
+  camera: Camera2d,
+) {
+  // Paused time isn't saved up, and counts neither for the world nor for a hornet that's hovering.
+  claim if playback != :playing {
+    identical(world, old world)
+      and identical(unspent_ms, old unspent_ms)
+      and controls.pass_time never called
+  }
+
+  if playback != :playing { return }
+  unspent_ms = min(unspent_ms + elapsed_ms, 6.25 * step_ms)
+  while unspent_ms >= step_ms {
+    world.step(controls.steering(camera))
+    controls.pass_time(step_seconds)
+    unspent_ms -= step_ms
   }
 }
 
@@ -91,9 +116,10 @@ view Page() {
       if @has_gpu == false {
         <p class="no-gpu">"This page needs WebGPU."</p>
       } else {
-        <Panel report={@report}>
+        <Panel report={@report} playback={controls.playback}>
           <div class="buttons" on.keydown={keep_space(event)}>
             <LensPicker chosen={edit @chosen_lens}/>
+            <PauseButton playback={controls.playback} on.press={controls.toggle_pause()}/>
             <Guide on.close={controls.focus_nest()}/>
           </div>
         </Panel>

@@ -3,7 +3,9 @@ import test_tabs { BoundingBox, BrowserTab, becomes_true, css, open_tab, wait }
 import ./comb
 import ./hornet { Steering }
 import ./mote
-import ./viewing { color_near, color_of, look, look_away, open_world, point_at, shows_near }
+import ./viewing {
+  color_near, color_of, has_hornet, is_hornet, look, look_away, open_world, point_at, shows_near,
+}
 
 with test_tabs
 
@@ -41,11 +43,6 @@ fn wave_front(tab: BrowserTab) -> Int? {
 
   none
 }
-
-// The hornet's head and bands are a purer orange and yellow than any bee's.
-fn is_hornet(color: Rgb) -> Bool { color.r > 170 and color.b < 20 }
-
-fn has_hornet(tab: BrowserTab, at: Vec2) -> Bool { shows_near(tab, at, 5, is_hornet) }
 
 test "the hornet goes where the pointer is" {
   set_time_limit(6m)

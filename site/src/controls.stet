@@ -1,15 +1,20 @@
-// What the viewer is doing: where they're sending the hornet, and how closely they're looking.
+// What the viewer is doing: where they're sending the hornet, how closely they're looking, and
+// whether they've paused.
 import shading { Camera2d, vec2 }
 import extra/gestures { Motion }
 import extra/zoomable/zoom { Extent, Zoom }
 import ./helm { Helm }
 import ./hornet { Steering }
+import ./playback { Playback, is_pause_key }
 
 pub const closest_zoom = 6.0
 pub const canvas_id = "nest"
 
 var helm = Helm.new()
 pub var magnified = Zoom.new()
+pub var playback = Playback.playing
+
+pub fn toggle_pause() { @playback = @playback.toggled() }
 
 // The part of the whole view that the viewer has zoomed in on.
 pub fn camera(whole: Camera2d) -> Camera2d {
@@ -37,9 +42,13 @@ pub fn lose_pointer(event: PointerEvent) { @helm.lose_pointer(event) }
 pub fn leave(event: PointerEvent) { @helm.leave(event) }
 
 pub fn press_key(event: KeyEvent) {
-  if not @helm.press_key(event) { return }
-  event.prevent_default()
-  focus_nest()
+  if is_pause_key(event) {
+    event.prevent_default()
+    toggle_pause()
+  } else if @helm.press_key(event) {
+    event.prevent_default()
+    focus_nest()
+  }
 }
 
 // A button that kept the focus would take Space for itself.

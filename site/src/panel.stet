@@ -1,18 +1,24 @@
 // The words and figures along the bottom of the window.
 import widgets/tooltips
 import ./lens { Lens }
+import ./playback { Playback }
 import ./report { Report }
 
-pub view Panel(report: Report?, children: view()) {
+pub view Panel(report: Report?, playback: Playback, children: view()) {
   <footer class="panel">
     <div class="story">
       <h1>"The Shimmering Curtain"</h1>
       if report is some(latest) { <p class="news">{latest.news.caption}</p> }
-      <p class="hint for-mouse">
-        "Move the hornet with the pointer, hold to dive, and scroll to look closer."
-      </p>
-      <p class="hint for-touch">
-        "Touch the nest to send the hornet, hold to dive, and pinch to look closer."
+      if playback == :playing {
+        <p class="hint for-mouse">
+          "Move the hornet with the pointer, hold to dive, and scroll to look closer."
+        </p>
+        <p class="hint for-touch">
+          "Touch the nest to send the hornet, hold to dive, and pinch to look closer."
+        </p>
+      }
+      <p class="notice" role="status">
+        if playback == :paused { "Paused. You can still look closer, or change the view." }
       </p>
     </div>
     if report is some(latest) {
@@ -31,6 +37,13 @@ pub view Panel(report: Report?, children: view()) {
 
 view Figure(name: Str, amount: Str) {
   <div><dt>{name}</dt><dd>{amount}</dd></div>
+}
+
+// A click leaves the focus where it is, since the nest would let go of a held Space if it lost that.
+pub view PauseButton(playback: Playback, on.press) {
+  <button class="pause" on.mousedown={event.prevent_default()} on.click={on.press()}>
+    if playback == :playing { "Pause" } else { "Play" }
+  </button>
 }
 
 pub view LensPicker(edit chosen: Lens) {

@@ -63,3 +63,8 @@ pub fn shows_near(tab: BrowserTab, at: Vec2, radius: F32, matches: fn(Rgb) -> Bo
 
   false
 }
+
+// The hornet's head and bands are a purer orange and yellow than any bee's.
+pub fn is_hornet(color: Rgb) -> Bool { color.r > 170 and color.b < 20 }
+
+pub fn has_hornet(tab: BrowserTab, at: Vec2) -> Bool { shows_near(tab, at, 5, is_hornet) }

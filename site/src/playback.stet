@@ -1,0 +1,28 @@
+// Whether the world is running, and what starts and stops it.
+
+pub type Playback = playing | paused
+
+pub fn Playback.toggled(self) -> Playback {
+  claim (result == :playing) == (self != :playing)
+
+  if self == :playing { :paused } else { :playing }
+}
+
+// A key that's held down counts once. With Ctrl, Alt or Meta, a key is the browser's.
+pub fn is_pause_key(event: KeyEvent) -> Bool {
+  event.key is "p" | "P" and not (event.repeat or event.ctrl or event.alt or event.meta)
+}
+
+test "P is the pause key, with or without Shift, but not when it repeats or has Ctrl, Alt or Meta" {
+  press = each(KeyEvent { key: "p" }, KeyEvent { key: "P" }, KeyEvent { key: "P", shift: true })
+  expect is_pause_key(press)
+  expect not is_pause_key(
+    each(
+      KeyEvent { ..press, repeat: true },
+      KeyEvent { ..press, ctrl: true },
+      KeyEvent { ..press, alt: true },
+      KeyEvent { ..press, meta: true },
+      KeyEvent { ..press, key: "PageUp" },
+    )
+  )
+}
