@@ -14,7 +14,11 @@ var helm = Helm.new()
 pub var magnified = Zoom.new()
 pub var playback = Playback.playing
 
-pub fn toggle_pause() { @playback = @playback.toggled() }
+pub fn toggle_pause() {
+  claim identical(@helm, old @helm)
+
+  @playback = @playback.toggled()
+}
 
 // The part of the whole view that the viewer has zoomed in on.
 pub fn camera(whole: Camera2d) -> Camera2d {
@@ -42,6 +46,9 @@ pub fn lose_pointer(event: PointerEvent) { @helm.lose_pointer(event) }
 pub fn leave(event: PointerEvent) { @helm.leave(event) }
 
 pub fn press_key(event: KeyEvent) {
+  spec is_plain = not (event.ctrl or event.alt or event.meta or event.repeat)
+  claim toggle_pause.calls.size == if is_plain and event.key is "p" | "P" { 1 } else { 0 }
+
   if is_pause_key(event) {
     event.prevent_default()
     toggle_pause()

@@ -188,3 +188,84 @@ test "Space presses a button that Tab has reached, until an arrow key goes back 
   tab.key_down("space")
   expect tired_soon(tab) > 100
 }
+
+fn is_paused(tab: BrowserTab) -> Bool { tab.is_visible("Play") and not tab.is_visible("Pause") }
+
+test "P pauses once however long it's held, and not with Ctrl, Alt or Meta" {
+  set_time_limit(6m)
+  tab = open_world()
+  for chord in ["ctrl+p", "alt+p", "meta+p"] {
+    tab.press(chord)
+    expect not is_paused(tab)
+  }
+
+  tab.key_down("p")
+  for _ in 0..3 {
+    tab.key_repeat("p")
+    expect is_paused(tab)
+  }
+
+  tab.key_up("p")
+  expect is_paused(tab)
+  tab.press("shift+p")
+  expect not is_paused(tab)
+}
+
+test "P does nothing while the guide is open, wherever the focus has gone" {
+  set_time_limit(6m)
+  tab = open_world()
+  tab.click("Guide")
+  for key in ["tab", "tab", "tab", "shift+tab", "shift+tab"] {
+    tab.press("p")
+    expect tab.texts(css(".pause")) == ["Pause"]
+    tab.press(key)
+  }
+
+  tab.click(css("h2"))
+  tab.press("p")
+  tab.press("escape")
+  expect not is_paused(tab)
+  tab.press("p")
+  expect is_paused(tab)
+}
+
+test "Space pauses and plays from the Pause button, and doesn't dive" {
+  set_time_limit(6m)
+  tab = open_world()
+  tab.press("left")
+  for _ in 0..4 { tab.press("tab") }
+  tab.press("space")
+  expect is_paused(tab) and tab.is_focused("Play")
+  tab.key_down("space")
+  tab.key_repeat("space")
+  expect tired_soon(tab) == 0
+  tab.key_up("space")
+  expect not is_paused(tab) and tired_soon(tab) == 0
+  expect tab.has_text(css(".news"), "flip at the hornet")
+}
+
+test "a click or a tap on Pause and Play begins no dive, and doesn't end one that Space holds" {
+  set_time_limit(6m)
+  tab = open_world()
+  (is_tapped, is_held) = (each(false, true), each(false, true))
+  if is_held { tab.key_down("space") } else { tab.press("left") }
+  for label in ["Pause", "Play"] {
+    if is_tapped { tab.tap(label) } else { tab.click(label) }
+  }
+
+  tired = tired_soon(tab)
+  expect if is_held { tired > 100 } else { tired == 0 }
+}
+
+test "the pointer dives after Play only if it's still down" {
+  set_time_limit(6m)
+  tab = open_world()
+  point_at(tab, middle)
+  tab.pointer_down()
+  tab.press("p")
+  is_lifted = each(false, true)
+  if is_lifted { tab.pointer_up() }
+  tab.press("p")
+  tired = tired_soon(tab)
+  expect if is_lifted { tired == 0 } else { tired > 100 }
+}

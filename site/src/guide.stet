@@ -28,7 +28,9 @@ pub view Guide(on.close) {
         </Tip>
         <Tip name="Let go.">"The hornet raids by itself."</Tip>
       </ul>
-      <p class="muted">"The arrow keys move the hornet too, and Space makes it dive. P, or the Pause button, stops the world and starts it again."</p>
+      <p class="muted">
+        "The arrow keys move the hornet too, and Space makes it dive. P, or the Pause button, stops the world and starts it again."
+      </p>
       <div class="guide-exit">
         <button class="primary" on.click={close()}>"Back to the nest"</button>
       </div>
