@@ -4,14 +4,11 @@ import ./comb
 import ./hornet { Steering }
 import ./mote
 import ./viewing {
-  color_near, color_of, has_hornet, is_hornet, look, look_away, open_world, point_at, shows_near,
+  color_near, color_of, has_hornet, holds, is_amber, is_hornet, look, look_away, open_world,
+  point_at, shows_near,
 }
 
 with test_tabs
-
-fn is_amber(color: Rgb) -> Bool {
-  color.r > 60 and color.r > color.g * 1.15 and color.g > color.b * 1.3
-}
 
 test "the curtain is amber, and a bright ring spreads from the hornet" {
   set_time_limit(6m)
@@ -358,13 +355,6 @@ test "on the narrowest phone, the Guide button isn't cut off" {
   tab.resize(320, 568)
   box = tab.bounding_box("Guide")
   expect box.x + box.width <= 320.0
-}
-
-fn holds(outer: BoundingBox, inner: BoundingBox) -> Bool {
-  outer.x <= inner.x
-    and inner.x + inner.width <= outer.x + outer.width
-    and outer.y <= inner.y
-    and inner.y + inner.height <= outer.y + outer.height
 }
 
 test "on any screen, all of the panel shows, its figures stay apart, and the guide opens at its top" {

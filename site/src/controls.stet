@@ -12,7 +12,7 @@ pub const canvas_id = "nest"
 
 var helm = Helm.new()
 pub var magnified = Zoom.new()
-pub var playback = Playback.playing
+pub var playback = Playback.new(Window.matches_media("(prefers-reduced-motion: reduce)"))
 
 pub fn toggle_pause() {
   claim identical(@helm, old @helm)

@@ -19,6 +19,7 @@ pub view Panel(report: Report?, playback: Playback, children: view()) {
       }
       <p class="notice" role="status">
         if playback == :paused { "Paused. You can still look closer, or change the view." }
+        if playback == :waiting { "Paused, because the waves flash. Play starts them." }
       </p>
     </div>
     if report is some(latest) {

@@ -1,6 +1,13 @@
 // Whether the world is running, and what starts and stops it.
 
-pub type Playback = playing | paused
+// `waiting` is the pause in which the page opens for a viewer who has asked for reduced motion.
+pub type Playback = playing | paused | waiting
+
+pub fn Playback.new(wants_less_motion: Bool) -> Playback {
+  claim (result == :playing) == not wants_less_motion
+
+  if wants_less_motion { :waiting } else { :playing }
+}
 
 pub fn Playback.toggled(self) -> Playback {
   claim (result == :playing) == (self != :playing)

@@ -6,7 +6,8 @@ import ./report { Report }
 import ./scene
 import ./world { World }
 import ./viewing {
-  color_near, color_of, has_hornet, look, look_away, open_world, point_at, scattered,
+  color_near, color_of, has_hornet, holds, is_amber, look, look_away, open_world, point_at,
+  scattered,
 }
 
 fn figures(tab: BrowserTab) -> List<Text> { tab.texts(css("dd")) }
@@ -190,4 +191,55 @@ test "the views, zooming, the Guide and resizing all work during a pause, and no
   tab.click("Curtain")
   wait(500ms)
   expect is_paused(tab) and (picture(tab), figures(tab)) == frozen
+}
+
+const warning = "Paused, because the waves flash. Play starts them."
+
+test "with reduced motion the page opens paused, and after Play it's anyone else's world"
+    with test_tabs {
+  set_time_limit(6m)
+  tab = open_world(wants_less_motion: true)
+  wait(30s)
+  expect is_paused(tab) and tab.is_visible(warning)
+  expect figures(tab) == ["75%", "8,006", "0", "0", "0", "0"]
+  expect not picture(tab).any(is_flash) and is_amber(color_near(tab, vec2(0, 25)))
+
+  tab.click("Play")
+  wait(9s)
+  played = (picture(tab), figures(tab))
+  expect not is_paused(tab) and not tab.is_visible(warning) and played.0.any(is_flash)
+  tab.close()
+
+  other = open_world()
+  wait(9s)
+  expect not is_paused(other) and (picture(other), figures(other)) == played
+}
+
+test "with reduced motion, no other control starts the waves" with test_tabs {
+  set_time_limit(6m)
+  tab = open_world(wants_less_motion: true)
+  point_at(tab, vec2(0, 25))
+  tab.pointer_down()
+  tab.pointer_up()
+  for key in ["left", "space", "enter", "escape", "ctrl+p"] { tab.press(key) }
+  for button in ["Energy", "Zoom in", "Show all", "Curtain", "Guide", "Back to the nest"] {
+    tab.click(button)
+  }
+
+  tab.lose_gpu(missing_for: 1s)
+  wait(5s)
+  expect tab.is_visible(warning) and tab.has_text(css(".news"), "All is quiet")
+  expect not picture(tab).any(is_flash) and is_amber(color_near(tab, vec2(0, 25)))
+}
+
+test "on any screen, the line about flashing and the buttons are inside the window" with test_tabs {
+  set_time_limit(6m)
+  tab = open_world(has_touch_screen: each(false, true), wants_less_motion: true)
+  wait(100ms)
+  for (width, height) in [(320, 568), (780, 390), (568, 320), (390, 780), (1280, 760)] {
+    tab.resize(width, height)
+    window = tab.bounding_box(css("canvas"))
+    expect tab.is_visible(warning)
+    expect [css(".notice"), "Play", "Guide"].all(part => holds(window, tab.bounding_box(part)))
+  }
 }

@@ -1,15 +1,16 @@
 // Helpers for the tests that look at the page. The GPU is drawn in software, so they use a small
 // window and only draw when they look.
 import shading { Rgb, Vec2, vec2 }
-import test_tabs { BrowserTab, css, open_blank_tab, wait }
+import test_tabs { BoundingBox, BrowserTab, css, open_blank_tab, wait }
 import ./scene
 
 const width = 480
 const height = 300
 
-pub fn open_world(has_touch_screen: Bool = false) -> BrowserTab {
+pub fn open_world(has_touch_screen: Bool = false, wants_less_motion: Bool = false) -> BrowserTab {
   tab = open_blank_tab()
   if has_touch_screen { tab.add_touch_screen() }
+  tab.set_reduced_motion(wants_less_motion)
   tab.add_gpu()
   tab.resize(width, height)
   tab.visit("/")
@@ -68,3 +69,14 @@ pub fn shows_near(tab: BrowserTab, at: Vec2, radius: F32, matches: fn(Rgb) -> Bo
 pub fn is_hornet(color: Rgb) -> Bool { color.r > 170 and color.b < 20 }
 
 pub fn has_hornet(tab: BrowserTab, at: Vec2) -> Bool { shows_near(tab, at, 5, is_hornet) }
+
+pub fn is_amber(color: Rgb) -> Bool {
+  color.r > 60 and color.r > color.g * 1.15 and color.g > color.b * 1.3
+}
+
+pub fn holds(outer: BoundingBox, inner: BoundingBox) -> Bool {
+  outer.x <= inner.x
+    and inner.x + inner.width <= outer.x + outer.width
+    and outer.y <= inner.y
+    and inner.y + inner.height <= outer.y + outer.height
+}
