@@ -1,0 +1,33 @@
+import shading { Vec2, vec2 }
+import test_tabs { BoundingBox, BrowserTab, css, wait }
+import ./comb
+import ./scene
+import ./viewing { open_world }
+
+// A bee's head and her flicked wings, and the tip of her tail, are within these offsets of her
+// place.
+const bee_top_left = vec2(-1.7, -1.6)
+const bee_size = vec2(3.4, 3.5)
+
+// How many of the curtain's bees are under any part of the page that matches.
+fn bees_under(tab: BrowserTab, parts: Str, places: [Vec2]) -> Int {
+  window = tab.bounding_box(css("canvas"))
+  camera = scene.whole_nest(F32(window.width / window.height))
+  scale = F32(window.height) / camera.size.y
+  boxes = tab.bounding_boxes(css(parts))
+  places.count(place => {
+    (at, size) = ((place + bee_top_left - camera.top_left) * scale, bee_size * scale)
+    bee = BoundingBox { x: F64(at.x), y: F64(at.y), width: F64(size.x), height: F64(size.y) }
+    boxes.any(box => box.overlaps(bee))
+  })
+}
+
+fn curtain_places() -> List<Vec2> { comb.hang_curtain().points.map(comb.from_point) }
+
+test "at 960 by 600, the news doesn't lie over the foot of the nest" with test_tabs {
+  set_time_limit(6m)
+  tab = open_world()
+  tab.resize(960, 600)
+  wait(3s)
+  expect bees_under(tab, ".news", curtain_places()) == 0
+}
