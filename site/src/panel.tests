@@ -31,3 +31,26 @@ test "at 960 by 600, the news doesn't lie over the foot of the nest" with test_t
   wait(3s)
   expect bees_under(tab, ".news", curtain_places()) == 0
 }
+
+// A minute of the hornet's raids has the longest news, and takes the trades into the thousands.
+test "with the whole nest shown, no word or button covers a bee, playing or paused" with test_tabs {
+  set_time_limit(6m)
+  tab = open_world(has_touch_screen: each(false, true), wants_less_motion: true)
+  places = curtain_places()
+  wait(100ms)
+  tab.click("Energy")
+  var news = Set<Text>()
+  for _ in 0..14 {
+    news.add(tab.texts(css(".news"))[0])
+    for (width, height) in [(960, 600), (1280, 760), (390, 780), (1024, 768), (1920, 1080)] {
+      tab.resize(width, height)
+      expect bees_under(tab, "h1, p, dt, dd, button", places) == 0
+    }
+
+    tab.resize(480, 300)
+    tab.press("p")
+    if tab.is_visible("Pause") { wait(8500ms) }
+  }
+
+  expect news.size >= 4
+}
