@@ -8,14 +8,14 @@ canvas:focus-visible { outline: 1px solid rgb(255 215 126 / 0.35); outline-offse
 
 /* The panel lets the pointer through, so the hornet can be flown behind it. */
 .panel {
-  position: fixed; inset: auto 0 0; display: flex; flex-wrap: wrap; align-items: end; gap: 0.6rem 2rem;
-  padding: 3rem 1.5rem 1rem; color: #f6edd8; pointer-events: none; user-select: none;
+  position: fixed; inset: auto 0 0; display: flex; flex-wrap: wrap; align-items: end; gap: 0.4rem 1.5rem;
+  padding: 0.5rem 1rem; line-height: 1.3; color: #f6edd8; pointer-events: none; user-select: none;
   background: linear-gradient(transparent, rgb(3 10 9 / 0.78) 70%);
 }
 .story { flex: 1 1 31rem; }
 .story h1 { margin: 0; font: 500 1.45rem/1.25 "Iowan Old Style", Palatino, Georgia, serif; color: #ffd77e; }
 .story p { margin: 0; }
-.news { font-size: 0.95rem; }
+.news { font-size: 0.9rem; }
 .hint { font-size: 0.8rem; opacity: 0.75; }
 .notice { font-size: 0.8rem; color: #ffd77e; }
 .for-touch { display: none; }
@@ -26,7 +26,8 @@ canvas:focus-visible { outline: 1px solid rgb(255 215 126 / 0.35); outline-offse
 .figures dd { margin: 0; font-size: 1.1rem; font-variant-numeric: tabular-nums; }
 
 .buttons { display: flex; flex-wrap: wrap; align-items: center; gap: 0.5rem; pointer-events: auto; }
-.pause { min-width: 4.6em; }
+.buttons button { padding-inline: 0.55rem; font-size: 0.875rem; }
+.pause { min-width: 4.2em; }
 .tips { display: grid; gap: 0.6rem; padding: 0; list-style: none; }
 .tips strong { color: #ffd77e; }
 
@@ -42,15 +43,18 @@ dialog:has(.guide-exit) { padding-bottom: 0; }
   .for-touch { display: block; }
 }
 
-@media (max-width: 760px) {
-  .panel { padding-inline: 1rem; }
-  .figures { flex: 1 1 20rem; flex-wrap: wrap; justify-content: space-between; gap: 0 0.4rem; }
-  .figures div { min-width: 2.2rem; }
+/* The foot of the nest leaves room for one low bar, so the title and the buttons stand on its ends. */
+@media (min-width: 761px) and (min-height: 451px) {
+  .panel { flex-wrap: nowrap; align-items: center; padding-block: 0.3rem; }
+  .story h1, .buttons { position: absolute; bottom: 100%; padding: 0.35rem 1rem 0; }
+  .story h1 { left: 0; border-top-right-radius: 0.75rem; }
+  .buttons { right: 0; padding-left: 0.4rem; border-top-left-radius: 0.75rem; }
+  .figures { flex: none; }
 }
 
-@media (max-width: 440px) {
-  .buttons button { padding-inline: 0.45rem; font-size: 0.875rem; }
-  .pause { min-width: 3.7em; }
+@media (max-width: 760px) {
+  .figures { flex: 1 1 20rem; flex-wrap: wrap; justify-content: space-between; gap: 0 0.4rem; }
+  .figures div { min-width: 2.2rem; }
 }
 
 @media (max-width: 350px) {
@@ -58,11 +62,12 @@ dialog:has(.guide-exit) { padding-bottom: 0; }
   .figures dd { font-size: 0.95rem; }
   .buttons { gap: 0.2rem; }
   .buttons button { padding-inline: 0.25rem; }
+  .pause { min-width: 3.7em; }
 }
 
 /* A phone on its side has room for little but the nest. */
 @media (max-height: 450px) {
-  .panel { padding-block: 1rem 0.4rem; row-gap: 0.1rem; }
+  .panel { padding-block: 0.25rem; row-gap: 0.1rem; }
   .story h1, .story .hint { display: none; }
   .news { font-size: 0.8rem; }
 }
