@@ -1,0 +1,91 @@
+#!/usr/bin/env python3
+"""Zoomed in on passing waves, the panel's words keep a contrast of 4.5 to 1.
+
+A page test can only read the canvas's own colors, so this measures screenshots.
+"""
+import re
+import struct
+import subprocess
+import sys
+import zlib
+
+LEAST_CONTRAST = 4.5
+WORDS = "dt"
+
+OPENING = (
+    'tab = open_world(); tab.resize(960, 600); for _ in 0..3 { tab.click("Zoom in") }; wait(8s)'
+)
+
+# The steps before each picture. Each picture takes a tenth of a second, and the waves move on.
+SHOTS = ["wait(0s)", "wait(100ms)", "wait(100ms)"]
+
+# Lists each word's box, and how green the canvas is behind it.
+MEASURE = """look(tab); tab.screenshot("contrast-%d"); look_away(tab)
+for box in tab.bounding_boxes(css("%s")) {
+behind = tab.color_at(css("canvas"), box.x + box.width / 2.0, box.y + box.height / 2.0)
+out.add("<%d {box.x} {box.y} {box.width} {box.height} {behind.g}>") }"""
+
+
+def find_words():
+    steps = [OPENING, 'var out = ""']
+    for shot, before in enumerate(SHOTS):
+        steps += [before] + (MEASURE % (shot, WORDS, shot)).replace("{\n", "{ ").splitlines()
+    line = "; ".join(steps + ["out"])
+    command = ["stet", "eval", "site/src/app.stet", "-v", "--for", "10m", line]
+    printed = subprocess.run(command, stdout=subprocess.PIPE, text=True, check=True).stdout
+    found = re.findall(r"<(\d[\d. -]+)>", printed)
+    if not found:
+        sys.exit(printed)
+    return [[round(float(number)) for number in word.split()] for word in found]
+
+
+def read_rows(path):
+    """The rows of an RGB PNG file, three bytes to a pixel."""
+    data = open(path, "rb").read()
+    width, height, depth, kind = struct.unpack(">IIBB", data[16:26])
+    assert (depth, kind) == (8, 2)
+    packed, at = b"", 8
+    while at < len(data):
+        size, name = struct.unpack(">I4s", data[at : at + 8])
+        if name == b"IDAT":
+            packed += data[at + 8 : at + 8 + size]
+        at += size + 12
+
+    raw, stride = zlib.decompress(packed), width * 3 + 1
+    rows = [bytes(stride + 2)]
+    for start in range(0, height * stride, stride):
+        method, row, above = raw[start], bytearray(3) + raw[start + 1 : start + stride], rows[-1]
+        for k in range(3, len(row)):
+            row[k] = (row[k] + predicted(method, row[k - 3], above[k], above[k - 3])) % 256
+        rows.append(row)
+    return [row[3:] for row in rows[1:]]
+
+
+def predicted(method, left, up, corner):
+    if method == 4:
+        return min((left, up, corner), key=lambda near: abs(left + up - corner - near))
+    return (0, left, up, (left + up) // 2)[method]
+
+
+def luminance(pixel):
+    r, g, b = (c / 3294.6 if c <= 10 else ((c / 255 + 0.055) / 1.055) ** 2.4 for c in pixel)
+    return 0.2126 * r + 0.7152 * g + 0.0722 * b
+
+
+def contrast(rows, x, y, width, height):
+    """A word's ink is its box's brightest pixel, and the box's top row is clear of the letters."""
+    brightest = [
+        max(luminance(row[k * 3 : k * 3 + 3]) for k in range(x, x + width))
+        for row in rows[y : y + height]
+    ]
+    return (max(brightest) + 0.05) / (brightest[0] + 0.05)
+
+
+words = find_words()
+pictures = [read_rows(f"tmp/screenshots/contrast-{shot}.png") for shot in range(len(SHOTS))]
+measured = [(contrast(pictures[shot], *box), shot, box) for shot, *box, _ in words]
+least, shot, box = min(measured)
+on_waves = sum(green > 170 for *_, green in words)
+print(f"{len(words)} words, {on_waves} of them on a wave.")
+print(f"The least contrast is {least:.2f}, at {box} in tmp/screenshots/contrast-{shot}.png.")
+sys.exit(0 if least >= LEAST_CONTRAST and on_waves > 0 else 1)
