@@ -10,14 +10,19 @@ import sys
 import zlib
 
 LEAST_CONTRAST = 4.5
-WORDS = "dt"
+WORDS = "h1, p:not(:empty), dt, dd, .buttons button"
 
 OPENING = (
     'tab = open_world(); tab.resize(960, 600); for _ in 0..3 { tab.click("Zoom in") }; wait(8s)'
 )
 
-# The steps before each picture. Each picture takes a tenth of a second, and the waves move on.
-SHOTS = ["wait(0s)", "wait(100ms)", "wait(100ms)"]
+# The steps before each picture. There's one for each layout of the panel.
+SHOTS = [
+    "wait(0s)",
+    "wait(100ms)",
+    'tab.click("Pause"); tab.resize(780, 390)',
+    'tab.resize(320, 568); tab.click("Energy"); wait(500ms)',
+]
 
 # Lists each word's box, and how green the canvas is behind it.
 MEASURE = """look(tab); tab.screenshot("contrast-%d"); look_away(tab)
@@ -73,10 +78,13 @@ def luminance(pixel):
 
 
 def contrast(rows, x, y, width, height):
-    """A word's ink is its box's brightest pixel, and the box's top row is clear of the letters."""
+    """A word's ink is its box's brightest pixel, and the box's top row is clear of the letters.
+
+    The outermost pixels are left out, since a box's edge may cross them.
+    """
     brightest = [
-        max(luminance(row[k * 3 : k * 3 + 3]) for k in range(x, x + width))
-        for row in rows[y : y + height]
+        max(luminance(row[k * 3 : k * 3 + 3]) for k in range(x + 1, x + width - 1))
+        for row in rows[y + 1 : y + height - 1]
     ]
     return (max(brightest) + 0.05) / (brightest[0] + 0.05)
 
