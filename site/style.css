@@ -6,11 +6,14 @@ canvas { position: fixed; inset: 0; width: 100%; height: 100%; touch-action: non
 canvas:focus-visible { outline: 1px solid rgb(255 215 126 / 0.35); outline-offset: -1px; }
 .no-gpu { position: fixed; inset: 40% 1rem auto; text-align: center; }
 
+/* This is dark enough for the panel's words to be read even over white. */
+:root { --shade: rgb(3 10 9 / 0.82); }
+
 /* The panel lets the pointer through, so the hornet can be flown behind it. */
 .panel {
   position: fixed; inset: auto 0 0; display: flex; flex-wrap: wrap; align-items: end; gap: 0.4rem 1.5rem;
   padding: 0.5rem 1rem; line-height: 1.3; color: #f6edd8; pointer-events: none; user-select: none;
-  background: linear-gradient(transparent, rgb(3 10 9 / 0.78) 70%);
+  background: var(--shade);
 }
 .story { flex: 1 1 31rem; }
 .story h1 { margin: 0; font: 500 1.45rem/1.25 "Iowan Old Style", Palatino, Georgia, serif; color: #ffd77e; }
@@ -46,8 +49,8 @@ dialog:has(.guide-exit) { padding-bottom: 0; }
 /* The foot of the nest leaves room for one low bar, so the title and the buttons stand on its ends. */
 @media (min-width: 761px) and (min-height: 451px) {
   .panel { flex-wrap: nowrap; align-items: center; padding-block: 0.3rem; }
-  .story h1, .buttons { position: absolute; bottom: 100%; padding: 0.35rem 1rem 0; }
-  .story h1 { left: 0; border-top-right-radius: 0.75rem; }
+  .title, .buttons { position: absolute; bottom: 100%; padding: 0.35rem 1rem 0; background: var(--shade); }
+  .title { left: 0; border-top-right-radius: 0.75rem; }
   .buttons { right: 0; padding-left: 0.4rem; border-top-left-radius: 0.75rem; }
   .figures { flex: none; }
 }
@@ -68,6 +71,10 @@ dialog:has(.guide-exit) { padding-bottom: 0; }
 /* A phone on its side has room for little but the nest. */
 @media (max-height: 450px) {
   .panel { padding-block: 0.25rem; row-gap: 0.1rem; }
-  .story h1, .story .hint { display: none; }
+  .story {
+    position: absolute; bottom: 100%; left: 0; padding: 0.2rem 1rem 0;
+    border-top-right-radius: 0.75rem; background: var(--shade);
+  }
+  .title, .story .hint { display: none; }
   .news { font-size: 0.8rem; }
 }

@@ -7,7 +7,7 @@ import ./report { Report }
 pub view Panel(report: Report?, playback: Playback, children: view()) {
   <footer class="panel">
     <div class="story">
-      <h1>"The Shimmering Curtain"</h1>
+      <div class="title"><h1>"The Shimmering Curtain"</h1></div>
       if report is some(latest) { <p class="news">{latest.news.caption}</p> }
       if playback == :playing {
         <p class="hint for-mouse">
