@@ -38,6 +38,18 @@ canvas:focus-visible { outline: 1px solid rgb(255 215 126 / 0.35); outline-offse
 dialog:has(.guide-exit) { padding-bottom: 0; }
 .guide-exit { position: sticky; bottom: 0; margin: 0; padding-block: 0.75rem 1rem; background: inherit; }
 
+.key {
+  position: fixed; top: 1.5rem; left: 1rem; display: flex; align-items: center; gap: 0.4rem;
+  height: 2rem; padding-inline: 0.5rem; border-radius: 0.5rem; font-size: 0.75rem; color: #f6edd8;
+  background: var(--shade); pointer-events: none; user-select: none;
+}
+
+/* These are the colors of lens.energy_color, as they come out on the screen. */
+.scale {
+  width: clamp(3rem, 12vw, 6rem); height: 0.6rem; border-radius: 0.3rem;
+  background: linear-gradient(to right, #5c0b82 10%, #2375c9 48%, #65d29c);
+}
+
 .zoom { position: fixed; top: 0.5rem; right: 0.5rem; width: 10rem; height: 3.5rem; pointer-events: none; }
 .zoom button { pointer-events: auto; }
 

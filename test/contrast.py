@@ -10,7 +10,7 @@ import sys
 import zlib
 
 LEAST_CONTRAST = 4.5
-WORDS = "h1, p:not(:empty), dt, dd, .buttons button"
+WORDS = "h1, p:not(:empty), dt, dd, .buttons button, .key span"
 
 OPENING = (
     'tab = open_world(); tab.resize(960, 600); for _ in 0..3 { tab.click("Zoom in") }; wait(8s)'

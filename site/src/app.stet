@@ -7,7 +7,7 @@ import extra/zoomable/buttons
 import ./controls
 import ./guide { Guide }
 import ./lens { Blend, Lens }
-import ./panel { LensPicker, Panel, PauseButton }
+import ./panel { EnergyKey, LensPicker, Panel, PauseButton }
 import ./picture
 import ./playback { Playback }
 import ./report { Report }
@@ -123,6 +123,7 @@ view Page() {
             <Guide on.close={controls.focus_nest()}/>
           </div>
         </Panel>
+        if @chosen_lens == :energy { <EnergyKey/> }
         <div class="zoom" on.keydown={keep_space(event)}>
           <buttons.Buttons
             can_zoom_in={controls.magnified.scale < controls.closest_zoom}

@@ -58,3 +58,11 @@ pub view LensPicker(edit chosen: Lens) {
   </div>
   <tooltips.Tooltips/>
 }
+
+pub view EnergyKey() {
+  <div class="key" role="img" aria-label="Key: {Lens.energy.explanation}">
+    <span>"Spent"</span>
+    <div class="scale"></div>
+    <span>"Rested"</span>
+  </div>
+}

@@ -2,7 +2,7 @@ import shading { Vec2, vec2 }
 import test_tabs { BoundingBox, BrowserTab, css, wait }
 import ./comb
 import ./scene
-import ./viewing { open_world }
+import ./viewing { holds, open_world }
 
 // A bee's head and her flicked wings, and the tip of her tail, are within these offsets of her
 // place.
@@ -44,7 +44,7 @@ test "with the whole nest shown, no word or button covers a bee, playing or paus
     news.add(tab.texts(css(".news"))[0])
     for (width, height) in [(960, 600), (1280, 760), (390, 780), (1024, 768), (1920, 1080)] {
       tab.resize(width, height)
-      expect bees_under(tab, "h1, p, dt, dd, button", places) == 0
+      expect bees_under(tab, "h1, p, dt, dd, button, .key", places) == 0
     }
 
     tab.resize(480, 300)
@@ -53,4 +53,23 @@ test "with the whole nest shown, no word or button covers a bee, playing or paus
   }
 
   expect news.size >= 4
+}
+
+test "the Energy view has a key from spent to rested, paused or not, and the others have none"
+    with test_tabs {
+  set_time_limit(6m)
+  tab = open_world(has_touch_screen: each(false, true))
+  tab.resize(320, 568)
+  expect not tab.is_visible(css(".key"))
+  for other_view in ["Beneath", "Curtain"] {
+    tab.tap("Energy")
+    expect tab.texts(css(".key span")) == ["Spent", "Rested"] and tab.is_visible(css(".scale"))
+    key = tab.bounding_box(css(".key"))
+    expect holds(tab.bounding_box(css("canvas")), key)
+    expect not tab.bounding_boxes(css("button, footer")).any(box => box.overlaps(key))
+
+    tab.tap(other_view)
+    expect not tab.is_visible(css(".key"))
+    tab.press("p")
+  }
 }
