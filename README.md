@@ -5,7 +5,7 @@ Eight thousand giant honeybees hang two deep over their comb, high above a rainf
 - **Move the pointer** to fly the hornet, and **hold it down** to dive. The arrow keys and Space do the same, except while the Guide is open. If you tab to a button, Space presses it, and an arrow key goes back to the nest. On a touch screen, tap to send the hornet, and hold to dive.
 - **Dive for a moment and back away.** Hurried waves break, and often curl into spirals.
 - **Keep diving at one edge** until both layers are spent and the patch goes gray. Then dive at a forager who's dancing there, and take her pink bead of nectar.
-- **Scroll or pinch** to see single bees. The zoom buttons close in on where the keys or a tap have sent the hornet. The **Energy** view colors the bees by fatigue, and **Beneath** shows the comb and the bees who are feeding.
+- **Scroll or pinch** to see single bees. The zoom buttons close in on where the keys or a tap have sent the hornet. The **Energy** view colors the bees by fatigue, with a key in the top corner, and **Beneath** shows the comb and the bees who are feeding.
 - **Let go,** and the hornet raids by itself.
 - **Pause,** or press **P**, to stop the world and study a frozen wave. Zooming, the views and the Guide still work. If you've asked for reduced motion, the page opens paused, and says that the waves flash.
 
@@ -13,7 +13,7 @@ It's written in Stet, and needs a browser that has WebGPU.
 
     stet run      # serves it at http://127.0.0.1:8080
     stet prove    # proves the rules
-    stet test     # runs the tests, some of them in Chromium
+    stet test     # runs the tests, some of them in Chromium. --scripts also measures contrast
 
 ## The rules
 
@@ -36,6 +36,8 @@ These are **proved** of each step of the world, and of the controls.
 - **The comb gains just the loads that come home,** or as much of them as fits. A load comes home when a forager finishes her dance. One who's robbed has to go back to the flowers before she dances again.
 - **The colony keeps the world's time, and is never told of a hornet in the wrong place.** It's always told of one that's over the nest, and that one is at least as menacing as when it hovers. That it's told of every other hornet that a bee could see, and the rounding of its place to a hundredth of a gap, are only tested.
 - **The controls ask for a dive only while they count the pointer or Space as held.** Moving or lifting a pointer never begins a dive, and the hornet is never left to itself during one that's held. The pointer never lets go of Space, nor a key of the pointer, and losing the focus lets go of both. Pressing any button but the main one changes nothing, and nor does a key with Ctrl, Alt or Meta. Counting the pointers that are down, a pinch (which leaves the hornet to itself until the last finger is up), aiming, and passing the page's events to the controls are only tested.
+- **No time passes during a pause.** Advancing a paused world leaves it exactly as it was, saves up no time for later, and counts none toward a hornet's hovering. That the page moves the world in no other way, and that Play does start it, are only tested.
+- **A key that reaches the controls pauses or plays just if it's P,** and isn't a repeat or pressed with Ctrl, Alt or Meta. Switching between Pause and Play changes neither the aim nor what's held for a dive. That the Guide keeps P to itself, and that a click or Space on the button begins no dive, are only tested.
 
 The proofs are about calls that return, and don't rule out a panic. Some sums and indexes are checked at run time instead, and `stet check -v` lists them. No proof says what's drawn.
 
@@ -50,7 +52,9 @@ These are **only tested.**
 - Ten minutes of the hornet's own raids don't starve the colony. A viewer who never lets up can.
 - The keys still work after a button has been clicked, and after the Guide has closed.
 - A dive ends when the main button comes up, even with another still down or a menu open. The tests send the events that Chromium does then, since they can't hold two buttons.
-- The panel and the Guide fit screens from 320 pixels wide.
+- The rest of the rules for pausing, below. A page that's paused and played among other keys is compared with a world that never was.
+- The panel and the Guide fit screens from 320 pixels wide. With the whole nest shown, no word or button covers a bee of the curtain at 960 by 600, 1280 by 760 or 390 by 780. On a smaller screen the panel can cover the nest's foot.
+- The panel's words have a contrast of at least 4.5 to 1, even over a wave. test/contrast.py measures that in screenshots.
 - The picture shows the bees, waves, tired patch, trades, hornet, foragers, honey, tree and sky, and the panel and controls work. The tests run in Chromium and draw on a software GPU, so the frame rate on a real one hasn't been measured.
 
 ## Pausing
@@ -81,6 +85,6 @@ It's all in site/src. There are no images, since every shape is cut out by a sha
 | The colony, in whole numbers | colony, layer, bee, sighting, layout |
 | The rest of the world | world, which steps it all, and nest, comb, hornet, instinct, forager |
 | The picture | picture, which draws it all, and curtain, traffic, figure, hornet_figure, mote, wax, tree, forest, daylight, lens, scene, paint |
-| The page | app, controls, helm, panel, report, guide |
+| The page | app, controls, helm, playback, panel, report, guide |
 
-The page uses Stet's look, dialog, tooltips and gestures, and the rules and buttons of extra/zoomable. It leaves the `Zoomable` view, because a drag steers the hornet and the GPU redraws each zoom sharply. It leaves widgets/shortcuts, because its keys are held and not just pressed, and widgets/tabs, because the three views are one canvas and not panels.
+The page uses Stet's look, dialog, tooltips and gestures, and the rules and buttons of extra/zoomable. It leaves the `Zoomable` view, because a drag steers the hornet and the GPU redraws each zoom sharply. It leaves widgets/shortcuts, because the steering keys are held and not just pressed, and P is one line beside them that has its own proof, and widgets/tabs, because the three views are one canvas and not panels.
