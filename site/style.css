@@ -12,9 +12,10 @@ canvas:focus-visible { outline: 1px solid rgb(255 215 126 / 0.35); outline-offse
 /* The panel lets the pointer through, so the hornet can be flown behind it. */
 .panel {
   position: fixed; inset: auto 0 0; display: flex; flex-wrap: wrap; align-items: end; gap: 0.4rem 1.5rem;
-  padding: 0.5rem 1rem; line-height: 1.3; color: #f6edd8; pointer-events: none; user-select: none;
+  padding: 0.5rem 1rem; color: #f6edd8; pointer-events: none; user-select: none;
   background: var(--shade);
 }
+.story, .figures { line-height: 1.3; }
 .story { flex: 1 1 31rem; }
 .story h1 { margin: 0; font: 500 1.45rem/1.25 "Iowan Old Style", Palatino, Georgia, serif; color: #ffd77e; }
 .story p { margin: 0; }
@@ -29,7 +30,7 @@ canvas:focus-visible { outline: 1px solid rgb(255 215 126 / 0.35); outline-offse
 .figures dd { margin: 0; font-size: 1.1rem; font-variant-numeric: tabular-nums; }
 
 .buttons { display: flex; flex-wrap: wrap; align-items: center; gap: 0.5rem; pointer-events: auto; }
-.buttons button { padding-inline: 0.55rem; font-size: 0.875rem; }
+.buttons > button, .segmented > button { padding-inline: 0.55rem; font-size: 0.875rem; }
 .pause { min-width: 4.2em; }
 .tips { display: grid; gap: 0.6rem; padding: 0; list-style: none; }
 .tips strong { color: #ffd77e; }
@@ -76,7 +77,7 @@ dialog:has(.guide-exit) { padding-bottom: 0; }
   .figures dt { font-size: 0.66rem; }
   .figures dd { font-size: 0.95rem; }
   .buttons { gap: 0.2rem; }
-  .buttons button { padding-inline: 0.25rem; }
+  .buttons > button, .segmented > button { padding-inline: 0.25rem; }
   .pause { min-width: 3.7em; }
 }
 
