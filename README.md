@@ -65,6 +65,20 @@ These are **only tested.**
 - P does nothing with Ctrl, Alt or Meta, or while the Guide is open. Holding it counts as one press.
 - A viewer who has asked for reduced motion sees no wave until they choose to play.
 
+## Hunting
+
+- **Hunt** starts a hunt on a new colony, always the same one, with the whole nest shown. The hornet hovers beside the nest, out of every bee's sight, with no dive held. A paused page stays paused. **Give up** returns to watching that colony, with no result.
+- The hornet starts with 100 strength, which stops at 0 and at 100. Flying costs 1 a second, a held dive 5 a second more, and each knock from a wave 2. A stolen load gives 25, or as much as fits.
+- Its strength is always 100, plus what loads gave, less what flying, diving and waves took. Only a stolen load raises it.
+- It never raids by itself. Left alone, or during a pinch, it hovers where it was last sent. A pause costs neither strength nor time, and opening the Guide pauses a hunt until Play.
+- The sixth load wins. At 0 strength the hunt is lost, but a load that's stolen at that very moment counts first. The hornet then flies off, and the colony goes on.
+- A hunt ends once. After that its result never changes, and nothing is robbed until the viewer leaves the card.
+- The same steering at the same moments gives the same result, whatever came before, and however the hunt was paused.
+- The card gives the result, the time, the loads and the three costs, and after a loss, advice about the greatest cost, the earliest on a tie. Escape is Just watch. A pointer or Space that's still held from the hunt presses neither of its buttons.
+- The fastest win is remembered in this browser. A tie doesn't beat it, and hunts work even if it can't be saved or read.
+- The gauge shows the strength, rounded up, the loads and the time, and warns below 25. Each knock and load shows briefly beside the hornet, and a ring fills round the forager whom it holds.
+- In the Energy view, hunting or not, foragers keep their own colors.
+
 ## Choices that the brief left open
 
 - Foragers aren't among the 8,006 bees of the curtain. One who's robbed loses her load, and flies off unhurt.
