@@ -225,6 +225,24 @@ test "the Energy lens shows rested bees as green, and spent ones as violet" {
   expect spent.b > spent.g + 40 and spent.r > spent.g
 }
 
+test "in the Energy view, foragers are still amber against the green" {
+  set_time_limit(6m)
+  tab = open_world()
+  tab.click("Energy")
+  point_at(tab, vec2(-60, 50))
+  wait(8900ms)
+  look(tab)
+  twin = twin_after(9, Steering { target: vec2(-60, 50) })
+  on_nest = twin.foragers.filter(bee => comb.inset(bee.at) > 3 and bee.at.y > 4)
+  expect on_nest.size >= 3
+  for bee in on_nest { expect shows_near(tab, bee.at, 2, is_amber) }
+
+  bare = [vec2(-15, 15), vec2(0, 15), vec2(15, 15)].first_where(
+    at => twin.foragers.all(bee => (bee.at - at).length() > 5)
+  )
+  expect bare is some(at) and not shows_near(tab, at, 2, is_amber)
+}
+
 test "the arrow keys steer the hornet, which goes back to its raids if it's left for long" {
   set_time_limit(6m)
   tab = open_world()

@@ -15,7 +15,8 @@ const flash = rgb(2.8, 1.4, 0.26)
 
 // `flip` is how far her abdomen is raised, `flight` is whether she's in the air, `vigor` is how
 // fresh she is, and `seed` makes her differ a little from the others. Those run from 0 to 1.
-// `exposure` is how much sun she gets, and `gleam` is light that she gives off.
+// `exposure` is how much sun she gets, and `gleam` is light that she gives off. `charting` is how far
+// the Energy lens changes her colors, from 0 to 1.
 pub data Figure {
   at: Vec2,
   angle: F32,
@@ -27,6 +28,7 @@ pub data Figure {
   exposure: F32 = 1,
   opacity: F32 = 1,
   gleam: Rgb = shading.black,
+  charting: F32 = 1,
 }
 
 pub fn Figure.quad(self) -> Quad {
@@ -45,7 +47,7 @@ pub fn Figure.color_at(self, place: Vec2, scene: Scene) -> Rgba {
   light = Light { ..scene.hour.light.turned(@angle), direct: scene.hour.light.direct * @exposure }
   body = @body(at, blur, light, scene.time)
   natural = @dulled(body) + @halo(at).with_alpha(0)
-  natural.mix(@charted(body), scene.blend.energy) * @opacity
+  natural.mix(@charted(body), scene.blend.energy * @charting) * @opacity
 }
 
 fn Figure.body(self, at: Vec2, blur: F32, light: Light, time: F32) -> Rgba {

@@ -24,6 +24,7 @@ fn figure_of(forager: Forager, time: F32) -> Figure {
     exposure: 1.5,
     opacity: forager.opacity(),
     flight: if is_dancing { 0 } else { 1 },
+    charting: 0,
   }
 }
 
