@@ -80,9 +80,14 @@ pub fn Hornet.can_seize(self, prey: Vec2) -> Bool {
 
 pub fn Hornet.jaws(self) -> Vec2 { @at + @facing * (3.6 - @dive * 0.8) }
 
-// Recoils if a wave is passing under it.
-pub fn Hornet.watch(edit self, colony: Colony) {
+// Recoils if a wave is passing under it. Returns whether that has just knocked it back.
+pub fn Hornet.watch(edit self, colony: Colony) -> ignorable Bool {
   claim identical(self, Hornet { ..old self, velocity: @velocity, fright: @fright })
+  claim if result {
+    old @fright < 0.8 and @fright == 1
+  } else {
+    identical(@velocity, old @velocity)
+  }
 
   here = comb.to_point(@at)
   var flips = 0, away = Vec2.zero()
@@ -94,12 +99,14 @@ pub fn Hornet.watch(edit self, colony: Colony) {
     }
   }
 
-  if flips < startling_flips { return }
+  if flips < startling_flips { return false }
 
   // One wave takes several ticks to pass, and only its arrival knocks the hornet back.
-  if @fright < 0.8 {
+  is_knocked = @fright < 0.8
+  if is_knocked {
     @velocity += (away + (@at - comb.center)).normalize_or_zero() * (16 + @dive * 16)
   }
 
   @fright = 1
+  is_knocked
 }

@@ -51,6 +51,21 @@ test "a wave startles the hornet as it passes under it, and not before" {
   expect hornet.velocity.x > 10
 }
 
+// A glimpse of the hornet at the middle sends just one ring, as nest.tests shows.
+test "one wave is one knock, though it takes several ticks to pass" {
+  var colony = nest.found_colony(), hornet = Hornet.new(vec2(30, 20))
+  colony.tick(Sighting { at: comb.to_point(comb.center), menace: 600 })
+  var knocks = 0, frightening_ticks = 0
+  for _ in 0..100 {
+    colony.tick(none)
+    fly_for(edit hornet, Steering { target: vec2(30, 20) }, 3)
+    if hornet.watch(colony) { knocks += 1 }
+    if hornet.fright == 1 { frightening_ticks += 1 }
+  }
+
+  expect knocks == 1 and frightening_ticks > 2
+}
+
 test "a hornet that's left out of the colony's tick is one that no bee could have seen" {
   points = comb.hang_curtain().points
   for k in 0..2000 {

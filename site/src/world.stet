@@ -27,7 +27,8 @@ const grip_slack = 2 * layout.units_per_gap
 
 pub data Robbery { at: Vec2, time: F32 }
 
-// `traded_at` is the tick of each place's last trade.
+// `traded_at` is the tick of each place's last trade, and `knocks` counts the times that a wave has
+// knocked the hornet back.
 pub type World {
   pub readonly colony: Colony,
   pub readonly hornet: Hornet,
@@ -36,6 +37,7 @@ pub type World {
   pub readonly trades: Int = 0,
   pub readonly loads_delivered: Int = 0,
   pub readonly loads_stolen: Int = 0,
+  pub readonly knocks: Int = 0,
   pub readonly last_robbery: Robbery? = none,
   instinct: Instinct = Instinct.new(),
   rng: Rng,
@@ -78,7 +80,7 @@ pub fn World.energy_near(self, at: Vec2) -> Int {
 }
 
 // `steering` is none while the viewer leaves the hornet to itself.
-pub fn World.step(edit self, steering: Steering?) {
+pub fn World.step(edit self, steering: Steering?, may_rob: Bool = true) {
   claim @steps == old @steps + 1 and identical(@colony.layout, old @colony.layout)
   claim if keeps_time(old self) { keeps_time(self) }
 
@@ -98,11 +100,14 @@ pub fn World.step(edit self, steering: Steering?) {
     not is_in_dive(@hornet) and @loads_stolen == old @loads_stolen
   }
 
+  claim 0 <= @loads_stolen - old @loads_stolen <= if may_rob { 1 } else { 0 }
+  claim 0 <= @knocks - old @knocks <= 1
+
   @steps += 1
   if steering is not none { @instinct.interrupt() }
   @hornet.fly(steering else @instinct.steer(@foragers, step_seconds), @time(), step_seconds)
   @move_foragers()
-  @let_hornet_rob()
+  @let_hornet_rob(may_rob: may_rob)
   if @steps % steps_per_tick == 0 { @tick() }
 }
 
@@ -127,7 +132,8 @@ spec fn has_left(before: Forager, after: Forager) -> Bool {
 }
 
 // The hornet holds one forager at a time, and has to drink her load before it takes another.
-fn World.let_hornet_rob(edit self) {
+fn World.let_hornet_rob(edit self, may_rob: Bool = true) {
+  claim may_rob or @loads_stolen == old @loads_stolen
   claim @loads_stolen == old @loads_stolen
     or (@loads_stolen == old @loads_stolen + 1
       and any prey in old @foragers { prey.errand is :dancing(_) and @hornet.can_seize(prey.at) })
@@ -148,7 +154,7 @@ fn World.let_hornet_rob(edit self) {
 
   time = @time()
   is_drinking = @last_robbery is some(robbery) and time - robbery.time < drinking_seconds
-  seized = prey_of(@hornet, @foragers)
+  seized = if may_rob { prey_of(@hornet, @foragers) } else { none }
   for k, edit bee in @foragers {
     invariant @loads_stolen == old @loads_stolen
       or (@loads_stolen == old @loads_stolen + 1 and seized is some(prey) and prey < k)
@@ -213,7 +219,7 @@ fn World.tick(edit self) {
   claim before Colony.tick(_, seen) { seen == old @hornet.sighting() }
 
   @colony.tick(@hornet.sighting())
-  @hornet.watch(@colony)
+  if @hornet.watch(@colony) { @knocks += 1 }
   for _ in 0..offers_per_tick {
     place = @rng.below(@colony.size())
     if @colony.trade(place) {

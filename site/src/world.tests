@@ -194,3 +194,23 @@ test "it keeps hold of one of two who dance side by side, but lets go of a far o
   pounce(edit world, world.foragers[1 - held].at, 40)
   expect world.loads_stolen == 1 and world.foragers[held].is_laden() != is_kept
 }
+
+test "a hornet that may not rob lets go of the forager whom it has all but robbed" {
+  var world = feast()
+  for _ in 0..35 { world.let_hornet_rob() }
+  expect world.foragers.any(bee => bee.drained > 0.95)
+
+  for _ in 0..5 { world.let_hornet_rob(may_rob: false) }
+  expect world.loads_stolen == 0 and world.foragers.all(bee => bee.is_laden() and bee.drained == 0)
+}
+
+test "the world counts a knock each time that the hornet's fright leaps" {
+  var world = World.new(1), leaps = 0
+  for _ in 0..10 * steps_per_second {
+    before = world.hornet.fright
+    world.step(Steering { target: comb.center, is_diving: true })
+    if world.hornet.fright - before > 0.19 { leaps += 1 }
+  }
+
+  expect leaps > 3 and world.knocks == leaps
+}
