@@ -49,14 +49,14 @@ spec fn keeps_time(world: World) -> Bool {
   world.steps >= 0 and world.colony.now == world.steps * bee.ticks_per_second / steps_per_second
 }
 
-pub fn World.new(seed: Int) -> World {
+pub fn World.new(seed: Int, hornet_at: Vec2 = offstage) -> World {
   claim keeps_time(result)
 
   colony = nest.found_colony()
   traded_at = List<Int?>.filled(colony.size(), none)
   var rng = random.new(seed)
   foragers = List.filled_by(forager_count, _ => Forager.new(edit rng))
-  World { colony, hornet: Hornet.new(offstage), foragers, traded_at, rng }
+  World { colony, hornet: Hornet.new(hornet_at), foragers, traded_at, rng }
 }
 
 pub fn World.time(self) -> F32 { F32(@steps) / steps_per_second }
