@@ -15,8 +15,10 @@ type Grip = loose | holding | pinching
 
 // `aim` runs from (0, 0) to (1, 1) across the window, and is none while nobody is steering. The
 // pointer and Space are kept apart, so that neither can end a dive that the other is holding.
+// `is_aim_new` says that the viewer has moved the aim since a hunt last heard of it.
 pub type Helm {
   aim: Vec2? = none,
+  is_aim_new: Bool = false,
   pointers: Pointers = Pointers.new(),
   grip: Grip = :loose,
   is_space_held: Bool = false,
@@ -40,6 +42,26 @@ pub fn Helm.steering(self, camera: Camera2d) -> Steering? {
   claim if result is some(asked) { asked.is_diving == (@grip == :holding or @is_space_held) }
 
   Steering { target: camera.top_left + (try @aim) * camera.size, is_diving: @is_diving() }
+}
+
+// In a hunt, the hornet keeps to the place in the world where it was last sent, however long it's
+// left and wherever the view goes.
+pub fn Helm.hunt_steering(edit self, camera: Camera2d, last_sent: Vec2) -> Steering {
+  claim result.is_diving == (@grip == :holding or @is_space_held)
+  claim if not old @is_aim_new or @aim is none { identical(result.target, last_sent) }
+  claim identical(self, Helm { ..old self, is_aim_new: false })
+
+  asked = if replace(edit @is_aim_new, false) { @steering(camera) } else { none }
+  Steering { target: asked?.target else last_sent, is_diving: @is_diving() }
+}
+
+// Puts the aim where a hunt's hornet was last sent, so that the keys and the zoom go on from there.
+pub fn Helm.recall(edit self, camera: Camera2d, last_sent: Vec2) {
+  claim @grip == old @grip and @is_space_held == old @is_space_held
+
+  if @is_aim_new and @aim is not none { return }
+  @aim = ((last_sent - camera.top_left) / camera.size).map(saturate)
+  @is_aim_new = false
 }
 
 pub fn Helm.pass_time(edit self, seconds: F32) {
@@ -113,6 +135,7 @@ pub fn Helm.leave(edit self, event: PointerEvent) {
 
 fn Helm.aim_at(edit self, event: PointerEvent) {
   @aim = vec2(F32(event.x / max(event.width, 1.0)), F32(event.y / max(event.height, 1.0)))
+  @is_aim_new = true
   @idle_for = 0
 }
 
@@ -140,6 +163,7 @@ pub fn Helm.press_key(edit self, event: KeyEvent) -> Bool {
   }
 
   @aim = (@aim_or_middle() + heading * nudge).map(saturate)
+  @is_aim_new = @is_aim_new or event.key != " "
   @is_space_held = @is_space_held or event.key == " "
   @idle_for = 0
   true

@@ -1,5 +1,6 @@
 // In this window and this view, a pixel is one unit of the world.
 const whole = Camera2d { top_left: vec2(0, 0), size: vec2(400, 200) }
+const closer = Camera2d { top_left: vec2(-30, 10), size: vec2(40, 20) }
 
 fn pointer(x: F64, y: F64, button: Int = 0, id: Int = 1) -> PointerEvent {
   PointerEvent { x, y, client_x: x, client_y: y, width: 400.0, height: 200.0, button, id }
@@ -30,7 +31,6 @@ test "the hornet follows the pointer, dives while it's down, and is let go when 
 test "in a view that's zoomed in, the hornet goes to what's under the pointer" {
   var helm = Helm.new()
   _ = helm.move(pointer(100.0, 150.0))
-  closer = Camera2d { top_left: vec2(-30, 10), size: vec2(40, 20) }
   expect helm.steering(closer)?.target == vec2(-20, 25)
 }
 
@@ -182,4 +182,42 @@ test "a finger steers and dives only if no other has joined it, however they com
     expect is_diving(helm) == (down.size == 1 and not has_pinched)
     expect if has_pinched { helm.steering(whole) is none } else { aims_at(helm, vec2(F32(x), 150)) }
   }
+}
+
+const sent = vec2(300, 150)
+
+test "in a hunt, the keys steer from where the hornet was sent, and Space dives there" {
+  var helm = Helm.new()
+  for _ in 0..2 {
+    helm.recall(whole, sent)
+    _ = helm.press_key(KeyEvent { key: "ArrowLeft" })
+  }
+
+  expect (helm.hunt_steering(whole, sent).target - vec2(280, 150)).length() < 0.01
+
+  // This view doesn't show the hornet.
+  helm.recall(closer, sent)
+  _ = helm.press_key(space)
+  expect helm.hunt_steering(closer, sent) == Steering { target: sent, is_diving: true }
+}
+
+type Neglect = mouse_leaves | long_wait | pinch | nothing
+
+test "in a hunt, a hornet that's left alone stays where it was sent, wherever the view goes" {
+  var helm = Helm.new()
+  _ = helm.move(pointer(300.0, 150.0))
+  expect helm.hunt_steering(whole, vec2(0, 0)) == Steering { target: sent }
+
+  match each(Neglect.mouse_leaves, :long_wait, :pinch, :nothing) {
+    :mouse_leaves => helm.leave(pointer(400.0, 50.0))
+    :long_wait => helm.pass_time(20)
+    :pinch => {
+      helm.press(finger(1, x: 100.0))
+      helm.press(finger(2, x: 200.0))
+      _ = helm.move(finger(2, x: 300.0))
+    }
+    :nothing => {}
+  }
+
+  expect helm.hunt_steering(closer, sent) == Steering { target: sent }
 }
