@@ -54,6 +54,25 @@ dialog:has(.guide-exit) { padding-bottom: 0; }
 .zoom { position: fixed; top: 0.5rem; right: 0.5rem; width: 10rem; height: 3.5rem; pointer-events: none; }
 .zoom button { pointer-events: auto; }
 
+/* The button stays under the mouse that pressed it, which would otherwise send the hornet there. */
+.hunt-bar {
+  position: fixed; top: 1.5rem; right: 7.75rem; display: flex; justify-content: end; gap: 0.25rem;
+  width: min(24rem, 100vw - 19.25rem); height: 2rem; pointer-events: none; user-select: none;
+}
+.hunt { flex: none; width: 4.1rem; height: 2rem; min-height: 0; padding: 0; font-size: 0.875rem; pointer-events: auto; }
+
+.gauge {
+  flex: 1; display: grid; grid-template-columns: 1fr auto 3.7em; align-content: center; gap: 0.15rem 0.3rem;
+  padding-inline: 0.4rem; border-radius: 0.5rem; font-size: 0.875rem; line-height: 1.2; white-space: nowrap;
+  font-variant-numeric: tabular-nums; color: #f6edd8; background: var(--shade);
+}
+.time { text-align: end; }
+.meter { grid-column: 1 / -1; height: 0.35rem; overflow: hidden; border-radius: 0.2rem; background: rgb(255 255 255 / 0.22); }
+.meter div { height: 100%; background: #f2b63c; }
+.low .strength { font-weight: 700; color: #ffb4a2; }
+.low .strength svg { display: inline; width: 1em; height: 1em; margin-right: 0.25em; vertical-align: -0.15em; }
+.low .meter div { background: repeating-linear-gradient(120deg, #ff7a5c 0 4px, #ffe3dc 4px 7px); }
+
 @media (hover: none) {
   .for-mouse { display: none; }
   .for-touch { display: block; }
@@ -73,7 +92,20 @@ dialog:has(.guide-exit) { padding-bottom: 0; }
   .figures div { min-width: 2.2rem; }
 }
 
+@media (min-width: 561px) and (max-width: 680px) {
+  .gauge { font-size: 0.75rem; }
+  .gauge .noun { position: absolute; opacity: 0; }
+}
+
+/* There's no room between the key and the zoom buttons, so the hunt has a row above them. */
+@media (max-width: 560px) {
+  .hunt-bar { top: 0.25rem; right: 1rem; width: min(24rem, 100vw - 2rem); }
+  .key { top: 2.5rem; }
+  .zoom { top: 1.5rem; }
+}
+
 @media (max-width: 350px) {
+  .gauge { font-size: 0.75rem; }
   .figures dt { font-size: 0.66rem; }
   .figures dd { font-size: 0.95rem; }
   .buttons { gap: 0.2rem; }
@@ -88,6 +120,7 @@ dialog:has(.guide-exit) { padding-bottom: 0; }
     position: absolute; bottom: 100%; left: 0; padding: 0.2rem 1rem 0;
     border-top-right-radius: 0.75rem; background: var(--shade);
   }
+  .hunt-bar { top: 0.25rem; }
   .title, .story .hint { display: none; }
   .news { font-size: 0.8rem; }
 }

@@ -5,7 +5,9 @@ import graphics
 import shading { Camera2d }
 import extra/zoomable/buttons
 import ./controls
+import ./gauge { Gauge, HuntButton }
 import ./guide { Guide }
+import ./hunting
 import ./lens { Blend, Lens }
 import ./panel { EnergyKey, LensPicker, Panel, PauseButton }
 import ./picture
@@ -19,10 +21,14 @@ const world_seed = 1
 const report_every_seconds: F32 = 0.5
 const step_ms = 1000.0 / world.steps_per_second
 
+// A world starts with a little time in hand, so that rounding can't lose a frame its step.
+const head_start_ms = step_ms / 4.0
+
 var screen: HTMLCanvasElement? = none
 var has_gpu: Bool? = none
 var report: Report? = none
 var chosen_lens = Lens.curtain
+live is_hunting = hunting.current is some(hunt) and not hunt.is_over()
 
 // A browser may take its GPU away, as after a long sleep, and then have none for a while.
 task find_gpu {
@@ -42,12 +48,16 @@ task play {
   run while @screen is some(canvas)
 
   var world = World.new(world_seed), blend = Blend {}
-  var last_frame = await Window.next_frame(), unspent_ms = step_ms / 4.0
+  var last_frame = await Window.next_frame(), unspent_ms = head_start_ms
   var next_report: F32 = 0
   loop {
     now = await Window.next_frame()
     elapsed_ms = now - replace(edit last_frame, now)
     if @has_gpu != true { continue }
+
+    if hunting.take_fresh_world() is some(fresh) {
+      (world, unspent_ms, next_report) = (fresh, head_start_ms, 0)
+    }
 
     graphics.resize_to_display(canvas)
     camera =
@@ -80,12 +90,18 @@ fn advance(
     identical(world, old world)
       and identical(unspent_ms, old unspent_ms)
       and controls.pass_time never called
+      and hunting.step never called
   }
 
   if playback != :playing { return }
   unspent_ms = min(unspent_ms + elapsed_ms, 6.25 * step_ms)
   while unspent_ms >= step_ms {
-    world.step(controls.steering(camera))
+    if hunting.current?.sent_to is some(last_sent) {
+      hunting.step(edit world, controls.hunt_steering(camera, last_sent))
+    } else {
+      world.step(controls.steering(camera))
+    }
+
     controls.pass_time(step_seconds)
     unspent_ms -= step_ms
   }
@@ -123,6 +139,13 @@ view Page() {
             <Guide on.close={controls.focus_nest()}/>
           </div>
         </Panel>
+        <div class="hunt-bar" on.keydown={keep_space(event)}>
+          if hunting.current is some(hunt) { <Gauge tally={hunt.tally}/> }
+          <HuntButton
+            is_hunting={@is_hunting}
+            on.press={if @is_hunting { controls.leave_hunt() } else { controls.start_hunt() }}
+          />
+        </div>
         if @chosen_lens == :energy { <EnergyKey/> }
         <div class="zoom" on.keydown={keep_space(event)}>
           <buttons.Buttons

@@ -1,11 +1,13 @@
 // What the viewer is doing: where they're sending the hornet, how closely they're looking, and
 // whether they've paused.
-import shading { Camera2d, vec2 }
+import shading { Camera2d, Vec2, vec2 }
 import extra/gestures { Motion }
 import extra/zoomable/zoom { Extent, Zoom }
 import ./helm { Helm }
 import ./hornet { Steering }
+import ./hunting
 import ./playback { Playback, is_pause_key }
+import ./scene
 
 pub const closest_zoom = 6.0
 pub const canvas_id = "nest"
@@ -20,6 +22,21 @@ pub fn toggle_pause() {
   @playback = @playback.toggled()
 }
 
+// Nothing that the viewer did before a hunt carries over into it, except a pause.
+pub fn start_hunt() {
+  claim @playback == old @playback
+
+  hunting.start()
+  (@helm, @magnified) = (Helm.new(), Zoom.new())
+  focus_nest()
+}
+
+pub fn leave_hunt() {
+  hunting.leave()
+  @helm = Helm.new()
+  focus_nest()
+}
+
 // The part of the whole view that the viewer has zoomed in on.
 pub fn camera(whole: Camera2d) -> Camera2d {
   size = whole.size / F32(@magnified.scale)
@@ -28,6 +45,17 @@ pub fn camera(whole: Camera2d) -> Camera2d {
 }
 
 pub fn steering(camera: Camera2d) -> Steering? { @helm.steering(camera) }
+
+pub fn hunt_steering(camera: Camera2d, last_sent: Vec2) -> Steering {
+  @helm.hunt_steering(camera, last_sent)
+}
+
+// The keys and the zoom buttons start from the aim, which in a hunt has to be where the hornet is.
+fn recall_aim() {
+  hunt = hunting.current else return
+  (width, height) = Window.size()
+  @helm.recall(camera(scene.whole_nest(F32(max(width, 1)) / F32(max(height, 1)))), hunt.sent_to)
+}
 
 pub fn pass_time(seconds: F32) { @helm.pass_time(seconds) }
 
@@ -49,9 +77,13 @@ pub fn press_key(event: KeyEvent) {
   spec is_plain = not (event.ctrl or event.alt or event.meta or event.repeat)
   claim toggle_pause.calls.size == if is_plain and event.key is "p" | "P" { 1 } else { 0 }
 
+  recall_aim()
   if is_pause_key(event) {
     event.prevent_default()
     toggle_pause()
+  } else if event.key == " " and event.repeat and hunting.current is not none {
+    // This Space may have been down since before the hunt, which begins with no dive held.
+    event.prevent_default()
   } else if @helm.press_key(event) {
     event.prevent_default()
     focus_nest()
@@ -72,6 +104,7 @@ pub fn turn_wheel(event: PointerEvent) {
 
 // Zooms about the place where the hornet has been sent, so that the keys can look closely anywhere.
 pub fn zoom_by(scale: F64) {
+  recall_aim()
   at = @helm.aim_or_middle() * 1000
   magnify(Motion { x: F64(at.x), y: F64(at.y), scale }, 1000.0, 1000.0)
 }

@@ -1,0 +1,122 @@
+import shading { Vec2, vec2 }
+import test_tabs { BrowserTab, css, wait }
+import ./hunt { perch }
+import ./report { Report }
+import ./viewing { has_hornet, look, look_away, open_world, pixel_of, point_at }
+
+with test_tabs
+
+pub fn gauge(tab: BrowserTab) -> List<Text> { tab.texts(css(".gauge > span")) }
+
+pub fn figures(tab: BrowserTab) -> List<Text> { tab.texts(css(".figures dd")) }
+
+fn hornet_is_at(tab: BrowserTab, at: Vec2) -> Bool {
+  look(tab)
+  is_there = has_hornet(tab, at)
+  look_away(tab)
+  is_there
+}
+
+test "Hunt starts on a new colony with the whole nest shown, and the hornet waits beside it" {
+  set_time_limit(6m)
+  tab = open_world()
+  wait(60s)
+  tab.click("Zoom in")
+  expect figures(tab)[3] != "0" and figures(tab)[5] != "0" and not tab.is_visible(css(".gauge"))
+
+  tab.click("Hunt")
+  expect gauge(tab) == ["Strength 100", "0 of 6 loads", "0.0 s"]
+  expect tab.is_visible("Give up") and tab.is_disabled("Zoom out")
+  wait(100ms)
+  expect figures(tab) == ["75%", "8,006", "0", "0", "0", "0"]
+
+  wait(29900ms)
+  expect gauge(tab) == ["Strength 70", "0 of 6 loads", "30.0 s"]
+  expect tab.has_text(css(".news"), "All is quiet") and hornet_is_at(tab, perch)
+}
+
+test "Space dives where the hornet is, and below 25 the gauge warns by a word and a sign" {
+  set_time_limit(6m)
+  tab = open_world()
+  tab.press_in("Hunt", each("enter", "space"))
+  tab.key_down("space")
+  wait(10s)
+  expect gauge(tab) == ["Strength 40", "0 of 6 loads", "10.0 s"]
+  expect tab.attribute(css(".meter"), "aria-valuenow") == "40"
+  (meter, filled) = (tab.bounding_box(css(".meter")), tab.bounding_box(css(".meter div")))
+  expect (filled.width / meter.width - 0.4).abs() < 0.01
+  expect hornet_is_at(tab, perch)
+
+  tab.key_repeat("space")
+  wait(2400ms)
+  expect gauge(tab)[0] == "Strength 25" and not tab.is_visible(css(".gauge svg"))
+  wait(200ms)
+  expect gauge(tab)[0] == "Low 24" and tab.is_visible(css(".gauge svg"))
+}
+
+test "a Space that's been held since before the hunt doesn't dive, even when it repeats" {
+  set_time_limit(6m)
+  tab = open_world()
+  tab.key_down("space")
+  tab.click("Hunt")
+  tab.key_repeat("space")
+  wait(2s)
+  expect gauge(tab)[0] == "Strength 98"
+}
+
+test "the keys steer from the perch, and from wherever the mouse left the hornet" {
+  set_time_limit(6m)
+  tab = open_world()
+  tab.click("Hunt")
+  for _ in 0..4 { tab.press("right") }
+  for _ in 0..10 { tab.press("up") }
+  wait(20s)
+  expect hornet_is_at(tab, vec2(57, 32.5)) and not has_hornet(tab, perch)
+
+  point_at(tab, vec2(-58, 20))
+  wait(100ms)
+  tab.hover("Guide")
+  for _ in 0..10 { tab.press("down") }
+  wait(3s)
+  expect hornet_is_at(tab, vec2(-58, 40.5))
+}
+
+test "during a pinch and after it, the hornet hovers where it was last sent" {
+  set_time_limit(6m)
+  tab = open_world()
+  tab.click("Hunt")
+  at = pixel_of(vec2(-56, 35))
+  tab.finger_down(css("canvas"), at.x, at.y)
+  tab.finger_up()
+  wait(2s)
+  tab.finger_down(css("canvas"), 220.0, 120.0, finger: 1)
+  tab.finger_down(css("canvas"), 260.0, 120.0, finger: 2)
+  tab.finger_move(css("canvas"), 340.0, 120.0, finger: 2)
+  wait(12s)
+  expect not tab.is_disabled("Zoom out")
+  tab.finger_up(finger: 1)
+  tab.finger_up(finger: 2)
+  tab.click("Show all")
+  wait(100ms)
+  expect hornet_is_at(tab, vec2(-56, 35))
+}
+
+test "Give up goes back to watching the same colony, and the hornet to its own raids" {
+  set_time_limit(6m)
+  tab = open_world()
+  tab.click("Hunt")
+  wait(15s)
+  tab.click("Give up")
+  expect tab.is_visible("Hunt") and not tab.is_visible(css(".gauge, dialog"))
+  wait(30s)
+  tab.press("p")
+  wait(100ms)
+
+  var twin = fresh_world()
+  for _ in 0..15 * 60 { twin.step(Steering { target: perch }) }
+  for _ in 0..30 * 60 { twin.step(none) }
+  seen = Report.of(twin)
+  counts = [seen.bees, seen.tired, seen.trades, seen.delivered, seen.stolen]
+  expect seen.trades > 0
+  expect figures(tab) == ["{seen.honey_percent}%"] + counts.map(count => count.with_commas())
+}
