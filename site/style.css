@@ -32,8 +32,8 @@ canvas:focus-visible { outline: 1px solid rgb(255 215 126 / 0.35); outline-offse
 .buttons { display: flex; flex-wrap: wrap; align-items: center; gap: 0.5rem; pointer-events: auto; }
 .buttons > button, .segmented > button { padding-inline: 0.55rem; font-size: 0.875rem; }
 .pause { min-width: 4.2em; }
-.tips { display: grid; gap: 0.6rem; padding: 0; list-style: none; }
-.tips strong { color: #ffd77e; }
+.tips, .rules { display: grid; gap: 0.6rem; padding: 0; list-style: none; }
+.tips strong, .rules strong { color: #ffd77e; }
 
 /* The guide's button takes the focus, so a guide that had to scroll to it would open at its end. */
 dialog:has(.guide-exit) { padding-bottom: 0; }
@@ -90,6 +90,9 @@ dialog:has(.guide-exit) { padding-bottom: 0; }
 @media (max-width: 760px) {
   .figures { flex: 1 1 20rem; flex-wrap: wrap; justify-content: space-between; gap: 0 0.4rem; }
   .figures div { min-width: 2.2rem; }
+
+  /* A lower panel leaves the hornet's perch in view. */
+  .hunting .title { display: none; }
 }
 
 @media (min-width: 561px) and (max-width: 680px) {
@@ -121,6 +124,11 @@ dialog:has(.guide-exit) { padding-bottom: 0; }
     border-top-right-radius: 0.75rem; background: var(--shade);
   }
   .hunt-bar { top: 0.25rem; }
-  .title, .story .hint { display: none; }
+  .title, .story .hint:not(.goal) { display: none; }
   .news { font-size: 0.8rem; }
+}
+
+/* Here the panel has two rows, so it keeps to the left of the hornet's perch. */
+@media (max-height: 450px) and (max-width: 760px) {
+  .panel.hunting { max-width: 23rem; border-top-right-radius: 0.75rem; }
 }

@@ -132,11 +132,11 @@ view Page() {
       if @has_gpu == false {
         <p class="no-gpu">"This page needs WebGPU."</p>
       } else {
-        <Panel report={@report} playback={controls.playback}>
+        <Panel report={@report} playback={controls.playback} is_hunting={@is_hunting}>
           <div class="buttons" on.keydown={keep_space(event)}>
             <LensPicker chosen={edit @chosen_lens}/>
             <PauseButton playback={controls.playback} on.press={controls.toggle_pause()}/>
-            <Guide on.close={controls.focus_nest()}/>
+            <Guide on.open={if @is_hunting { controls.pause() }} on.close={controls.focus_nest()}/>
           </div>
         </Panel>
         <div class="hunt-bar" on.keydown={keep_space(event)}>

@@ -22,6 +22,8 @@ pub fn toggle_pause() {
   @playback = @playback.toggled()
 }
 
+pub fn pause() { @playback = @playback.stopped() }
+
 // Nothing that the viewer did before a hunt carries over into it, except a pause.
 pub fn start_hunt() {
   claim @playback == old @playback

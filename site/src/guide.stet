@@ -1,15 +1,20 @@
 // A short guide to what can be done, behind a button.
 import widgets/dialog
 
-pub view Guide(on.close) {
+pub view Guide(on.open, on.close) {
   var is_open = false
+
+  fn open() {
+    @is_open = true
+    on.open()
+  }
 
   fn close() {
     @is_open = false
     on.close()
   }
 
-  <button class="ghost" on.click={@is_open = true}>"Guide"</button>
+  <button class="ghost" on.click={open()}>"Guide"</button>
   if @is_open {
     <dialog.Dialog aria-label="Guide" on.close={close()}>
       <h2>"Things to try"</h2>
@@ -26,7 +31,19 @@ pub view Guide(on.close) {
         <Tip name="Rob a forager.">
           "Dive at one with a pink bead of nectar as she dances on the gray patch. Anywhere else, a wave will drive you off."
         </Tip>
-        <Tip name="Let go.">"The hornet raids by itself."</Tip>
+        <Tip name="Let go.">"Outside a hunt, the hornet raids by itself."</Tip>
+      </ul>
+      <h3>"The hunt"</h3>
+      <ul class="rules">
+        <Tip name="Steal six loads.">
+          "Press Hunt, and take them before the hornet's 100 strength runs out. Each gives back 25, up to 100."
+        </Tip>
+        <Tip name="Count the cost.">
+          "Flying costs 1 a second, and diving 5 a second more. Each wave that knocks you back costs 2."
+        </Tip>
+        <Tip name="Feint.">
+          "Hover at one edge, so that the bees there tire themselves out. Follow a dancer, and dive only between waves, until the ring round her fills."
+        </Tip>
       </ul>
       <p class="muted">
         "The arrow keys move the hornet too, and Space makes it dive. P, or the Pause button, stops the world and starts it again."

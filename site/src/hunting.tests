@@ -2,7 +2,7 @@ import shading { Vec2, vec2 }
 import test_tabs { BrowserTab, css, wait }
 import ./hunt { perch }
 import ./report { Report }
-import ./viewing { has_hornet, look, look_away, open_world, pixel_of, point_at }
+import ./viewing { has_hornet, holds, look, look_away, open_world, pixel_of, point_at }
 
 with test_tabs
 
@@ -119,4 +119,46 @@ test "Give up goes back to watching the same colony, and the hornet to its own r
   counts = [seen.bees, seen.tired, seen.trades, seen.delivered, seen.stolen]
   expect seen.trades > 0
   expect figures(tab) == ["{seen.honey_percent}%"] + counts.map(count => count.with_commas())
+}
+
+test "the Guide explains the hunt, and pauses one until Play" {
+  set_time_limit(6m)
+  tab = open_world()
+  tab.click("Hunt")
+  wait(10s)
+  tab.click("Guide")
+  expect ["1 a second", "5 a second", "costs 2.", "Feint."].all(
+    words => tab.has_text(css(".rules"), words)
+  )
+
+  wait(60s)
+  tab.click("Back to the nest")
+  wait(1s)
+  expect tab.is_visible("Play") and gauge(tab) == ["Strength 90", "0 of 6 loads", "10.0 s"]
+
+  tab.click("Play")
+  wait(5s)
+  expect gauge(tab) == ["Strength 85", "0 of 6 loads", "15.0 s"]
+  tab.click("Give up")
+  tab.click("Guide")
+  expect tab.texts(css(".pause")) == ["Pause"]
+}
+
+test "with reduced motion, a hunt waits for Play, and the hint gives its goal" {
+  set_time_limit(6m)
+  tab = open_world(wants_less_motion: true)
+  tab.resize(320, 568)
+  tab.click("Hunt")
+  tab.click("Guide")
+  tab.click("Back to the nest")
+  wait(30s)
+  expect tab.is_visible("Paused, because the waves flash. Play starts them.")
+  expect gauge(tab) == ["Strength 100", "0 of 6 loads", "0.0 s"]
+  expect tab.has_text(css(".news"), "All is quiet")
+  expect tab.texts(css(".hint")) == ["Steal 6 loads before your strength runs out."]
+
+  window = tab.bounding_box(css("canvas"))
+  for part in [css(".gauge"), "Play", "Give up", "Guide"] {
+    expect holds(window, tab.bounding_box(part))
+  }
 }

@@ -4,12 +4,14 @@ import ./lens { Lens }
 import ./playback { Playback }
 import ./report { Report }
 
-pub view Panel(report: Report?, playback: Playback, children: view()) {
-  <footer class="panel">
+pub view Panel(report: Report?, playback: Playback, is_hunting: Bool, children: view()) {
+  <footer class="panel" class.hunting={is_hunting}>
     <div class="story">
       <div class="title"><h1>"The Shimmering Curtain"</h1></div>
       if report is some(latest) { <p class="news">{latest.news.caption}</p> }
-      if playback == :playing {
+      if is_hunting {
+        <p class="hint goal">"Steal 6 loads before your strength runs out."</p>
+      } else if playback == :playing {
         <p class="hint for-mouse">
           "Move the hornet with the pointer, hold to dive, and scroll to look closer."
         </p>

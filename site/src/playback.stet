@@ -15,6 +15,12 @@ pub fn Playback.toggled(self) -> Playback {
   if self == :playing { :paused } else { :playing }
 }
 
+pub fn Playback.stopped(self) -> Playback {
+  claim result != :playing and (self == :playing or result == self)
+
+  if self == :playing { :paused } else { self }
+}
+
 // A key that's held down counts once. With Ctrl, Alt or Meta, a key is the browser's.
 pub fn is_pause_key(event: KeyEvent) -> Bool {
   event.key is "p" | "P" and not (event.repeat or event.ctrl or event.alt or event.meta)
