@@ -73,6 +73,17 @@ dialog:has(.guide-exit) { padding-bottom: 0; }
 .low .strength svg { display: inline; width: 1em; height: 1em; margin-right: 0.25em; vertical-align: -0.15em; }
 .low .meter div { background: repeating-linear-gradient(120deg, #ff7a5c 0 4px, #ffe3dc 4px 7px); }
 
+.result { width: min(23rem, 100vw - 1.5rem); padding: 1rem 1.25rem; user-select: none; }
+.result > *, .result p, .result dl, .result dd { margin: 0; }
+.result h2 { color: #ffd77e; outline: none; }
+#account { display: grid; gap: 0.5rem; margin-block: 0.25rem 0.9rem; }
+.score { font-size: 1.1rem; }
+.spent dl { display: flex; gap: 1.25rem; }
+.spent dl div { display: flex; align-items: baseline; gap: 0.4rem; }
+.spent dt { color: inherit; }
+.spent dd { font-weight: 700; }
+.choices { display: flex; gap: 0.5rem; }
+
 @media (hover: none) {
   .for-mouse { display: none; }
   .for-touch { display: block; }

@@ -4,6 +4,7 @@ import gpu
 import graphics
 import shading { Camera2d }
 import extra/zoomable/buttons
+import ./card { Card }
 import ./controls
 import ./gauge { Gauge, HuntButton }
 import ./guide { Guide }
@@ -154,6 +155,14 @@ view Page() {
             on.zoom={controls.zoom_by(value)}
           />
         </div>
+        if hunting.current is some(hunt) and hunt.is_over() {
+          <Card
+            tally={hunt.tally}
+            on.again={controls.start_hunt()}
+            on.watch={controls.leave_hunt()}
+            on.pause={controls.toggle_pause()}
+          />
+        }
       }
     </div>
   </main>

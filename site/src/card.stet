@@ -1,0 +1,54 @@
+// The card that gives a hunt's result.
+import widgets/dialog
+import ./gauge { loads_of, seconds_of }
+import ./playback { is_pause_key }
+import ./tally { Cost, Tally }
+
+// The card comes up under the hunter's hands. So its heading takes the focus, in place of a button,
+// and its buttons heed only a press that began on the card.
+pub view Card(tally: Tally, on.again, on.watch, on.pause) {
+  var has_been_pressed = false
+  live is_won = tally.outcome() == :won
+
+  // A click that's made by a key has a count of 0.
+  fn is_meant(click: PointerEvent) -> Bool { @has_been_pressed or click.click_count == 0 }
+
+  // No key leaves a dialog, and the waves still have to stop for P.
+  fn press_key(event: KeyEvent) {
+    if event.key == " " and event.repeat { event.prevent_default() }
+    if is_pause_key(event) { on.pause() }
+  }
+
+  <dialog.AlertDialog
+    class="result"
+    aria-labelledby="verdict"
+    aria-describedby="account"
+    on.close={on.watch()}
+    on.pointerdown={@has_been_pressed = true}
+    on.keydown={press_key(event)}
+  >
+    <h2 id="verdict" tabindex="-1" autofocus>
+      if @is_won { "The hunt is won" } else { "The hunt is lost" }
+    </h2>
+    <div id="account">
+      <p class="score">"{loads_of(tally)} loads in {seconds_of(tally.tenths())}"</p>
+      <div class="spent">
+        <p class="muted">"Strength spent on"</p>
+        <dl>
+          for cost in Cost.all {
+            <div><dt>{cost.label}</dt><dd>"{tally.points_spent(cost)}"</dd></div>
+          }
+        </dl>
+      </div>
+      if not @is_won { <p class="advice">{tally.greatest_cost().advice}</p> }
+    </div>
+    <div class="choices">
+      <button class="primary" on.click={if is_meant(event) { on.again() }}>
+        "Hunt again"
+      </button>
+      <button on.click={if is_meant(event) { on.watch() }}>
+        "Just watch"
+      </button>
+    </div>
+  </dialog.AlertDialog>
+}

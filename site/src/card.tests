@@ -1,0 +1,129 @@
+import shading { vec2 }
+import test_tabs { BrowserTab, css, role, wait }
+import ./hunt { perch }
+import ./hunting { figures, gauge }
+import ./viewing { has_hornet, holds, look, open_world, pixel_of, point_at }
+
+with test_tabs
+
+pub fn card(tab: BrowserTab) -> List<Text> { tab.texts(css(".result :is(h2, .score, dt, dd)")) }
+
+const lost_by_diving: List<Text> = [
+  "The hunt is lost",
+  "0 of 6 loads in 16.7 s",
+  "Flying",
+  "17",
+  "Diving",
+  "83",
+  "Waves",
+  "0",
+]
+
+// Space is still down at the end.
+pub fn dive_until_lost(tab: BrowserTab) {
+  tab.key_down("space")
+  wait(16600ms)
+  expect not tab.is_visible(css(".result"))
+  wait(100ms)
+  expect card(tab) == lost_by_diving
+}
+
+test "a hunt that's left alone is lost at 100 seconds, with advice about flying" {
+  set_time_limit(6m)
+  tab = open_world()
+  tab.click("Hunt")
+  wait(103s)
+  expect card(tab)
+    == ["The hunt is lost", "0 of 6 loads in 100.0 s", "Flying", "100", "Diving", "0", "Waves", "0"]
+  expect tab.has_text(css(".advice"), "Flying took the most")
+  expect gauge(tab) == ["Low 0", "0 of 6 loads", "100.0 s"]
+  look(tab)
+  expect not has_hornet(tab, perch)
+
+  // A screen reader reads out an alert dialog's name and description as it opens.
+  expect tab.attribute(css(".result"), "role") == "alertdialog"
+  expect tab.name_of(css(".result")) == "The hunt is lost" and tab.is_focused(css("#verdict"))
+  expect tab.attribute(css(".result"), "aria-describedby") == "account"
+  expect tab.has_text(css("#account"), "100.0 s")
+}
+
+test "a Space that's still held presses neither button, even one that has the focus" {
+  set_time_limit(6m)
+  tab = open_world()
+  tab.click("Hunt")
+  dive_until_lost(tab)
+  expect tab.has_text(css(".advice"), "Diving took the most")
+  for _ in 0..each(0..3) { tab.press("tab") }
+  for _ in 0..10 {
+    tab.key_repeat("space")
+    wait(500ms)
+  }
+
+  tab.key_up("space")
+  expect card(tab) == lost_by_diving
+
+  tab.press_in("Hunt again", "space")
+  expect gauge(tab) == ["Strength 100", "0 of 6 loads", "0.0 s"]
+  wait(2s)
+  expect gauge(tab)[0] == "Strength 98" and not tab.is_visible(css(".result"))
+  tab.key_down("space")
+  wait(2s)
+  expect gauge(tab)[0] == "Strength 86"
+}
+
+test "a mouse that's still held presses neither button when it's let go over one" {
+  set_time_limit(6m)
+  tab = open_world()
+  tab.click("Hunt")
+  point_at(tab, perch)
+  tab.pointer_down()
+  wait(17s)
+  tab.point_at(each("Hunt again", "Just watch"), 20.0, 10.0)
+  tab.pointer_up()
+  expect card(tab) == lost_by_diving
+
+  tab.click("Hunt again")
+  wait(2s)
+  expect gauge(tab) == ["Strength 98", "0 of 6 loads", "2.0 s"]
+}
+
+// A browser takes a short touch for a tap on whatever is under the finger as it's lifted.
+test "a finger that came down just before the end doesn't press the button that comes up under it" {
+  set_time_limit(6m)
+  tab = open_world(has_touch_screen: true)
+  tab.tap("Hunt")
+  dive_until_lost(tab)
+  tab.key_up("space")
+  box = tab.bounding_box(each("Hunt again", "Just watch"))
+
+  tab.tap("Hunt again")
+  tab.key_down("space")
+  wait(16600ms)
+  tab.finger_down(css("canvas"), box.x + 20.0, box.y + 10.0)
+  wait(100ms)
+  tab.finger_up()
+  expect card(tab) == lost_by_diving
+
+  tab.tap("Just watch")
+  expect not tab.is_visible(css(".result"))
+}
+
+test "Just watch and Escape go back to the same colony, and P still pauses it behind the card" {
+  set_time_limit(6m)
+  tab = open_world()
+  tab.click("Hunt")
+  dive_until_lost(tab)
+  tab.key_up("space")
+  at_the_end = figures(tab)
+  wait(5s)
+  tab.press("p")
+  wait(100ms)
+  paused = figures(tab)
+  wait(3s)
+  expect paused != at_the_end and figures(tab) == paused and card(tab) == lost_by_diving
+
+  if each(false, true) { tab.press("escape") } else { tab.click("Just watch") }
+  wait(100ms)
+  expect not tab.is_visible(css(".result, .gauge")) and figures(tab) == paused
+  expect tab.is_visible("Hunt") and tab.is_visible("Play") and tab.is_focused(css("canvas"))
+}
