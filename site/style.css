@@ -78,6 +78,7 @@ dialog:has(.guide-exit) { padding-bottom: 0; }
 .result h2 { color: #ffd77e; outline: none; }
 #account { display: grid; gap: 0.5rem; margin-block: 0.25rem 0.9rem; }
 .score { font-size: 1.1rem; }
+.beaten { font-weight: 700; color: #ffd77e; }
 .spent dl { display: flex; gap: 1.25rem; }
 .spent dl div { display: flex; align-items: baseline; gap: 0.4rem; }
 .spent dt { color: inherit; }

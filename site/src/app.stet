@@ -158,6 +158,8 @@ view Page() {
         if hunting.current is some(hunt) and hunt.is_over() {
           <Card
             tally={hunt.tally}
+            best_tenths={hunting.best_tenths}
+            is_new_best={hunting.is_new_best}
             on.again={controls.start_hunt()}
             on.watch={controls.leave_hunt()}
             on.pause={controls.toggle_pause()}

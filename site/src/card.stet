@@ -6,7 +6,7 @@ import ./tally { Cost, Tally }
 
 // The card comes up under the hunter's hands. So its heading takes the focus, in place of a button,
 // and its buttons heed only a press that began on the card.
-pub view Card(tally: Tally, on.again, on.watch, on.pause) {
+pub view Card(tally: Tally, best_tenths: Int?, is_new_best: Bool, on.again, on.watch, on.pause) {
   var has_been_pressed = false
   live is_won = tally.outcome() == :won
 
@@ -32,6 +32,11 @@ pub view Card(tally: Tally, on.again, on.watch, on.pause) {
     </h2>
     <div id="account">
       <p class="score">"{loads_of(tally)} loads in {seconds_of(tally.tenths())}"</p>
+      if is_new_best {
+        <p class="best beaten">"A new best: {seconds_of(tally.tenths())}"</p>
+      } else if best_tenths is some(fastest) {
+        <p class="best">"Best win: {seconds_of(fastest)}"</p>
+      }
       <div class="spent">
         <p class="muted">"Strength spent on"</p>
         <dl>

@@ -1,4 +1,3 @@
-import shading { vec2 }
 import test_tabs { BrowserTab, css, role, wait }
 import ./hunt { perch }
 import ./hunting { figures, gauge }

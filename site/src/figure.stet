@@ -15,8 +15,8 @@ const flash = rgb(2.8, 1.4, 0.26)
 
 // `flip` is how far her abdomen is raised, `flight` is whether she's in the air, `vigor` is how
 // fresh she is, and `seed` makes her differ a little from the others. Those run from 0 to 1.
-// `exposure` is how much sun she gets, and `gleam` is light that she gives off. `charting` is how far
-// the Energy lens changes her colors, from 0 to 1.
+// `exposure` is how much sun she gets, and `gleam` is light that she gives off. `charting` is how
+// far the Energy lens changes her colors, from 0 to 1.
 pub data Figure {
   at: Vec2,
   angle: F32,

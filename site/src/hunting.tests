@@ -1,7 +1,10 @@
 import shading { Vec2, vec2 }
 import test_tabs { BrowserTab, css, wait }
-import ./hunt { perch }
+import ./gauge { seconds_of }
+import ./hunt { chase, perch }
 import ./report { Report }
+import ./scene
+import ./tally { Cost }
 import ./viewing { has_hornet, holds, look, look_away, open_world, pixel_of, point_at }
 
 with test_tabs
@@ -161,4 +164,77 @@ test "with reduced motion, a hunt waits for Play, and the hint gives its goal" {
   for part in [css(".gauge"), "Play", "Give up", "Guide"] {
     expect holds(window, tab.bounding_box(part))
   }
+}
+
+// Where the mouse is, in whole pixels, whether it's down, and for how many frames of six steps.
+pub data Move { at: Vec2, is_down: Bool, frames: Int = 1 }
+
+// Chases dancers at one edge in a twin of the page's hunt, until it's over or `is_enough`. Each
+// move of a tab's mouse is slow, so the mouse stays put while it's near enough to her.
+pub fn rehearse(is_enough: fn(World) -> Bool) -> (List<Move>, Hunt, World) {
+  var moves = List<Move>(), twin = Hunt.new(), world = fresh_world(), at = Vec2.zero()
+  camera = scene.whole_nest(1.6)
+  while not twin.is_over() and not is_enough(world) {
+    asked = chase(world, vec2(-33, 26))
+    if (pixel_of(asked.target) - at).length() > 10 {
+      at = pixel_of(asked.target).map(shading.floor)
+    }
+
+    if edit moves.last() is some(last) and last.at == at and last.is_down == asked.is_diving {
+      last.frames += 1
+    } else {
+      moves.push(Move { at, is_down: asked.is_diving })
+    }
+
+    target = camera.top_left + at / vec2(480, 300) * camera.size
+    for _ in 0..6 { twin.step(edit world, Steering { ..asked, target }) }
+  }
+
+  (moves, twin, world)
+}
+
+// `before_move` gets each move's number.
+pub fn perform(tab: BrowserTab, moves: [Move], before_move: fn(Int)) {
+  var last = Move { at: Vec2.zero(), is_down: false }
+  for number, move in moves {
+    before_move(number)
+    if move.at != last.at { tab.point_at(css("canvas"), move.at.x, move.at.y) }
+    if move.is_down and not last.is_down { tab.pointer_down() }
+    if last.is_down and not move.is_down { tab.pointer_up() }
+    last = move
+    wait(100ms * move.frames)
+  }
+
+  if last.is_down { tab.pointer_up() }
+}
+
+test "the same steering wins in the same way, whatever came before and however it was paused" {
+  set_time_limit(12m)
+  (moves, twin, _) = rehearse(_ => false)
+  tally = twin.tally
+  tab = open_world()
+  is_disturbed = each(false, true)
+  if is_disturbed {
+    tab.click("Hunt")
+    point_at(tab, vec2(0, 25))
+    tab.key_down("space")
+    wait(3s)
+    tab.click("Give up")
+    tab.click("Zoom in")
+    tab.press("left")
+    wait(1s)
+  }
+
+  tab.click("Hunt")
+  perform(tab, moves, number => if is_disturbed and number % 8 == 3 {
+    tab.press("p")
+    wait(700ms)
+    tab.press("p")
+  })
+
+  expect tab.texts(css("#verdict")) == ["The hunt is won"] and not tab.is_visible(css(".advice"))
+  expect tab.texts(css(".score")) == ["6 of 6 loads in {seconds_of(tally.tenths())}"]
+  expect tab.texts(css(".spent dd")) == Cost.all.map(cost => "{tally.points_spent(cost)}")
+  wait(5s)
+  expect gauge(tab)[0].ends_with(" {tally.points_left()}") and figures(tab)[5] == "6"
 }
