@@ -73,6 +73,14 @@ dialog:has(.guide-exit) { padding-bottom: 0; }
 .low .strength svg { display: inline; width: 1em; height: 1em; margin-right: 0.25em; vertical-align: -0.15em; }
 .low .meter div { background: repeating-linear-gradient(120deg, #ff7a5c 0 4px, #ffe3dc 4px 7px); }
 
+.marks { position: fixed; inset: 0; pointer-events: none; user-select: none; }
+.marks span {
+  position: absolute; padding: 0 0.3rem; border-radius: 0.6rem; font-weight: 700; line-height: 1.2;
+  background: var(--shade);
+}
+.gain { translate: -100% -50%; font-size: 1.1rem; color: #ffc2e2; }
+.cost { translate: 0 -50%; font-size: 0.9rem; color: #ffb4a2; }
+
 .result { width: min(23rem, 100vw - 1.5rem); padding: 1rem 1.25rem; user-select: none; }
 .result > *, .result p, .result dl, .result dd { margin: 0; }
 .result h2 { color: #ffd77e; outline: none; }

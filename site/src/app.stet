@@ -2,11 +2,11 @@
 import browser
 import gpu
 import graphics
-import shading { Camera2d }
+import shading { Camera2d, Vec2 }
 import extra/zoomable/buttons
 import ./card { Card }
 import ./controls
-import ./gauge { Gauge, HuntButton }
+import ./gauge { Gauge, HuntButton, Marks }
 import ./guide { Guide }
 import ./hunting
 import ./lens { Blend, Lens }
@@ -29,6 +29,10 @@ var screen: HTMLCanvasElement? = none
 var has_gpu: Bool? = none
 var report: Report? = none
 var chosen_lens = Lens.curtain
+
+// Where a hunt's last frame had the hornet, and what it showed.
+var framing: (Vec2, Camera2d)? = none
+
 live is_hunting = hunting.current is some(hunt) and not hunt.is_over()
 
 // A browser may take its GPU away, as after a long sleep, and then have none for a while.
@@ -67,6 +71,7 @@ task play {
     advance(edit world, edit unspent_ms, elapsed_ms, controls.playback, camera)
     blend.approach(@chosen_lens, F32(elapsed_ms / 1000.0))
     picture.draw(canvas, world, camera, blend)
+    if hunting.current is not none { @framing = (world.hornet.at, camera) }
 
     // Figures that change on every frame can't be read, but a pause's have to be exact.
     if world.time() >= next_report {
@@ -133,6 +138,9 @@ view Page() {
       if @has_gpu == false {
         <p class="no-gpu">"This page needs WebGPU."</p>
       } else {
+        if hunting.current is some(hunt) and @framing is some((hornet_at, camera)) {
+          <Marks marks={hunt.marks} hornet_at={hornet_at} camera={camera}/>
+        }
         <Panel report={@report} playback={controls.playback} is_hunting={@is_hunting}>
           <div class="buttons" on.keydown={keep_space(event)}>
             <LensPicker chosen={edit @chosen_lens}/>

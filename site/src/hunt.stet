@@ -2,6 +2,7 @@
 import shading { Vec2, vec2 }
 import ./hornet { Steering }
 import ./instinct { offstage }
+import ./mark { Mark }
 import ./tally { Events, Tally }
 import ./world { World }
 
@@ -14,7 +15,11 @@ const colony_seed = 1
 pub fn fresh_world() -> World { World.new(colony_seed, hornet_at: perch) }
 
 // `sent_to` is where the viewer last sent the hornet.
-pub type Hunt { pub readonly tally: Tally = Tally.new(), pub readonly sent_to: Vec2 = perch }
+pub type Hunt {
+  pub readonly tally: Tally = Tally.new(),
+  pub readonly sent_to: Vec2 = perch,
+  pub readonly marks: List<Mark> = [],
+}
 
 pub fn Hunt.new() -> Hunt { Hunt {} }
 
@@ -43,17 +48,18 @@ pub fn Hunt.step(edit self, edit world: World, steering: Steering) {
       and @tally.waves == old @tally.waves + (world.knocks - old world.knocks) * 2 * 60
   }
 
+  (before, knocks, stolen) = (copy @tally, world.knocks, world.loads_stolen)
   if @is_over() {
     world.step(Steering { target: offstage }, may_rob: false)
-    return
+  } else {
+    world.step(steering)
+    @sent_to = steering.target
+    @tally.count(Events {
+      is_diving: steering.is_diving,
+      is_knocked: world.knocks > knocks,
+      has_stolen: world.loads_stolen > stolen,
+    })
   }
 
-  (knocks, stolen) = (world.knocks, world.loads_stolen)
-  world.step(steering)
-  @sent_to = steering.target
-  @tally.count(Events {
-    is_diving: steering.is_diving,
-    is_knocked: world.knocks > knocks,
-    has_stolen: world.loads_stolen > stolen,
-  })
+  mark.follow(edit @marks, before, @tally)
 }
