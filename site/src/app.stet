@@ -70,7 +70,7 @@ task play {
 
     advance(edit world, edit unspent_ms, elapsed_ms, controls.playback, camera)
     blend.approach(@chosen_lens, F32(elapsed_ms / 1000.0))
-    picture.draw(canvas, world, camera, blend)
+    picture.draw(canvas, world, camera, blend, @is_hunting)
     if hunting.current is not none { @framing = (world.hornet.at, camera) }
 
     // Figures that change on every frame can't be read, but a pause's have to be exact.

@@ -1,11 +1,11 @@
-import shading { Vec2, vec2 }
+import shading { Rgb, Vec2, vec2 }
 import test_tabs { BrowserTab, css, wait }
 import ./gauge { seconds_of }
 import ./hunt { chase, perch }
 import ./report { Report }
 import ./scene
 import ./tally { Cost }
-import ./viewing { has_hornet, holds, look, look_away, open_world, pixel_of, point_at }
+import ./viewing { color_near, has_hornet, holds, look, look_away, open_world, pixel_of, point_at }
 
 with test_tabs
 
@@ -238,3 +238,23 @@ test "the same steering wins in the same way, whatever came before and however i
   wait(5s)
   expect gauge(tab)[0].ends_with(" {tally.points_left()}") and figures(tab)[5] == "6"
 }
+
+test "the ring round a held forager is drawn in a hunt, and not while watching" {
+  set_time_limit(6m)
+  (moves, _, twin) = rehearse(world => world.foragers.any(bee => bee.drained > 0.5))
+  held = twin.foragers.first_where(bee => bee.drained > 0) else panic("it holds one")
+  tab = open_world()
+  tab.click("Hunt")
+  perform(tab, moves, _ => {})
+  tab.press("p")
+  look(tab)
+  (filled, unfilled) = (held.at + vec2(4.5, 0), held.at + vec2(-3.2, -3.2))
+  expect is_pink(color_near(tab, filled, radius: 0.3))
+  expect not is_pink(color_near(tab, unfilled, radius: 0.3))
+
+  tab.click("Give up")
+  look(tab)
+  expect not is_pink(color_near(tab, filled, radius: 0.3))
+}
+
+fn is_pink(color: Rgb) -> Bool { color.r > 200 and color.b > 150 and color.b > color.g }

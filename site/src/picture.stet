@@ -10,7 +10,7 @@ import ./figure { Figure }
 import ./forest
 import ./hornet_figure { HornetFigure }
 import ./lens { Blend }
-import ./mote
+import ./mote { Mote }
 import ./paint
 import ./scene { Scene, whole_nest }
 import ./traffic
@@ -27,7 +27,7 @@ const glow_samples = 20
 // Turning by this much each time spreads samples evenly around a point.
 const golden_angle: F32 = 2.39996
 
-pub fn draw(canvas: HTMLCanvasElement, world: World, camera: Camera2d, blend: Blend) {
+pub fn draw(canvas: HTMLCanvasElement, world: World, camera: Camera2d, blend: Blend, is_hunting: Bool) {
   var frame = Frame.new(canvas)
   scene = Scene.new(world.time(), camera, frame.height, blend)
   backdrop = draw_backdrop(edit frame, scene)
@@ -37,7 +37,7 @@ pub fn draw(canvas: HTMLCanvasElement, world: World, camera: Camera2d, blend: Bl
     draw_tree(edit pass, F32(world.colony.honey) / F32(world.colony.capacity()), scene)
     draw_nest(edit pass, world, scene)
     draw_hornet(edit pass, world, scene)
-    draw_motes(edit pass, world, scene)
+    draw_motes(edit pass, world, scene, is_hunting)
   })
 
   // Blurring twice, the second time more widely, leaves no trace of the single samples.
@@ -87,9 +87,10 @@ fn draw_hornet(edit pass: RenderPass, world: World, scene: Scene) {
   )
 }
 
-fn draw_motes(edit pass: RenderPass, world: World, scene: Scene) {
+fn draw_motes(edit pass: RenderPass, world: World, scene: Scene, is_hunting: Bool) {
+  ring: List<Mote> = if is_hunting { traffic.hold_ring(world) } else { [] }
   pass.draw_quads(
-    gpu.Buffer.of(traffic.motes(world) + mote.drifting(scene)),
+    gpu.Buffer.of(traffic.motes(world) + ring + mote.drifting(scene)),
     :add,
     speck => speck.quad(),
     (pixel, speck) => speck.color_at(pixel.position_2d(), scene.blur),

@@ -1,9 +1,13 @@
 // Turns the foragers into figures and motes to draw.
-import shading { Vec2, direction, random, saturate, sin, smoothstep, vec2 }
+import math { tau }
+import shading { Vec2, direction, gray, random, saturate, sin, smoothstep, vec2 }
 import ./figure { Figure }
 import ./forager { Forager, dance_seconds }
 import ./mote { Mote, nectar }
 import ./world { World, drinking_seconds }
+
+const ring_radius: F32 = 4.5
+const ring_motes = 60
 
 pub fn figures(world: World) -> List<Figure> {
   world.foragers
@@ -79,4 +83,19 @@ fn add_spoils(edit motes: List<Mote>, at: Vec2, jaws: Vec2, seconds: F32) {
       direction(F32(k) * 2.4) * (3 + random(k) * 9) * seconds + vec2(0, 7 * seconds * seconds)
     motes.push(Mote { at: at + thrown, radius: 0.2, color: nectar * (1 - seconds / 1.5) })
   }
+}
+
+// A faint ring round the forager whom the hornet holds, which fills clockwise from the top as her
+// load is taken.
+pub fn hold_ring(world: World) -> List<Mote> {
+  held = world.foragers.first_where(forager => forager.drained > 0) else return []
+  List.filled_by(ring_motes, k => {
+    turn = F32(k) / ring_motes
+    at = held.at + direction((turn - 0.25) * tau) * ring_radius
+    if turn < held.drained {
+      Mote { at, radius: 0.42, color: nectar * 0.4 }
+    } else {
+      Mote { at, radius: 0.2, color: gray(0.5) }
+    }
+  })
 }

@@ -81,3 +81,25 @@ test "wherever she is, a forager takes half a second to fade, and her bead fades
     }
   }
 }
+
+test "a ring fills round the forager who's held, and goes when she's freed or robbed" {
+  var world = World.new(1), fills = List<Int>()
+  while world.loads_stolen == 0 {
+    world.step(none)
+    ring = hold_ring(world)
+    held = world.foragers.first_where(bee => bee.drained > 0) else {
+      expect ring.is_empty()
+      if world.loads_stolen == 0 { fills.clear() }
+      continue
+    }
+
+    expect ring.size == 60 and ring.all(mote => ((mote.at - held.at).length() - 4.5).abs() < 0.01)
+    fills.push(ring.count(mote => mote.color.r > mote.color.g))
+
+    var freed = copy world
+    freed.step(none, may_rob: false)
+    expect hold_ring(freed).is_empty()
+  }
+
+  expect fills == fills.sorted() and fills[0] <= 2 and fills.last() is some(last) and last >= 58
+}
