@@ -57,7 +57,7 @@ dialog:has(.guide-exit) { padding-bottom: 0; }
 /* The button stays under the mouse that pressed it, which would otherwise send the hornet there. */
 .hunt-bar {
   position: fixed; top: 1.5rem; right: 7.75rem; display: flex; justify-content: end; gap: 0.25rem;
-  width: min(24rem, 100vw - 19.25rem); height: 2rem; pointer-events: none; user-select: none;
+  width: min(24rem, 88vw - 15.25rem); height: 2rem; pointer-events: none; user-select: none;
 }
 .hunt { flex: none; width: 4.1rem; height: 2rem; min-height: 0; padding: 0; font-size: 0.875rem; pointer-events: auto; }
 
@@ -81,7 +81,10 @@ dialog:has(.guide-exit) { padding-bottom: 0; }
 .gain { translate: -100% -50%; font-size: 1.1rem; color: #ffc2e2; }
 .cost { translate: 0 -50%; font-size: 0.9rem; color: #ffb4a2; }
 
+/* The colony goes on in plain view behind the card. Only the buttons fade, since they're out of reach. */
 .result { width: min(23rem, 100vw - 1.5rem); padding: 1rem 1.25rem; user-select: none; }
+.result::backdrop { background: none; }
+main:has(.result) :is(.buttons, .hunt-bar, .zoom) button { opacity: 0.35; }
 .result > *, .result p, .result dl, .result dd { margin: 0; }
 .result h2 { color: #ffd77e; outline: none; }
 #account { display: grid; gap: 0.5rem; margin-block: 0.25rem 0.9rem; }
@@ -115,7 +118,7 @@ dialog:has(.guide-exit) { padding-bottom: 0; }
   .hunting .title { display: none; }
 }
 
-@media (min-width: 561px) and (max-width: 680px) {
+@media (min-width: 561px) and (max-width: 720px) {
   .gauge { font-size: 0.75rem; }
   .gauge .noun { position: absolute; opacity: 0; }
 }
@@ -131,6 +134,9 @@ dialog:has(.guide-exit) { padding-bottom: 0; }
   .gauge { font-size: 0.75rem; }
   .figures dt { font-size: 0.66rem; }
   .figures dd { font-size: 0.95rem; }
+}
+
+@media (max-width: 370px) {
   .buttons { gap: 0.2rem; }
   .buttons > button, .segmented > button { padding-inline: 0.25rem; }
   .pause { min-width: 3.7em; }
@@ -148,7 +154,11 @@ dialog:has(.guide-exit) { padding-bottom: 0; }
   .news { font-size: 0.8rem; }
 }
 
-/* Here the panel has two rows, so it keeps to the left of the hornet's perch. */
-@media (max-height: 450px) and (max-width: 760px) {
+/* In these windows the panel would reach the hornet's perch, so it drops a line or keeps to the left. */
+@media (max-width: 760px) and (max-height: 650px) {
+  .hunting:has(.notice:not(:empty)) .news { display: none; }
+}
+
+@media (min-width: 480px) and (max-width: 760px) and (min-aspect-ratio: 3/4) {
   .panel.hunting { max-width: 23rem; border-top-right-radius: 0.75rem; }
 }

@@ -141,7 +141,7 @@ view Page() {
         if hunting.current is some(hunt) and @framing is some((hornet_at, camera)) {
           <Marks marks={hunt.marks} hornet_at={hornet_at} camera={camera}/>
         }
-        <Panel report={@report} playback={controls.playback} is_hunting={@is_hunting}>
+        <Panel report={@report} playback={controls.playback} has_hunt={hunting.current is not none}>
           <div class="buttons" on.keydown={keep_space(event)}>
             <LensPicker chosen={edit @chosen_lens}/>
             <PauseButton playback={controls.playback} on.press={controls.toggle_pause()}/>

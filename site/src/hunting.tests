@@ -157,7 +157,7 @@ test "with reduced motion, a hunt waits for Play, and the hint gives its goal" {
   wait(30s)
   expect tab.is_visible("Paused, because the waves flash. Play starts them.")
   expect gauge(tab) == ["Strength 100", "0 of 6 loads", "0.0 s"]
-  expect tab.has_text(css(".news"), "All is quiet")
+  expect figures(tab) == ["75%", "8,006", "0", "0", "0", "0"]
   expect tab.texts(css(".hint")) == ["Steal 6 loads before your strength runs out."]
 
   window = tab.bounding_box(css("canvas"))

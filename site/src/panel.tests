@@ -1,6 +1,7 @@
 import shading { Vec2, vec2 }
 import test_tabs { BoundingBox, BrowserTab, css, wait }
 import ./comb
+import ./hunt { perch }
 import ./scene
 import ./viewing { holds, open_world }
 
@@ -72,4 +73,58 @@ test "the Energy view has a key from spent to rested, paused or not, and the oth
     expect not tab.is_visible(css(".key"))
     tab.press("p")
   }
+}
+
+// The hunt is playing and then paused, first at full strength and then with the gauge's warning.
+fn through_a_hunt(tab: BrowserTab, check: fn()) {
+  tab.click("Energy")
+  tab.click("Hunt")
+  tab.key_down("space")
+  for time in [100ms, 13s] {
+    tab.resize(480, 300)
+    wait(time)
+    for _ in 0..2 {
+      check()
+      tab.press("p")
+    }
+  }
+
+  expect tab.is_visible(css(".low"))
+}
+
+test "in a hunt too, no word, button or gauge covers a bee" with test_tabs {
+  set_time_limit(6m)
+  tab = open_world(has_touch_screen: each(false, true))
+  places = curtain_places()
+  through_a_hunt(tab, () => {
+    for (width, height) in [(960, 600), (1280, 760), (390, 780), (1024, 768), (1920, 1080)] {
+      tab.resize(width, height)
+      expect bees_under(tab, "h1, p, dt, dd, button, .key, .gauge", places) == 0
+    }
+  })
+}
+
+test "on any screen, a hunt's gauge and buttons fit, stay apart, and leave the perch in view"
+    with test_tabs {
+  set_time_limit(6m)
+  tab = open_world(has_touch_screen: true)
+  places = curtain_places()
+  through_a_hunt(tab, () => {
+    for (width, height) in [
+      (320, 568), (360, 640), (568, 320), (600, 500), (690, 360), (780, 390),
+    ] {
+      tab.resize(width, height)
+      window = tab.bounding_box(css("canvas"))
+      parts = tab.bounding_boxes(css(".gauge, .key, .goal, button"))
+      for k, part in parts {
+        expect holds(window, part)
+        inside = BoundingBox { ..part, x: part.x + 1.0, width: part.width - 2.0 }
+        expect not parts[..k].any(other => other.overlaps(inside))
+      }
+
+      expect not tab.overflows_horizontally(css(".gauge, .hunt"))
+      expect bees_under(tab, ".gauge, .hunt", places) == 0
+      expect bees_under(tab, ".panel, .story, .buttons", [perch]) == 0
+    }
+  })
 }

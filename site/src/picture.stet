@@ -27,7 +27,13 @@ const glow_samples = 20
 // Turning by this much each time spreads samples evenly around a point.
 const golden_angle: F32 = 2.39996
 
-pub fn draw(canvas: HTMLCanvasElement, world: World, camera: Camera2d, blend: Blend, is_hunting: Bool) {
+pub fn draw(
+  canvas: HTMLCanvasElement,
+  world: World,
+  camera: Camera2d,
+  blend: Blend,
+  is_hunting: Bool,
+) {
   var frame = Frame.new(canvas)
   scene = Scene.new(world.time(), camera, frame.height, blend)
   backdrop = draw_backdrop(edit frame, scene)
