@@ -10,7 +10,10 @@ import sys
 import zlib
 
 LEAST_CONTRAST = 4.5
-WORDS = "h1, p:not(:empty), dt, dd, .buttons button, .key span"
+WORDS = "h1, p:not(:empty), dt, dd, .buttons button, .key span, .gauge > span, .hunt:not(.primary) span"
+
+# This button's word is dark on light, unlike the others.
+DARK_WORDS = ".hunt.primary span"
 
 OPENING = (
     'tab = open_world(); tab.resize(960, 600); for _ in 0..3 { tab.click("Zoom in") }; wait(8s)'
@@ -22,19 +25,27 @@ SHOTS = [
     "wait(100ms)",
     'tab.click("Pause"); tab.resize(780, 390)',
     'tab.resize(320, 568); tab.click("Energy"); wait(500ms)',
+    # A hunt, with its gauge full and then low.
+    'tab.resize(960, 600); tab.click("Curtain"); tab.click("Hunt"); tab.press("p")'
+    '; tab.point_at(css("canvas"), 480.0, 300.0); wait(100ms)'
+    '; for _ in 0..3 { tab.click("Zoom in") }; tab.key_down("space"); wait(2s)',
+    'wait(9s); tab.resize(320, 568); _ = tab.bounding_box(css(".low"))',
 ]
 
-# Lists each word's box, and how green the canvas is behind it.
-MEASURE = """look(tab); tab.screenshot("contrast-%d"); look_away(tab)
-for box in tab.bounding_boxes(css("%s")) {
+SHOOT = 'look(tab); tab.screenshot("contrast-%d"); look_away(tab)'
+
+# Lists each word's box, how green the canvas is behind it, and whether it's dark.
+MEASURE = """for box in tab.bounding_boxes(css("%s")) {
 behind = tab.color_at(css("canvas"), box.x + box.width / 2.0, box.y + box.height / 2.0)
-out.add("<%d {box.x} {box.y} {box.width} {box.height} {behind.g}>") }"""
+out.add("<%d {box.x} {box.y} {box.width} {box.height} {behind.g} %d>") }"""
 
 
 def find_words():
     steps = [OPENING, 'var out = ""']
     for shot, before in enumerate(SHOTS):
-        steps += [before] + (MEASURE % (shot, WORDS, shot)).replace("{\n", "{ ").splitlines()
+        steps += [before, SHOOT % shot]
+        for is_dark, words in enumerate([WORDS, DARK_WORDS] if shot == 0 else [WORDS]):
+            steps += (MEASURE % (words, shot, is_dark)).replace("{\n", "{ ").splitlines()
     line = "; ".join(steps + ["out"])
     command = ["stet", "eval", "site/src/app.stet", "-v", "--for", "10m", line]
     printed = subprocess.run(command, stdout=subprocess.PIPE, text=True, check=True).stdout
@@ -77,23 +88,26 @@ def luminance(pixel):
     return 0.2126 * r + 0.7152 * g + 0.0722 * b
 
 
-def contrast(rows, x, y, width, height):
+def contrast(rows, x, y, width, height, is_dark):
     """A word's ink is its box's brightest pixel, and the box's top row is clear of the letters.
 
-    The outermost pixels are left out, since a box's edge may cross them.
+    A dark word's ink is the darkest. The outermost pixels are left out, since a box's edge may
+    cross them.
     """
-    brightest = [
-        max(luminance(row[k * 3 : k * 3 + 3]) for k in range(x + 1, x + width - 1))
+    most = min if is_dark else max
+    inkiest = [
+        most(luminance(row[k * 3 : k * 3 + 3]) for k in range(x + 1, x + width - 1))
         for row in rows[y + 1 : y + height - 1]
     ]
-    return (max(brightest) + 0.05) / (brightest[0] + 0.05)
+    dark, light = sorted([most(inkiest), inkiest[0]])
+    return (light + 0.05) / (dark + 0.05)
 
 
 words = find_words()
 pictures = [read_rows(f"tmp/screenshots/contrast-{shot}.png") for shot in range(len(SHOTS))]
-measured = [(contrast(pictures[shot], *box), shot, box) for shot, *box, _ in words]
+measured = [(contrast(pictures[shot], *box, is_dark), shot, box) for shot, *box, _, is_dark in words]
 least, shot, box = min(measured)
-on_waves = sum(green > 170 for *_, green in words)
+on_waves = sum(green > 170 for *_, green, _ in words)
 print(f"{len(words)} words, {on_waves} of them on a wave.")
 print(f"The least contrast is {least:.2f}, at {box} in tmp/screenshots/contrast-{shot}.png.")
 sys.exit(0 if least >= LEAST_CONTRAST and on_waves > 0 else 1)

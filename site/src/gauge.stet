@@ -9,7 +9,9 @@ const clearance: F32 = 6
 
 pub view HuntButton(is_hunting: Bool, on.press) {
   <button class="hunt" class.primary={not is_hunting} on.click={on.press()}>
-    if is_hunting { "Give up" } else { "Hunt" }
+    <span>
+      if is_hunting { "Give up" } else { "Hunt" }
+    </span>
   </button>
 }
 
