@@ -69,6 +69,7 @@ task play {
       controls.camera(scene.whole_nest(F32(max(canvas.width, 1)) / F32(max(canvas.height, 1))))
 
     advance(edit world, edit unspent_ms, elapsed_ms, controls.playback, camera)
+    hunting.record_result()
     blend.approach(@chosen_lens, F32(elapsed_ms / 1000.0))
     picture.draw(canvas, world, camera, blend, @is_hunting)
     if hunting.current is not none { @framing = (world.hornet.at, camera) }

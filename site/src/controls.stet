@@ -26,8 +26,6 @@ pub fn pause() { @playback = @playback.stopped() }
 
 // Nothing that the viewer did before a hunt carries over into it, except a pause.
 pub fn start_hunt() {
-  claim @playback == old @playback
-
   hunting.start()
   (@helm, @magnified) = (Helm.new(), Zoom.new())
   focus_nest()

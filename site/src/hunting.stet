@@ -3,13 +3,13 @@ import storage
 import ./best { Best }
 import ./hornet { Steering }
 import ./hunt { Hunt, fresh_world }
-import ./tally { Tally }
 import ./world { World }
 
 // It's none while the viewer is just watching.
 pub var current: Hunt? = none
 
 var is_world_due = false
+var is_recorded = false
 
 // A hunt doesn't need this, so the viewer isn't bothered if it can't be saved.
 live saved = storage.slot("best-hunt", Best.new(), shows_notice: false)
@@ -18,7 +18,9 @@ pub live best_tenths: Int? = @saved.value.tenths
 // Whether the last hunt that ended became the best.
 pub var is_new_best = false
 
-pub fn start() { (@current, @is_world_due) = (Hunt.new(), true) }
+pub fn start() {
+  (@current, @is_world_due, @is_recorded) = (Hunt.new(), true, false)
+}
 
 pub fn leave() { @current = none }
 
@@ -28,13 +30,13 @@ pub fn take_fresh_world() -> World? {
 }
 
 pub fn step(edit world: World, steering: Steering) {
-  if edit @current is some(hunt) {
-    was_over = hunt.is_over()
-    hunt.step(edit world, steering)
-    if hunt.is_over() and not was_over { finish(copy hunt.tally) }
-  }
+  if edit @current is some(hunt) { hunt.step(edit world, steering) }
 }
 
-fn finish(tally: Tally) {
-  @is_new_best = tally.outcome() == :won and @saved.change(best => best.enter(tally))
+// Enters a hunt for the best time, once, when it has ended.
+pub fn record_result() {
+  if @current is some(hunt) and hunt.is_over() and not replace(edit @is_recorded, true) {
+    tally = copy hunt.tally
+    @is_new_best = tally.outcome() == :won and @saved.change(best => best.enter(tally))
+  }
 }
