@@ -7,6 +7,7 @@ Eight thousand giant honeybees hang two deep over their comb, high above a rainf
 - **Keep diving at one edge** until both layers are spent and the patch goes gray. Then dive at a forager who's dancing there, and take her pink bead of nectar.
 - **Scroll or pinch** to see single bees. The zoom buttons close in on where the keys or a tap have sent the hornet. The **Energy** view colors the bees by fatigue, with a key in the top corner, and **Beneath** shows the comb and the bees who are feeding.
 - **Let go,** and the hornet raids by itself.
+- **Hunt,** and try to steal six loads before the hornet's strength runs out. Hover at one edge to tire it, and dive only between waves.
 - **Pause,** or press **P**, to stop the world and study a frozen wave. Zooming, the views and the Guide still work. If you've asked for reduced motion, the page opens paused, and says that the waves flash.
 
 It's written in Stet, and needs a browser that has WebGPU.
@@ -35,9 +36,18 @@ These are **proved** of each step of the world, and of the controls.
 - **Only a diving hornet robs.** A load is stolen only from a dancing forager under 5 gaps away, by a hornet that is over 70% of the way into a dive and has all but got over the last wave. Of the dancers in its reach, it never robs one who's over two gaps farther from it than another, with places rounded to a hundredth of a gap. A hornet that the viewer steers never begins a dive unless they ask for one. That it pulls out of one within a twentieth of a second is only tested.
 - **The comb gains just the loads that come home,** or as much of them as fits. A load comes home when a forager finishes her dance. One who's robbed has to go back to the flowers before she dances again.
 - **The colony keeps the world's time, and is never told of a hornet in the wrong place.** It's always told of one that's over the nest, and that one is at least as menacing as when it hovers. That it's told of every other hornet that a bee could see, and the rounding of its place to a hundredth of a gap, are only tested.
-- **The controls ask for a dive only while they count the pointer or Space as held.** Moving or lifting a pointer never begins a dive, and the hornet is never left to itself during one that's held. The pointer never lets go of Space, nor a key of the pointer, and losing the focus lets go of both. Pressing any button but the main one changes nothing, and nor does a key with Ctrl, Alt or Meta. Counting the pointers that are down, a pinch (which leaves the hornet to itself until the last finger is up), aiming, and passing the page's events to the controls are only tested.
+- **The controls ask for a dive only while they count the pointer or Space as held.** Moving or lifting a pointer never begins a dive, and the hornet is never left to itself during one that's held. The pointer never lets go of Space, nor a key of the pointer, and losing the focus lets go of both. Pressing any button but the main one changes nothing, and nor does a key with Ctrl, Alt or Meta. Counting the pointers that are down, a pinch (which, outside a hunt, leaves the hornet to itself until the last finger is up), aiming, and passing the page's events to the controls are only tested.
 - **No time passes during a pause.** Advancing a paused world leaves it exactly as it was, saves up no time for later, and counts none toward a hornet's hovering. That the page moves the world in no other way, and that Play does start it, are only tested.
 - **A key that reaches the controls pauses or plays just if it's P,** and isn't a repeat or pressed with Ctrl, Alt or Meta. Switching between Pause and Play changes neither the aim nor what's held for a dive. That the Guide keeps P to itself, and that a click or Space on the button begins no dive, are only tested.
+
+These are **proved** of a hunt.
+
+- **Strength is accounted for.** It's always 100, plus what loads gave, less what flying, diving and waves took, and stays from 0 to 100. It rises only in a step in which a forager is robbed.
+- **Each step is charged as the rules say:** 1 a second for flying, 5 more for a held dive, and 2 for a knock, or what's left. A load then gives 25, or what fits. The hunt's loads go up just when the world's stolen ones do. That one wave is one knock is only tested.
+- **A hunt ends once,** won at the sixth load, and otherwise lost at 0 strength. After that its figures never change, its steps rob nobody, and the hornet is sent away with no dive, whatever the viewer asks. That the page takes no other steps until the card is left is only tested.
+- **A hunt's steps never leave the hornet to its own raids,** and none is taken during a pause. Unless the controls count the aim as moved, they send it to the place that they're given as its last. Which events move the aim is only tested.
+- **The card's figures are fair.** Each cost is within a point of the exact one, and after a loss with no load they come to 100. The cost that's chosen for advice is the greatest as shown, and the earliest on a tie. The gauge's number is rounded up.
+- **Only a faster win replaces the best time,** and a faster one always does. Saving and reading it are only tested.
 
 The proofs are about calls that return, and don't rule out a panic. Some sums and indexes are checked at run time instead, and `stet check -v` lists them. No proof says what's drawn.
 
@@ -53,8 +63,9 @@ These are **only tested.**
 - The keys still work after a button has been clicked, and after the Guide has closed.
 - A dive ends when the main button comes up, even with another still down or a menu open. The tests send the events that Chromium does then, since they can't hold two buttons.
 - The rest of the rules for pausing, below. A page that's paused and played among other keys is compared with a world that never was.
-- The panel and the Guide fit screens from 320 pixels wide. With the whole nest shown, no word or button covers a bee of the curtain at 960 by 600, 1280 by 760 or 390 by 780. On a smaller screen the panel can cover the nest's foot.
-- The panel's words have a contrast of at least 4.5 to 1, even over a wave. test/contrast.py measures that in screenshots.
+- The rest of the rules for hunting, below. The same steering gives the same result on a new page, and on one that's been used and is paused along the way. A chase that dives between waves can win, and one that holds its dive loses.
+- The panel, the gauge, the card and the Guide fit screens from 320 pixels wide. With the whole nest shown, no word or button of the panel or the gauge covers a bee of the curtain at 960 by 600, 1280 by 760 or 390 by 780. On a smaller screen the panel can cover the nest's foot.
+- The words of the panel, the gauge and the Hunt button have a contrast of at least 4.5 to 1, even over a wave. test/contrast.py measures that in screenshots.
 - The picture shows the bees, waves, tired patch, trades, hornet, foragers, honey, tree and sky, and the panel and controls work. The tests run in Chromium and draw on a software GPU, so the frame rate on a real one hasn't been measured.
 
 ## Pausing
@@ -84,11 +95,16 @@ These are **only tested.**
 - Foragers aren't among the 8,006 bees of the curtain. One who's robbed loses her load, and flies off unhurt.
 - An alarm fades as it's passed on, and a bee flips if it outweighs her fatigue. A flip costs more the more plainly she sees the hornet, which is why a patch tires before the rest.
 - Spirals aren't scripted. Some bees are slower to recover, and a wave that follows too closely on another breaks on them.
-- The hornet's own raids take over when the mouse leaves the picture, or when the viewer has left it hovering for 15 seconds. A finger that's lifted leaves it hovering there.
+- Outside a hunt, the hornet's own raids take over when the mouse leaves the picture, or when the viewer has left it hovering for 15 seconds. A finger that's lifted leaves it hovering there.
 - A dive doesn't begin while another button of the mouse is already down.
 - A forager can be robbed only as she dances, and not in the air.
 - Reduced motion is read once, as the page opens. After Play, the waves flash as they do for anyone.
 - Honey that doesn't fit in a full comb is never gathered.
+- A hunt's hornet starts at (44, 53), by the nest's lower right, in every window. That's the one corner that's out of the bees' sight and always in view, though the panel or the window's edge can hide its tail.
+- A knock is a wave's push. A wave that comes within about a quarter of a second of the last one's passing gives no push, and costs nothing.
+- The card's costs are whole numbers, rounded so that their sum is right, and the advice goes by those. Times are compared to the tenth, so two that read the same are a tie. A first win is called a new best.
+- In a hunt, zooming and resizing don't move the hornet. The first finger of a pinch does send it, as any touch does, if the world steps before the second lands. A repeat of Space never begins a dive there.
+- The ring is drawn only in a hunt. P still pauses while the card is up.
 
 ## The code
 
@@ -98,7 +114,8 @@ It's all in site/src. There are no images, since every shape is cut out by a sha
 |-|-|
 | The colony, in whole numbers | colony, layer, bee, sighting, layout |
 | The rest of the world | world, which steps it all, and nest, comb, hornet, instinct, forager |
+| A hunt | hunt, which steps one, and tally, mark, best |
 | The picture | picture, which draws it all, and curtain, traffic, figure, hornet_figure, mote, wax, tree, forest, daylight, lens, scene, paint |
-| The page | app, controls, helm, playback, panel, report, guide |
+| The page | app, controls, helm, playback, panel, report, guide, hunting, gauge, card |
 
-The page uses Stet's look, dialog, tooltips and gestures, and the rules and buttons of extra/zoomable. It leaves the `Zoomable` view, because a drag steers the hornet and the GPU redraws each zoom sharply. It leaves widgets/shortcuts, because the steering keys are held and not just pressed, and P is one line beside them that has its own proof, and widgets/tabs, because the three views are one canvas and not panels.
+The page uses Stet's look, dialog, icons, storage, tooltips and gestures, and the rules and buttons of extra/zoomable. It leaves the `Zoomable` view, because a drag steers the hornet and the GPU redraws each zoom sharply. It leaves widgets/shortcuts, because the steering keys are held and not just pressed, and P is one line beside them that has its own proof, and widgets/tabs, because the three views are one canvas and not panels. It leaves widgets/toasts, because a hunt's marks follow the hornet and keep the world's time.
