@@ -7,6 +7,7 @@ Eight thousand giant honeybees hang two deep over their comb, high above a rainf
 - **Keep diving at one edge** until both layers are spent and the patch goes gray. Then dive at a forager who's dancing there, and take her pink bead of nectar.
 - **Scroll or pinch** to see single bees. The zoom buttons close in on where the keys or a tap have sent the hornet. The **Energy** view colors the bees by fatigue, with a key in the top corner, and **Beneath** shows the comb and the bees who are feeding.
 - **Let go,** and the hornet raids by itself.
+- **Revive,** or press **R**, to give the bees their energy back at once, out of the comb's honey.
 - **Hunt,** and try to steal six loads before the hornet's strength runs out. Hover at one edge to tire it, and dive only between waves.
 - **Pause,** or press **P**, to stop the world and study a frozen wave. Zooming, the views and the Guide still work. If you've asked for reduced motion, the page opens paused, and says that the waves flash.
 
@@ -70,11 +71,22 @@ These are **only tested.**
 
 ## Pausing
 
-- Nothing in the world moves during a pause, and the panel's figures are those of the moment shown. Only Play or P starts it again.
+- Nothing in the world moves during a pause, and the panel's figures are those of the moment shown. Only Revive and Hunt change it, and only Play or P starts it again.
 - A pause changes nothing but when things happen. Play makes up no lost time, and paused time doesn't count toward the 15 seconds for which a hornet hovers.
 - The pointer and the keys are still heard, so after Play the hornet goes where they now send it, and dives only if one is still held. Pressing Pause or Play never begins a dive.
 - P does nothing with Ctrl, Alt or Meta, or while the Guide is open. Holding it counts as one press.
 - A viewer who has asked for reduced motion sees no wave until they choose to play.
+
+## Reviving
+
+- **Revive,** or R, fills every bee with energy at once, on the surface and beneath it. It never lowers a bee's energy, and never itself makes one flip.
+- **The comb pays for it,** since every flip has to spend energy that came from the honey. After a 20-second dive, Honey falls by about 14 points.
+- **If the honey runs short, the bees get only what there is.** The surface is fed before the bees beneath it, and each layer from the top down, as in any famine. With an empty comb, Revive does nothing.
+- Every bee stays in her place, and a wave that's under way runs on. Trades, Loads home, Stolen, the hornet, the foragers, the time of day, the view and the zoom are left alone.
+- Pressing it never begins a dive, or ends one that Space is holding.
+- During a pause, the picture and the figures change at once, and the page stays paused.
+- During a hunt, and while its card is up, there's no such button, and R does nothing.
+- R works with Shift, but does nothing with Ctrl, Alt or Meta, or while the Guide is open. Holding it counts as one press.
 
 ## Hunting
 
