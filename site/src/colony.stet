@@ -83,6 +83,27 @@ pub fn Colony.store(edit self, load: Size) {
   @gathered += fits
 }
 
+// Lets every bee eat her fill at once. If the honey runs short, the surface has it first.
+pub fn Colony.revive(edit self) {
+  // Every bee keeps her place and her last flip, and none loses energy.
+  claim every place, after in @surface { has_only_eaten((old @surface)[place], after) }
+  claim every place, after in @beneath { has_only_eaten((old @beneath)[place], after) }
+
+  // No honey is added, so all that the bees gain comes out of the comb.
+  claim identical(self, Colony { ..old self, surface: @surface, beneath: @beneath, honey: @honey })
+
+  // Only an empty comb leaves a bee hungry.
+  claim @honey == 0 or (are_full(@surface) and are_full(@beneath))
+  claim are_full(@surface) or energy_of(@beneath) == energy_of(old @beneath)
+
+  feed(edit @surface, edit @honey, bee.full_energy)
+  feed(edit @beneath, edit @honey, bee.full_energy)
+}
+
+spec fn are_full(bees: [Bee]) -> Bool {
+  every fed in bees { fed.energy == bee.full_energy }
+}
+
 // Has a tired bee on the surface change places with the one beneath her, if that one is rested.
 // Returns whether they did.
 pub fn Colony.trade(edit self, place: Int) -> Bool {

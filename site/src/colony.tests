@@ -94,3 +94,47 @@ test "nobody relieves a tired bee while the one beneath her is still feeding" {
   run(edit colony, 45 * bee.ticks_per_second)
   expect colony.trade(0)
 }
+
+fn energies(bees: [Bee]) -> List<Int> { bees.map(bee => Int(bee.energy)) }
+
+test "reviving fills both layers, and the comb pays for just what the flips had cost" {
+  var colony = row_of(3)
+  wear_down(edit colony, 300)
+  expect colony.trade(0)
+  wear_down(edit colony, 300)
+  colony.revive()
+  expect energies(colony.surface + colony.beneath) == List.filled(6, 1000)
+  expect colony.surface.map(bee => bee.id) == [3, 1, 2]
+  expect colony.spent > 1400 and colony.honey == 5400 - colony.spent
+}
+
+test "a wave runs on through a revival, which starts no other" {
+  var colony = row_of(30)
+  colony.tick(hornet_over(0, 500))
+  for _ in 0..100 {
+    colony.revive()
+    colony.tick(none)
+  }
+
+  expect colony.surface.map(bee => bee.flipped_at) == List.filled_by(30, k => k + 1)
+}
+
+test "when the honey runs short, reviving gives what there is to the surface, from the top" {
+  var colony = row_of(3)
+  wear_down(edit colony, 300)
+  expect colony.trade(0)
+  wear_down(edit colony, 300)
+  (outer, inner) = (energies(colony.surface), energies(colony.beneath))
+  to_fill_surface = 3000 - outer.sum()
+  (honey, surface, beneath): (Int, List<Int>, List<Int>) = each(
+    (0, outer, inner),
+    (1000 - outer[0] + 7, [1000, outer[1] + 7, outer[2]], inner),
+    (to_fill_surface, [1000, 1000, 1000], inner),
+    (to_fill_surface + 7, [1000, 1000, 1000], [inner[0] + 7, 1000, 1000]),
+  )
+
+  colony.gathered += honey - replace(edit colony.honey, honey)
+  colony.revive()
+  expect energies(colony.surface) == surface and energies(colony.beneath) == beneath
+  expect colony.honey == 0
+}

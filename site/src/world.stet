@@ -79,6 +79,14 @@ pub fn World.energy_near(self, at: Vec2) -> Int {
   total / max(count, 1)
 }
 
+pub fn World.revive(edit self) {
+  claim Colony.revive.calls.size == 1
+  claim identical(self, World { ..old self, colony: @colony })
+  claim if keeps_time(old self) { keeps_time(self) }
+
+  @colony.revive()
+}
+
 // `steering` is none while the viewer leaves the hornet to itself.
 pub fn World.step(edit self, steering: Steering?, may_rob: Bool = true) {
   claim @steps == old @steps + 1 and identical(@colony.layout, old @colony.layout)

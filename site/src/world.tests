@@ -214,3 +214,43 @@ test "the world counts a knock each time that the hornet's fright leaps" {
 
   expect leaps > 3 and world.knocks == leaps
 }
+
+test "once the waves have died, reviving makes no bee flip" {
+  var world = World.new(1)
+  away = Steering { target: shading.vec2(60, 55) }
+  run(edit world, 20, Steering { target: edge, is_diving: true })
+  run(edit world, 20, away)
+  expect world.energy_near(edge) < 400
+
+  (spent, revived_at) = (world.colony.spent, world.colony.now)
+  world.revive()
+  run(edit world, 10, away)
+  expect world.energy_near(edge) == 1000 and world.colony.spent == spent
+  expect world.colony.surface.all(bee => bee.flipped_at < revived_at)
+}
+
+test "a revived patch knocks back a hornet that the tired one had let be" {
+  var tired = World.new(1)
+  dive = Steering { target: edge, is_diving: true }
+  run(edit tired, 20, dive)
+  knocks = tired.knocks
+  var revived = copy tired
+  revived.revive()
+  run(edit tired, 2, dive)
+  run(edit revived, 2, dive)
+  expect tired.knocks == knocks and revived.knocks > knocks
+}
+
+test "reviving again and again in a dive empties the comb, which fills again in peace" {
+  var world = World.new(1)
+  for _ in 0..60 {
+    run(edit world, 2, Steering { target: comb.center, is_diving: true })
+    world.revive()
+  }
+
+  expect world.colony.honey == 0 and world.colony.surface.any(bee => bee.energy < 400)
+  run(edit world, 120, Steering { target: offstage })
+  world.revive()
+  expect world.colony.honey > 0
+  expect (world.colony.surface + world.colony.beneath).all(bee => bee.energy == 1000)
+}
