@@ -64,6 +64,9 @@ task play {
       (world, unspent_ms, next_report) = (fresh, head_start_ms, 0)
     }
 
+    is_reviving = controls.take_revival()
+    if is_reviving { world.revive() }
+
     graphics.resize_to_display(canvas)
     camera =
       controls.camera(scene.whole_nest(F32(max(canvas.width, 1)) / F32(max(canvas.height, 1))))
@@ -74,11 +77,12 @@ task play {
     picture.draw(canvas, world, camera, blend, @is_hunting)
     if hunting.current is not none { @framing = (world.hornet.at, camera) }
 
-    // Figures that change on every frame can't be read, but a pause's have to be exact.
+    // Figures that change on every frame can't be read, but a pause's have to be exact, and a
+    // revival's have to show at once.
     if world.time() >= next_report {
       @report = Report.of(world)
       next_report += report_every_seconds
-    } else if controls.playback != :playing {
+    } else if controls.playback != :playing or is_reviving {
       @report = Report.of(world)
     }
   }

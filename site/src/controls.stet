@@ -1,12 +1,12 @@
 // What the viewer is doing: where they're sending the hornet, how closely they're looking, and
-// whether they've paused.
+// whether they've paused or asked to revive the bees.
 import shading { Camera2d, Vec2, vec2 }
 import extra/gestures { Motion }
 import extra/zoomable/zoom { Extent, Zoom }
 import ./helm { Helm }
 import ./hornet { Steering }
 import ./hunting
-import ./playback { Playback, is_pause_key }
+import ./playback { Playback, is_pause_key, is_plain_press }
 import ./scene
 
 pub const closest_zoom = 6.0
@@ -15,6 +15,7 @@ pub const canvas_id = "nest"
 var helm = Helm.new()
 pub var magnified = Zoom.new()
 pub var playback = Playback.new(Window.matches_media("(prefers-reduced-motion: reduce)"))
+var is_revival_due = false
 
 pub fn toggle_pause() {
   claim identical(@helm, old @helm)
@@ -24,10 +25,27 @@ pub fn toggle_pause() {
 
 pub fn pause() { @playback = @playback.stopped() }
 
+// The next frame does the reviving. A hunt allows none until its card has been left.
+pub fn ask_to_revive() {
+  claim @is_revival_due == (old @is_revival_due or hunting.current is none)
+  claim identical(@helm, old @helm) and identical(@magnified, old @magnified)
+  claim @playback == old @playback
+
+  if hunting.current is none { @is_revival_due = true }
+}
+
+pub fn take_revival() -> Bool {
+  claim result == old @is_revival_due and not @is_revival_due
+
+  replace(edit @is_revival_due, false)
+}
+
 // Nothing that the viewer did before a hunt carries over into it, except a pause.
 pub fn start_hunt() {
+  claim not @is_revival_due
+
   hunting.start()
-  (@helm, @magnified) = (Helm.new(), Zoom.new())
+  (@helm, @magnified, @is_revival_due) = (Helm.new(), Zoom.new(), false)
   focus_nest()
 }
 
@@ -76,11 +94,15 @@ pub fn leave(event: PointerEvent) { @helm.leave(event) }
 pub fn press_key(event: KeyEvent) {
   spec is_plain = not (event.ctrl or event.alt or event.meta or event.repeat)
   claim toggle_pause.calls.size == if is_plain and event.key is "p" | "P" { 1 } else { 0 }
+  claim ask_to_revive.calls.size == if is_plain and event.key is "r" | "R" { 1 } else { 0 }
 
   recall_aim()
   if is_pause_key(event) {
     event.prevent_default()
     toggle_pause()
+  } else if event.key is "r" | "R" and is_plain_press(event) {
+    event.prevent_default()
+    ask_to_revive()
   } else if event.key == " " and event.repeat and hunting.current is not none {
     // This Space may have been down since before the hunt, which begins with no dive held.
     event.prevent_default()

@@ -22,9 +22,11 @@ pub fn Playback.stopped(self) -> Playback {
 }
 
 // A key that's held down counts once. With Ctrl, Alt or Meta, a key is the browser's.
-pub fn is_pause_key(event: KeyEvent) -> Bool {
-  event.key is "p" | "P" and not (event.repeat or event.ctrl or event.alt or event.meta)
+pub fn is_plain_press(event: KeyEvent) -> Bool {
+  not (event.repeat or event.ctrl or event.alt or event.meta)
 }
+
+pub fn is_pause_key(event: KeyEvent) -> Bool { event.key is "p" | "P" and is_plain_press(event) }
 
 test "P is the pause key, with or without Shift, but not when it repeats or has Ctrl, Alt or Meta" {
   press = each(KeyEvent { key: "p" }, KeyEvent { key: "P" }, KeyEvent { key: "P", shift: true })
