@@ -59,7 +59,7 @@ dialog:has(.guide-exit) { padding-bottom: 0; }
   position: fixed; top: 1.5rem; right: 7.75rem; display: flex; justify-content: end; gap: 0.25rem;
   width: min(24rem, 88vw - 15.25rem); height: 2rem; pointer-events: none; user-select: none;
 }
-.hunt { flex: none; width: 4.1rem; height: 2rem; min-height: 0; padding: 0; font-size: 0.875rem; pointer-events: auto; }
+.hunt, .revive { flex: none; width: 4.1rem; height: 2rem; min-height: 0; padding: 0; font-size: 0.875rem; pointer-events: auto; }
 
 .gauge {
   flex: 1; display: grid; grid-template-columns: 1fr auto 3.7em; align-content: center; gap: 0.15rem 0.3rem;

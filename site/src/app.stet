@@ -10,7 +10,7 @@ import ./gauge { Gauge, HuntButton, Marks }
 import ./guide { Guide }
 import ./hunting
 import ./lens { Blend, Lens }
-import ./panel { EnergyKey, LensPicker, Panel, PauseButton }
+import ./panel { EnergyKey, LensPicker, Panel, PauseButton, ReviveButton }
 import ./picture
 import ./playback { Playback }
 import ./report { Report }
@@ -154,7 +154,11 @@ view Page() {
           </div>
         </Panel>
         <div class="hunt-bar" on.keydown={keep_space(event)}>
-          if hunting.current is some(hunt) { <Gauge tally={hunt.tally}/> }
+          if hunting.current is some(hunt) {
+            <Gauge tally={hunt.tally}/>
+          } else {
+            <ReviveButton on.press={controls.ask_to_revive()}/>
+          }
           <HuntButton
             is_hunting={@is_hunting}
             on.press={if @is_hunting { controls.leave_hunt() } else { controls.start_hunt() }}

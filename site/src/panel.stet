@@ -50,6 +50,13 @@ pub view PauseButton(playback: Playback, on.press) {
   </button>
 }
 
+// Like Pause, it leaves the focus where it is.
+pub view ReviveButton(on.press) {
+  <button class="revive" on.mousedown={event.prevent_default()} on.click={on.press()}>
+    <span>"Revive"</span>
+  </button>
+}
+
 pub view LensPicker(edit chosen: Lens) {
   <div class="segmented" role="group" aria-label="View">
     for lens in Lens.all {
