@@ -154,6 +154,12 @@ main:has(.result) :is(.buttons, .hunt-bar, .zoom) button { opacity: 0.35; }
   .news { font-size: 0.8rem; }
 }
 
+/* The hunt's row is raised there to clear the bees, so what shares that row goes up with it. */
+@media (max-height: 450px) and (min-width: 561px) {
+  .key { top: 0.25rem; }
+  .zoom { top: -0.75rem; }
+}
+
 /* In these windows the panel would reach the hornet's perch, so it drops a line or keeps to the left. */
 @media (max-width: 760px) and (max-height: 650px) {
   .hunting:has(.notice:not(:empty)) .news { display: none; }

@@ -128,3 +128,29 @@ test "on any screen, a hunt's gauge and buttons fit, stay apart, and leave the p
     }
   })
 }
+
+test "on any screen, Revive and its neighbors fit and stay apart, and those in a row are level"
+    with test_tabs {
+  set_time_limit(6m)
+  tab = open_world(has_touch_screen: each(false, true))
+  places = curtain_places()
+  tab.click("Energy")
+  for (width, height) in [
+    (320, 568), (360, 640), (480, 320), (560, 320), (561, 320), (568, 320), (600, 500), (690, 360),
+    (780, 390), (932, 430), (960, 600),
+  ] {
+    tab.resize(width, height)
+    window = tab.bounding_box(css("canvas"))
+    parts = tab.bounding_boxes(css(".revive, .hunt, .zoom button, .key"))
+    expect parts.size == 6
+    for k, part in parts {
+      expect holds(window, part) and not parts[..k].any(other => other.overlaps(part))
+    }
+
+    (revive, hunt) = (tab.bounding_box("Revive"), tab.bounding_box("Hunt"))
+    expect revive.y == hunt.y and 0.0 < hunt.x - (revive.x + revive.width) < 8.0
+    expect width <= 560 or parts.all(part => part.y == hunt.y)
+    expect not tab.overflows_horizontally(css(".revive"))
+    expect bees_under(tab, ".revive, .hunt", places) == 0
+  }
+}
