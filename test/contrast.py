@@ -10,7 +10,10 @@ import sys
 import zlib
 
 LEAST_CONTRAST = 4.5
-WORDS = "h1, p:not(:empty), dt, dd, .buttons button, .key span, .gauge > span, .hunt:not(.primary) span"
+WORDS = (
+    "h1, p:not(:empty), dt, dd, .buttons button, .key span, .gauge > span,"
+    " .hunt:not(.primary) span, .revive span"
+)
 
 # This button's word is dark on light, unlike the others.
 DARK_WORDS = ".hunt.primary span"
@@ -23,7 +26,7 @@ OPENING = (
 SHOTS = [
     "wait(0s)",
     "wait(100ms)",
-    'tab.click("Pause"); tab.resize(780, 390)',
+    'tab.click("Pause"); tab.resize(780, 390); tab.hover("Revive")',
     'tab.resize(320, 568); tab.click("Energy"); wait(500ms)',
     # A hunt, with its gauge full and then low.
     'tab.resize(960, 600); tab.click("Curtain"); tab.click("Hunt"); tab.press("p")'
