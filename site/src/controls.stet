@@ -34,18 +34,17 @@ pub fn ask_to_revive() {
   if hunting.current is none { @is_revival_due = true }
 }
 
+// One that was asked for just before a hunt began is dropped.
 pub fn take_revival() -> Bool {
-  claim result == old @is_revival_due and not @is_revival_due
+  claim result == (old @is_revival_due and hunting.current is none) and not @is_revival_due
 
-  replace(edit @is_revival_due, false)
+  replace(edit @is_revival_due, false) and hunting.current is none
 }
 
 // Nothing that the viewer did before a hunt carries over into it, except a pause.
 pub fn start_hunt() {
-  claim not @is_revival_due
-
   hunting.start()
-  (@helm, @magnified, @is_revival_due) = (Helm.new(), Zoom.new(), false)
+  (@helm, @magnified) = (Helm.new(), Zoom.new())
   focus_nest()
 }
 
