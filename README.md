@@ -38,8 +38,15 @@ These are **proved** of each step of the world, and of the controls.
 - **The comb gains just the loads that come home,** or as much of them as fits. A load comes home when a forager finishes her dance. One who's robbed has to go back to the flowers before she dances again.
 - **The colony keeps the world's time, and is never told of a hornet in the wrong place.** It's always told of one that's over the nest, and that one is at least as menacing as when it hovers. That it's told of every other hornet that a bee could see, and the rounding of its place to a hundredth of a gap, are only tested.
 - **The controls ask for a dive only while they count the pointer or Space as held.** Moving or lifting a pointer never begins a dive, and the hornet is never left to itself during one that's held. The pointer never lets go of Space, nor a key of the pointer, and losing the focus lets go of both. Pressing any button but the main one changes nothing, and nor does a key with Ctrl, Alt or Meta. Counting the pointers that are down, a pinch (which, outside a hunt, leaves the hornet to itself until the last finger is up), aiming, and passing the page's events to the controls are only tested.
-- **No time passes during a pause.** Advancing a paused world leaves it exactly as it was, saves up no time for later, and counts none toward a hornet's hovering. That the page moves the world in no other way, and that Play does start it, are only tested.
+- **No time passes during a pause.** Advancing a paused world leaves it exactly as it was, saves up no time for later, and counts none toward a hornet's hovering. That nothing but Revive and Hunt changes it then, and that Play does start it, are only tested.
 - **A key that reaches the controls pauses or plays just if it's P,** and isn't a repeat or pressed with Ctrl, Alt or Meta. Switching between Pause and Play changes neither the aim nor what's held for a dive. That the Guide keeps P to itself, and that a click or Space on the button begins no dive, are only tested.
+
+These are **proved** of reviving. The colony's rules above hold through it too.
+
+- **It only feeds.** No bee loses energy, flips or leaves her place, and each keeps her last flip for her neighbors to copy. Nothing else in the world changes but the honey, which falls by just what the bees gain.
+- **Every bee ends up full, unless the comb ends up empty.** The bees beneath get nothing until the surface is full. That a layer is fed from the top down is only tested.
+- **A key that reaches the controls asks for it just if it's R,** and isn't a repeat or pressed with Ctrl, Alt or Meta. Asking changes neither the aim, what's held for a dive, the zoom nor the pause.
+- **The controls hand over one revival when they've been asked, and none during a hunt or behind its card.** That the page revives just then, that the Guide keeps R to itself, and that the button neither begins nor ends a dive, are only tested.
 
 These are **proved** of a hunt.
 
@@ -60,13 +67,14 @@ These are **only tested.**
 - The hornet does dive and rob, and foragers do come home.
 - No forager appears or vanishes abruptly, whatever the window's shape. Where a window shows the flowers, she and her bead fade in or out there, over more than half a second. The window's shape doesn't change when a load comes home.
 - A wave drives the hornet off, so foragers are robbed on a tired patch and not on a fresh curtain. It keeps hold of a forager who's right under it, and drinks one load before it takes another.
-- Ten minutes of the hornet's own raids don't starve the colony. A viewer who never lets up can.
+- Ten minutes of the hornet's own raids don't starve the colony. A viewer who never lets up can, and sooner with Revive.
 - The keys still work after a button has been clicked, and after the Guide has closed.
 - A dive ends when the main button comes up, even with another still down or a menu open. The tests send the events that Chromium does then, since they can't hold two buttons.
 - The rest of the rules for pausing, below. A page that's paused and played among other keys is compared with a world that never was.
+- The rest of the rules for reviving, below. A revived patch gets its color back, and knocks the hornet back again.
 - The rest of the rules for hunting, below. The same steering gives the same result on a new page, and on one that's been used and is paused along the way. A chase that dives between waves can win, and one that holds its dive loses.
-- The panel, the gauge, the card and the Guide fit screens from 320 pixels wide. With the whole nest shown, no word or button of the panel or the gauge covers a bee of the curtain at 960 by 600, 1280 by 760 or 390 by 780. On a smaller screen the panel can cover the nest's foot.
-- The words of the panel, the gauge and the Hunt button have a contrast of at least 4.5 to 1, even over a wave. test/contrast.py measures that in screenshots.
+- The panel, the gauge, the buttons at the top, the card and the Guide fit screens from 320 pixels wide. Revive, Hunt, the zoom buttons and the key are level, except under 561 pixels wide, where Revive and Hunt have a row of their own. With the whole nest shown, no word, button or gauge covers a bee of the curtain at 960 by 600, 1280 by 760 or 390 by 780. On a smaller screen the panel can cover the nest's foot.
+- The words of the panel, the gauge and the Revive and Hunt buttons have a contrast of at least 4.5 to 1, even over a wave. test/contrast.py measures that in screenshots.
 - The picture shows the bees, waves, tired patch, trades, hornet, foragers, honey, tree and sky, and the panel and controls work. The tests run in Chromium and draw on a software GPU, so the frame rate on a real one hasn't been measured.
 
 ## Pausing
@@ -80,7 +88,7 @@ These are **only tested.**
 ## Reviving
 
 - **Revive,** or R, fills every bee with energy at once, on the surface and beneath it. It never lowers a bee's energy, and never itself makes one flip.
-- **The comb pays for it,** since every flip has to spend energy that came from the honey. After a 20-second dive, Honey falls by about 14 points.
+- **The comb pays for it,** since every flip has to spend energy that came from the honey. After a 20-second dive, Honey falls by about 15 points.
 - **If the honey runs short, the bees get only what there is.** The surface is fed before the bees beneath it, and each layer from the top down, as in any famine. With an empty comb, Revive does nothing.
 - Every bee stays in her place, and a wave that's under way runs on. Trades, Loads home, Stolen, the hornet, the foragers, the time of day, the view and the zoom are left alone.
 - Pressing it never begins a dive, or ends one that Space is holding.
@@ -130,4 +138,4 @@ It's all in site/src. There are no images, since every shape is cut out by a sha
 | The picture | picture, which draws it all, and curtain, traffic, figure, hornet_figure, mote, wax, tree, forest, daylight, lens, scene, paint |
 | The page | app, controls, helm, playback, panel, report, guide, hunting, gauge, card |
 
-The page uses Stet's look, dialog, icons, storage, tooltips and gestures, and the rules and buttons of extra/zoomable. It leaves the `Zoomable` view, because a drag steers the hornet and the GPU redraws each zoom sharply. It leaves widgets/shortcuts, because the steering keys are held and not just pressed, and P is one line beside them that has its own proof, and widgets/tabs, because the three views are one canvas and not panels. It leaves widgets/toasts, because a hunt's marks follow the hornet and keep the world's time.
+The page uses Stet's look, dialog, icons, storage, tooltips and gestures, and the rules and buttons of extra/zoomable. It leaves the `Zoomable` view, because a drag steers the hornet and the GPU redraws each zoom sharply. It leaves widgets/shortcuts, because the steering keys are held and not just pressed, and P and R are each one line beside them with its own proof, and widgets/tabs, because the three views are one canvas and not panels. It leaves widgets/toasts, because a hunt's marks follow the hornet and keep the world's time.
