@@ -22,6 +22,8 @@ It's written in Stet, and needs a browser that has WebGPU.
 
 Distances are in *gaps*. A gap is the space from one bee to the next, and the nest is about 86 wide. A bee's neighbors are the bees within 1.85 gaps of her, and the hornet is *within her sight* when it's under 17 gaps away. Seconds are the world's, which stops during a pause and while the tab is hidden.
 
+The proofs cover the colony, the world, a hunt and the controls. **The page that joins them is only tested:** which clicks, touches and keys reach the controls, that the hornet is steered as the controls ask, and all that's drawn or written on the screen.
+
 These are **proved** of the colony, wherever the hornet goes and whichever trades are offered.
 
 - **A flip has a cause.** A bee flips only if a neighbor flipped in the last tenth of a second, or if she's a watchful bee and the hornet is within her sight. A new colony has no flip to copy.
@@ -35,34 +37,36 @@ These are **proved** of the colony, wherever the hornet goes and whichever trade
 
 These are **proved** of each step of the world, and of the controls.
 
-- **Only a diving hornet robs.** A load is stolen only from a dancing forager under 5 gaps away, by a hornet that is over 70% of the way into a dive and has all but got over the last wave. Of the dancers in its reach, it never robs one who's over two gaps farther from it than another, with places rounded to a hundredth of a gap. A hornet that the viewer steers never begins a dive unless they ask for one. That it pulls out of one within a twentieth of a second is only tested.
+- **Only a diving hornet robs.** It has to be over 70% of the way into a dive, and all but over its fright from the last wave. It robs only a dancing forager under 5 gaps away, and never passes over one who's more than two gaps nearer.
+- **A hornet that the viewer steers never begins a dive unless they ask for one.** That it pulls out of one within a twentieth of a second is only tested.
 - **The comb gains just the loads that come home,** or as much of them as fits. A load comes home when a forager finishes her dance. One who's robbed has to go back to the flowers before she dances again.
 - **The colony keeps the world's time, and is never told of a hornet in the wrong place.** It's always told of one that's over the nest, and that one is at least as menacing as when it hovers. That it's told of every other hornet that a bee could see, and the rounding of its place to a hundredth of a gap, are only tested.
-- **The controls ask for a dive only while they count the pointer or Space as held.** Moving or lifting a pointer never begins a dive, and the hornet is never left to itself during one that's held. The pointer never lets go of Space, nor a key of the pointer, and losing the focus lets go of both. Pressing any button but the main one changes nothing, and nor does a key with Ctrl, Alt or Meta. Counting the pointers that are down, a pinch (which, outside a hunt, leaves the hornet to itself until the last finger is up), aiming, and passing the page's events to the controls are only tested.
-- **No time passes during a pause.** Advancing a paused world leaves it exactly as it was, saves up no time for later, and counts none toward a hornet's hovering. That nothing but Revive and Hunt changes it then, and that Play does start it, are only tested.
-- **A key that reaches the controls pauses or plays just if it's P,** and isn't a repeat or pressed with Ctrl, Alt or Meta. Switching between Pause and Play changes neither the aim nor what's held for a dive. That the Guide keeps P to itself, and that a click or Space on the button begins no dive, are only tested.
+- **The controls ask for a dive just while they count the pointer or Space as held,** and never leave the hornet to itself then. Moving or lifting a pointer never begins a dive. Nor does any mouse button but the main one, or a key with Ctrl, Alt or Meta. Aiming, and telling a hold from a pinch, are only tested. Outside a hunt, a pinch leaves the hornet to itself until the last finger is up.
+- **Lifting the pointer doesn't end a dive that Space holds,** nor the other way round. Either dive ends when the picture loses the keyboard's focus, which today it does when a view or zoom button is pressed (REVIEWS.md, bug 2).
+- **No time passes during a pause.** The world isn't stepped, no time is saved up for later, and none counts toward a hornet's hovering. That nothing but Revive and Hunt changes the world then is only tested.
+- **P is the only shortcut for Pause and Play,** and it doesn't count when it repeats or has Ctrl, Alt or Meta. Switching between them changes neither the aim nor what's held for a dive. That Pause does stop the world, and Play does start it, are only tested.
 
 These are **proved** of reviving. The colony's rules above hold through it too.
 
-- **It only feeds.** No bee loses energy, flips or leaves her place, and each keeps her last flip for her neighbors to copy. Nothing else in the world changes but the honey, which falls by just what the bees gain.
+- **It only feeds.** No bee loses energy, flips or leaves her place, and each keeps her last flip for her neighbors to copy. The honey falls by just what the bees gain. The hornet, the foragers, the time and the counts of trades and loads don't change. That Revive does nothing to the colony besides this feeding is only tested.
 - **Every bee ends up full, unless the comb ends up empty.** The bees beneath get nothing until the surface is full. That a layer is fed from the top down is only tested.
-- **A key that reaches the controls asks for it just if it's R,** and isn't a repeat or pressed with Ctrl, Alt or Meta. Asking changes neither the aim, what's held for a dive, the zoom nor the pause.
-- **The controls hand over one revival when they've been asked, and none during a hunt or behind its card.** That the page revives just then, that the Guide keeps R to itself, and that the button neither begins nor ends a dive, are only tested.
+- **R is the only shortcut for Revive,** and it doesn't count when it repeats or has Ctrl, Alt or Meta. Asking to revive changes neither the aim, what's held for a dive, the zoom nor the pause.
+- **The controls pass on a request to revive, but never during a hunt or behind its card.** That the page then revives the bees is only tested.
 
 These are **proved** of a hunt.
 
 - **Strength is accounted for.** It's always 100, plus what loads gave, less what flying, diving and waves took, and stays from 0 to 100. It rises only in a step in which a forager is robbed.
 - **Each step is charged as the rules say:** 1 a second for flying, 5 more for a held dive, and 2 for a knock, or what's left. A load then gives 25, or what fits. The hunt's loads go up just when the world's stolen ones do. That one wave is one knock is only tested.
 - **A hunt ends once,** won at the sixth load, and otherwise lost at 0 strength. After that its figures never change, its steps rob nobody, and the hornet is sent away with no dive, whatever the viewer asks. That the page takes no other steps until the card is left is only tested.
-- **A hunt's steps never leave the hornet to its own raids,** and none is taken during a pause. Unless the controls count the aim as moved, they send it to the place that they're given as its last. Which events move the aim is only tested.
-- **The card's figures are fair.** Each cost is within a point of the exact one, and after a loss with no load they come to 100. The cost that's chosen for advice is the greatest as shown, and the earliest on a tie. The gauge's number is rounded up.
-- **Only a faster win replaces the best time,** and a faster one always does. Saving and reading it are only tested.
+- **The hornet never raids by itself in a hunt,** and a hunt takes no step during a pause. That it hovers where it was last sent is only tested, and today a zoom or a resize in a pause can change that place (REVIEWS.md, bug 1).
+- **The card's costs are fair.** Each is within a point of the exact one, and after a loss with no load they come to 100. The cost that's chosen for advice is the greatest as shown, and the earliest on a tie. The gauge's number is rounded up.
+- **Only a faster win replaces the best time,** and a faster one always does. Working out a hunt's time in tenths of a second, and saving and reading the best, are only tested.
 
-The proofs are about calls that return, and don't rule out a panic. Some sums and indexes are checked at run time instead, and `stet check -v` lists them. No proof says what's drawn.
+The proofs are about calls that return, and don't rule out a panic. Some sums and indexes are checked at run time instead, and `stet check -v` lists them.
 
 These are **only tested.**
 
-- The sizes of a bee's sight and of her neighborhood, and that the page steps the world 60 times a second.
+- The sizes of a bee's sight and of her neighborhood, that some bees are watchful, and that the page steps the world 60 times a second.
 - Waves spread as rings, and a close attack often leaves a spiral, which is a wave that keeps turning about its loose end.
 - Trades are offered all over the nest. Feinting leaves a tired patch, which heals.
 - The hornet does dive and rob, and foragers do come home.
