@@ -32,3 +32,42 @@ Two bugs, both in steering a hunt. I found no break of SPEC.md's rules, no panic
 - 39 window sizes from 320 by 480 to 1920 by 480, watching and hunting, playing and paused. No word or button left the window or overlapped another. Windows of 9000 by 60 and 1 by 1 gave no error.
 - The best time with full storage, and with another tab's faster time, heard and unheard, and its removal.
 - Losing the GPU in a hunt, in a dive and behind the card. Hiding the tab in a hunt, Space on a zoom button that has become disabled, and 150 random steps.
+
+## 2027-01-09, a second look, at 9098dbb
+
+Three more bugs, numbered on from the two above, since the code hasn't changed. Again I found no break of SPEC.md's rules, no panic and no lost best time. This time the built site ran in a plain Chromium, outside the tests, with its own gestures and settings. The GPU was in software, and the touch screens were emulated.
+
+### Bugs
+
+**3. On a phone, pinching the card or the Guide can leave every button out of reach.**
+- Input: on a touch screen of 390 by 780, tap Hunt, and hold a dive on the nest until the hunt is lost. Spread two fingers on the middle of the card, so that the browser magnifies it 1.4 times. Tap Just watch.
+- Right: the viewer can get the whole page back. README.md says that the panel and the buttons fit screens from 320 pixels wide, and offers Pause to stop the waves. While the Guide is still open, pinching in does undo such a zoom.
+- Seen: the page stays magnified, with all ten buttons off the screen, and the world runs on with no way to pause it. Pinching in, dragging, a double tap, turning the phone and reloading all leave it so.
+- The Guide does the same. At 1.8 times, dragging scrolls its text but never reaches Back to the nest. Once Escape has closed it, no button is on the screen, and no pinch brings one back.
+
+**4. In a paused hunt, a pinch cancels the tap that sent the hornet.**
+- Input: on a touch screen of 390 by 780, tap Hunt, and after a second Pause. Tap the middle of the nest, (0, 25). Pinch a little on the nest to look closer, tap Play, and wait 5 seconds.
+- Right: the hornet flies to the nest and is knocked about. Strength is 82 without the pinch, and 80 if the pinch comes just after Play. README.md says that during a pinch "it hovers where it was last sent", and that "A pause changes nothing but when things happen."
+- Seen: it goes neither to the tap nor to the pinch's first finger. No wave knocks it, and Strength is 94, which is just the cost of flying. In bug 1 the place is moved, and here it's lost, so try both after a fix.
+
+**5. A Guide that's opened during a dive with Space closes when Space is let go.**
+- Input: hold Space, and click Guide, in a hunt or outside one. Let Space go on repeating for a quarter of a second, and let go.
+- Right: the Guide stays open, since nobody pressed its button. README.md promises that of the card, and the Guide does stay open if Space doesn't repeat.
+- Seen: it closes at once, before it can be read. A hunt is left paused.
+
+### For the owner to decide
+
+- **One tap too many dismisses a hunt's result.** At 390 by 780, Just watch comes up right over (-8, 46), one of the five edges that the hunt's ticket suggests. Tapping there twice a second until the hunt was lost showed the card for under half a second, and it can't be brought back. Only a press that began before the card is ignored. Should its buttons wait a moment?
+- **Pause moves when it's pressed, on an upright tablet or in a narrow window.** At 768 by 1024 and at 800 by 600 it drops 17 pixels, half its height. Press it 8 pixels below its top, and a second press on that spot misses Play. At 768 by 1024 the whole row also jumps 18 pixels by itself as the news changes. Should the buttons stay put?
+- **The layout holds only at the browser's usual font size.** At 20 pixels and 320 by 568, the gauge runs off the screen and the Energy key overlaps Zoom in. At 24 pixels that's so at 390 by 780 too, and at 780 by 390 and 800 by 600 the key overlaps the gauge. At 960 by 600 and up, nothing overlapped. Should the rules for fitting cover larger text?
+- **With forced colors, as in Windows' high contrast, the Energy key has no colors.** It shows Spent and Rested with a blank between them. Should it keep its scale?
+- **The news can call a patch "too tired to flip" while it's flipping.** In a minute's dive at (0, 25), that line was up at 61 half-second looks. At 12 of them, over ten bees within 5 gaps had flipped in the last second, and three times a knock followed at once. Is that near enough?
+
+### Tried, with nothing found
+
+- Winning, tying and reloading, with storage allowed and with the browser blocking it.
+- Leaving a hunt for another page and going back, and crashing the GPU's process during one. It carried on both times.
+- Fifty hunts begun and given up, with the Guide opened between them. Memory stayed at about 6 MB.
+- Right and middle clicks on buttons, clicks beside the card and the Guide, the order of Tab, and scrolling the Guide by keys. Lifting one finger of a pinch and putting it back.
+- Pixel ratios from 0.5 to 2, windows up to 5120 wide, and figures as long as eight hours would make them, typed into the panel.
+- On the world alone, a straight dive at each of a fresh curtain's first 184 dancers, wherever she danced. None was robbed. A colony that's been starved does recover under the hornet's own raids, but slowly: Honey was 23% after half an hour.
