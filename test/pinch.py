@@ -1,5 +1,5 @@
 #!/usr/bin/env python3
-"""No gesture magnifies the page, which could leave Pause off the screen.
+"""Wherever a pinch begins, it doesn't magnify the page, which could leave Pause off the screen.
 
 A page test undoes the browser's zoom when the last finger lifts, so this runs outside one.
 """
@@ -11,8 +11,36 @@ from chromium import open_phone
 WIDTH, HEIGHT = 390, 780
 faults = []
 
+# One place on each thing that a finger can land on, from a fine grid. The backdrop of a dialog
+# counts apart from the dialog.
+PLACES = """(() => {
+  const places = new Map();
+  for (let y = 3; y < innerHeight; y += 6) for (let x = 3; x < innerWidth; x += 6) {
+    const part = document.elementFromPoint(x, y), box = part.getBoundingClientRect();
+    const name = [part.parentElement?.className, part.localName, part.className].join(" ");
+    const is_inside = box.left <= x && x <= box.right && box.top <= y && y <= box.bottom;
+    if (part instanceof HTMLElement) places.set(is_inside ? name : "backdrop", [x, y]);
+  }
+  return [...places.values()];
+})()"""
+
 
 def spread(tab, x, y):
+    """Both fingers land by one place, and one of them slides toward the farther side."""
+    way = 1 if x < WIDTH / 2 else -1
+    tab.touch("touchStart", (x, y))
+    tab.touch("touchStart", (x, y), (x + way * 2, y))
+    for gap in (60, 120, 180):
+        tab.touch("touchMove", (x, y), (x + way * gap, y))
+    tab.touch("touchEnd")
+
+
+def spread_on_trackpad(tab, x, y):
+    pinch = {"scaleFactor": 1.5, "relativeSpeed": 8000, "gestureSourceType": "mouse"}
+    tab.send("Input.synthesizePinchGesture", x=x, y=y, **pinch)
+
+
+def spread_about(tab, x, y):
     """Two fingers go from 100 pixels apart to 164."""
     tab.touch("touchStart", (x - 50, y))
     tab.touch("touchStart", (x - 50, y), (x + 50, y))
@@ -21,16 +49,28 @@ def spread(tab, x, y):
     tab.touch("touchEnd")
 
 
-def expect_unmagnified(tab, what):
+def drag_up(tab, x, y):
+    tab.touch("touchStart", (x, y))
+    for rise in (30, 60, 90):
+        tab.touch("touchMove", (x, y - rise))
+    tab.touch("touchEnd")
+
+
+def expect_unmagnified(tab, screen, gesture, place):
+    gesture(tab, *place)
     scale = tab.read("new Promise(requestAnimationFrame).then(() => visualViewport.scale)")
     if scale != 1:
-        faults.append(f"{what} magnified the page {scale:.2f} times.")
+        faults.append(f"On {screen}, {gesture.__name__} at {place} magnified it {scale:.2f} times.")
         tab.send("Emulation.setPageScaleFactor", pageScaleFactor=1)
 
 
-def try_gestures(tab, screen):
-    spread(tab, *tab.middle_of("dialog"))
-    expect_unmagnified(tab, f"A pinch on {screen}")
+def try_everywhere(tab, screen, middle):
+    expect_unmagnified(tab, screen, spread_about, tab.middle_of(middle))
+    places = tab.read(PLACES)
+    assert len(places) > 3, places
+    for place in places:
+        for gesture in (spread, spread_on_trackpad):
+            expect_unmagnified(tab, screen, gesture, place)
 
 
 with open_phone(WIDTH, HEIGHT) as tab:
@@ -40,12 +80,19 @@ with open_phone(WIDTH, HEIGHT) as tab:
     tab.wait_until("document.querySelector('.result')")
     tab.key("keyUp", " ", 32)
     tab.key("keyDown", "p", 80)
-    try_gestures(tab, "the card")
+    try_everywhere(tab, "the card", "dialog")
 
     tab.key("keyDown", "Escape", 27)
     tab.wait_until("!document.querySelector('dialog')")
+    try_everywhere(tab, "the nest", ".buttons")
+
     tab.tap(".buttons > .ghost")
     tab.wait_until("document.querySelector('.tips')")
-    try_gestures(tab, "the Guide")
+    try_everywhere(tab, "the Guide", "dialog")
+
+    # The browser still has to take one finger for scrolling.
+    tab.read("document.querySelector('dialog').scrollTop = 0")
+    drag_up(tab, *tab.middle_of("dialog"))
+    tab.wait_until("document.querySelector('dialog').scrollTop > 30")
 
 sys.exit("\n".join(faults) or 0)
