@@ -15,7 +15,7 @@ It's written in Stet, and needs a browser that has WebGPU.
 
     stet run      # serves it at http://127.0.0.1:8080
     stet prove    # proves the rules
-    stet test     # runs the tests, some of them in Chromium
+    stet test     # runs the tests, some of them in Chromium. --scripts adds those in test/
     python3 slow/contrast.py    # measures contrast, in a little over a minute
 
 ## The rules
@@ -78,6 +78,7 @@ These are **only tested.**
 - The rest of the rules for pausing, below. A page that's paused and played among other keys is compared with a world that never was.
 - The rest of the rules for reviving, below. A revived patch gets its color back, and knocks the hornet back again.
 - The rest of the rules for hunting, below. The same steering gives the same result on a new page, and on one that's been used and is paused along the way. A chase that dives between waves can win, and one that holds its dive loses.
+- No pinch magnifies the page, and a drag scrolls the Guide. test/pinch.py tries every part of the page in a plain Chromium, with emulated fingers and an emulated trackpad.
 - The panel, the gauge, the buttons at the top, the card and the Guide fit screens from 320 pixels wide. Revive, Hunt, the zoom buttons and the key are level, except under 561 pixels wide, where Revive and Hunt have a row of their own. With the whole nest shown, no word, button or gauge covers a bee of the curtain at 960 by 600, 1280 by 760 or 390 by 780. On a smaller screen the panel can cover the nest's foot.
 - The words of the panel, the gauge and the Revive and Hunt buttons have a contrast of at least 4.5 to 1, even over a wave. slow/contrast.py measures that in screenshots, and has to be run by hand.
 - The picture shows the bees, waves, tired patch, trades, hornet, foragers, honey, tree and sky, and the panel and controls work. The tests run in Chromium and draw on a software GPU, so the frame rate on a real one hasn't been measured.
@@ -121,6 +122,7 @@ These are **only tested.**
 - An alarm fades as it's passed on, and a bee flips if it outweighs her fatigue. A flip costs more the more plainly she sees the hornet, which is why a patch tires before the rest.
 - Spirals aren't scripted. Some bees are slower to recover, and a wave that follows too closely on another breaks on them.
 - Outside a hunt, the hornet's own raids take over when the mouse leaves the picture, or when the viewer has left it hovering for 15 seconds. A finger that's lifted leaves it hovering there.
+- **A pinch never magnifies the page,** wherever it begins, with fingers or on a trackpad. On the nest it zooms the nest, and elsewhere it doesn't zoom at all. The wheel with Ctrl counts as a pinch, since that's how a trackpad sends one. The browser's own zoom still works from its menu and its keys.
 - A dive doesn't begin while another button of the mouse is already down.
 - A forager can be robbed only as she dances, and not in the air.
 - Reduced motion is read once, as the page opens. After Play, the waves flash as they do for anyone.

@@ -2,6 +2,10 @@
 @palette { color: #f2b63c }
 
 html, body { margin: 0; height: 100%; overflow: hidden; background: #06120f; }
+
+/* The nest takes every pinch for its own zoom, so a page that had been magnified would stay so. */
+*, ::backdrop { touch-action: pan-x pan-y; }
+
 canvas { position: fixed; inset: 0; width: 100%; height: 100%; touch-action: none; cursor: crosshair; }
 canvas:focus-visible { outline: 1px solid rgb(255 215 126 / 0.35); outline-offset: -1px; }
 .no-gpu { position: fixed; inset: 40% 1rem auto; text-align: center; }

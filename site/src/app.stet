@@ -121,7 +121,12 @@ fn advance(
 // The keys are heard here, so that they work wherever the focus is. A click that's made by a key
 // has a count of 0, and leaves the focus on its button.
 view Page() {
-  <main class="dark" on.keydown={controls.press_key(event)} on.keyup={controls.lift_key(event)}>
+  <main
+    class="dark"
+    on.keydown={controls.press_key(event)}
+    on.keyup={controls.lift_key(event)}
+    on.wheel={refuse_pinch(event)}
+  >
     <div role="presentation" on.click={if event.click_count > 0 { controls.focus_nest() }}>
       <canvas
         id={controls.canvas_id}
@@ -190,4 +195,10 @@ view Page() {
 // Someone who has tabbed to a button expects Space to press it.
 fn keep_space(event: KeyEvent) {
   if event.key == " " { event.stop_propagation() }
+}
+
+// A pinch on a trackpad arrives as the wheel with Ctrl. Like one with fingers, which style.css
+// refuses, it would magnify the page.
+fn refuse_pinch(event: PointerEvent) {
+  if event.ctrl { event.prevent_default() }
 }
