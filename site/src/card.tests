@@ -1,7 +1,8 @@
+import shading { vec2 }
 import test_tabs { BrowserTab, css, role, wait }
 import ./hunt { perch }
 import ./hunting { figures, gauge }
-import ./viewing { has_hornet, holds, look, open_world, pixel_of, point_at }
+import ./viewing { has_hornet, holds, look, open_world, pixel_in, pixel_of, point_at, tap_pixel }
 
 with test_tabs
 
@@ -104,6 +105,46 @@ test "a finger that came down just before the end doesn't press the button that 
   expect card(tab) == lost_by_diving
 
   tab.tap("Just watch")
+  expect not tab.is_visible(css(".result"))
+}
+
+test "a hunter who's still tapping doesn't dismiss the card in its first second, but Escape does" {
+  set_time_limit(6m)
+  tab = open_world(has_touch_screen: true)
+  tab.resize(390, 780)
+  tab.tap("Hunt")
+  edge = pixel_in(tab, vec2(-8, 46))
+  for _ in 0..100 {
+    tap_pixel(tab, edge)
+    wait(500ms)
+    if tab.is_visible(css(".result")) { break }
+  }
+
+  expect tab.is_visible("The hunt is lost")
+  for delay in [400ms, 1100ms] {
+    tab.tap("Just watch")
+    expect tab.is_visible(css(".result"))
+    wait(delay)
+  }
+
+  tab.tap("Just watch")
+  expect not tab.is_visible(css(".result"))
+
+  // The second starts anew, and goes by the clock.
+  tab.tap("Hunt")
+  dive_until_lost(tab)
+  tab.key_up("space")
+  tab.press("p")
+  for delay in [400ms, 1100ms] {
+    tab.tap("Hunt again")
+    expect card(tab) == lost_by_diving
+    wait(delay)
+  }
+
+  tab.tap("Hunt again")
+  tab.tap("Play")
+  dive_until_lost(tab)
+  tab.press("escape")
   expect not tab.is_visible(css(".result"))
 }
 

@@ -29,6 +29,19 @@ pub fn point_at(tab: BrowserTab, at: Vec2) {
   tab.point_at(css("canvas"), pixel_of(at).x, pixel_of(at).y)
 }
 
+// The pixel that shows a place in a window of any size, with the whole nest shown.
+pub fn pixel_in(tab: BrowserTab, at: Vec2) -> Vec2 {
+  window = tab.bounding_box(css("canvas"))
+  size = vec2(F32(window.width), F32(window.height))
+  camera = scene.whole_nest(size.x / size.y)
+  (at - camera.top_left) / camera.size * size
+}
+
+pub fn tap_pixel(tab: BrowserTab, pixel: Vec2) {
+  tab.finger_down(css("canvas"), pixel.x, pixel.y)
+  tab.finger_up()
+}
+
 // Draws one frame, which stays on the canvas for `color_near` to read.
 pub fn look(tab: BrowserTab) {
   tab.set_gpu_drawing(true)
