@@ -1,3 +1,4 @@
+import random
 import shading { vec2 }
 import test_tabs { BrowserTab, css, role, wait }
 import ./hunt { perch }
@@ -146,6 +147,52 @@ test "a hunter who's still tapping doesn't dismiss the card in its first second,
   dive_until_lost(tab)
   tab.press("escape")
   expect not tab.is_visible(css(".result"))
+}
+
+// A `scramble` is a click with Space let go in the middle of it, and pressed again after it.
+type Press = click | tap | scramble
+
+fn press_for(tab: BrowserTab, button: Str, press: Press, time: Duration) {
+  if press == :tap {
+    tab.finger_down(button, 20.0, 10.0)
+    wait(time)
+    tab.finger_up()
+    return
+  }
+
+  tab.hover(button)
+  tab.pointer_down()
+  if press == :scramble { tab.key_up("space") }
+  wait(time)
+  tab.pointer_up()
+  if press == :scramble and tab.is_visible(css(".result")) { tab.key_down("space") }
+}
+
+// Each hunt takes seconds, so this draws a few in place of a parameter's 200.
+test "a card's button heeds just the presses that begin after its first second, however they end" {
+  set_time_limit(6m)
+  var rng = random.new(1)
+  tab = open_world(has_touch_screen: true)
+  for _ in 0..5 {
+    if tab.is_visible("Hunt") { tab.click("Hunt") }
+    if tab.is_visible("Play") { tab.click("Play") }
+    dive_until_lost(tab)
+    if rng.below(2) == 0 { tab.press("p") }
+    var age = 0s
+    loop {
+      (button, press) = (["Hunt again", "Just watch"][rng.below(2)], Press.all[rng.below(3)])
+      time = 100ms * rng.below(4)
+      press_for(tab, button, press, time)
+      expect tab.is_visible(css(".result")) == (age < 1s)
+      if age >= 1s {
+        expect tab.is_visible("Give up") == (button == "Hunt again")
+        if press != :scramble { tab.key_up("space") }
+        break
+      }
+
+      age += time
+    }
+  }
 }
 
 test "Just watch and Escape go back to the same colony, and P still pauses it behind the card" {
