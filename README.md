@@ -20,7 +20,7 @@ It's written in Stet, and needs a browser that has WebGPU.
 
 ## The rules
 
-Distances are in *gaps*. A gap is the space from one bee to the next, and the nest is about 86 wide. A bee's neighbors are the bees within 1.85 gaps of her, and the hornet is *within her sight* when it's under 17 gaps away. Seconds are the world's, which stops during a pause and while the tab is hidden.
+Distances are in *gaps*. A gap is the space from one bee to the next, and the nest is about 86 wide. A bee's neighbors are the bees within 1.85 gaps of her, and the hornet is *within her sight* when it's under 17 gaps away. Unless a rule says otherwise, seconds are the world's, which stops during a pause and while the tab is hidden.
 
 The proofs cover the colony, the world, a hunt and the controls. **The page that joins them is only tested:** which clicks, touches and keys reach the controls, that the hornet is steered as the controls ask, and all that's drawn or written on the screen.
 
@@ -112,6 +112,7 @@ These are **only tested.**
 - A hunt ends once. After that its result never changes, and nothing is robbed until the viewer leaves the card.
 - The same steering at the same moments gives the same result, whatever came before, and however the hunt was paused.
 - The card gives the result, the time, the loads and the three costs, and after a loss, advice about the greatest cost, the earliest on a tie. Escape is Just watch. A pointer or Space that's still held from the hunt presses neither of its buttons.
+- Both of the card's buttons ignore a click or a tap that begins in its first second, however late it ends. That second goes by the clock, paused or not, and starts anew with each card. Keys work at once.
 - The fastest win is remembered in this browser. A tie doesn't beat it, and hunts work even if it can't be saved or read.
 - The gauge shows the strength, rounded up, the loads and the time, and warns below 25. Each knock and load shows briefly beside the hornet, and a ring fills round the forager whom it holds.
 - In the Energy view, hunting or not, foragers keep their own colors.

@@ -62,6 +62,7 @@ test "a first win is the best, and outlasts a reload, a tie, a loss and a hunt t
   _ = win(tab)
   expect tab.texts(css(".best")) == ["Best win: {time}"]
 
+  wait(1s)
   tab.click("Hunt again")
   wait(1s)
   tab.click("Give up")
@@ -79,6 +80,7 @@ test "a win beats a slower best, even when it can't be saved" with test_tabs {
   expect tab.texts(css(".best")) == ["A new best: {time}"]
   expect tab.stored(:local, slot_key) == `{"tenths":999}`
 
+  wait(1s)
   tab.click("Hunt again")
   dive_until_lost(tab)
   expect tab.texts(css(".best")) == ["Best win: {time}"]

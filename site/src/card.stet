@@ -1,17 +1,26 @@
 // The card that gives a hunt's result.
+import browser
 import widgets/dialog
 import ./gauge { loads_of, seconds_of }
 import ./playback { is_pause_key }
 import ./tally { Cost, Tally }
 
+const deaf_ms = 1000.0
+
 // The card comes up under the hunter's hands. So its heading takes the focus, in place of a button,
-// and its buttons heed only a press that began on the card.
+// and its buttons heed only a click or a tap that began on the card, after its first second.
 pub view Card(tally: Tally, best_tenths: Int?, is_new_best: Bool, on.again, on.watch, on.pause) {
-  var has_been_pressed = false
+  var shown_at = window.performance.now()
+  var is_press_heeded = false
   live is_won = tally.outcome() == :won
 
   // A click that's made by a key has a count of 0.
-  fn is_meant(click: PointerEvent) -> Bool { @has_been_pressed or click.click_count == 0 }
+  fn is_meant(click: PointerEvent) -> Bool { @is_press_heeded or click.click_count == 0 }
+
+  // A button that took the focus from an ignored press would take the hunter's Space too.
+  fn keep_focus(event: PointerEvent) {
+    if not @is_press_heeded { event.prevent_default() }
+  }
 
   // No key leaves a dialog, and the waves still have to stop for P.
   fn press_key(event: KeyEvent) {
@@ -24,7 +33,8 @@ pub view Card(tally: Tally, best_tenths: Int?, is_new_best: Bool, on.again, on.w
     aria-labelledby="verdict"
     aria-describedby="account"
     on.close={on.watch()}
-    on.pointerdown={@has_been_pressed = true}
+    on.pointerdown={@is_press_heeded = event.time_stamp - @shown_at >= deaf_ms}
+    on.mousedown={keep_focus(event)}
     on.keydown={press_key(event)}
   >
     <h2 id="verdict" tabindex="-1" autofocus>

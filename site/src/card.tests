@@ -78,7 +78,7 @@ test "a mouse that's still held presses neither button when it's let go over one
   tab.click("Hunt")
   point_at(tab, perch)
   tab.pointer_down()
-  wait(17s)
+  wait(18s)
   tab.point_at(each("Hunt again", "Just watch"), 20.0, 10.0)
   tab.pointer_up()
   expect card(tab) == lost_by_diving
@@ -97,6 +97,7 @@ test "a finger that came down just before the end doesn't press the button that 
   tab.key_up("space")
   box = tab.bounding_box(each("Hunt again", "Just watch"))
 
+  wait(1s)
   tab.tap("Hunt again")
   tab.key_down("space")
   wait(16600ms)
@@ -105,6 +106,7 @@ test "a finger that came down just before the end doesn't press the button that 
   tab.finger_up()
   expect card(tab) == lost_by_diving
 
+  wait(1s)
   tab.tap("Just watch")
   expect not tab.is_visible(css(".result"))
 }

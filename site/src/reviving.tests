@@ -227,6 +227,7 @@ test "in a hunt and behind its card there's no Revive, and R does nothing" {
     if is_pressing { press(tab, "r") }
     expect figures(tab) == paused
 
+    wait(1s)
     tab.click("Just watch")
     wait(100ms)
     expect figures(tab) == paused and tired(tab) > 0
