@@ -1,7 +1,8 @@
 // Where a hunt's hornet goes when it's sent during a pause.
+import random
 import shading { Vec2, vec2 }
 import test_tabs { BrowserTab, css, wait }
-import ./hunting { gauge }
+import ./hunting { figures, gauge }
 import ./viewing { has_hornet, look, open_world, pixel_in, tap_pixel }
 
 with test_tabs
@@ -71,4 +72,82 @@ test "a mouse that leaves the picture before Play doesn't move the hornet" {
   at = pixel_in(tab, nest)
   tab.point_at(css("canvas"), at.x, at.y)
   expect strength_after_playing(tab) == "Strength 94"
+}
+
+type Distraction =
+  | zoom_in
+  | zoom_out
+  | show_all
+  | wheel
+  | pinch
+  | pinch_onto_button
+  | pinch_from_button
+  | turn_phone
+  | change_view
+  | cross_with_mouse
+  | click_and_leave
+
+const spot = vec2(100, 130)
+
+fn distract(tab: BrowserTab, distraction: Distraction) {
+  canvas = css("canvas")
+  match distraction {
+    :zoom_in => tab.tap("Zoom in")
+    :zoom_out => if tab.is_enabled("Zoom out") { tab.tap("Zoom out") }
+    :show_all => if tab.is_enabled("Show all") { tab.tap("Show all") }
+    :wheel => tab.scroll_by(canvas, 0.0, -60.0)
+    :pinch => pinch(tab, spot)
+    :pinch_onto_button | :pinch_from_button => {
+      if distraction == :pinch_from_button { tab.finger_down("Curtain", 10.0, 10.0, finger: 2) }
+      tab.finger_down(canvas, spot.x, spot.y, finger: 1)
+      if distraction == :pinch_onto_button { tab.finger_down("Curtain", 10.0, 10.0, finger: 2) }
+      tab.finger_move(canvas, spot.x, spot.y - 30, finger: 1)
+      for finger in 1..=2 { tab.finger_up(finger: finger) }
+    }
+    :turn_phone => tab.resize(320, 568)
+    :change_view => tab.tap("Energy")
+    :cross_with_mouse | :click_and_leave => {
+      tab.point_at(canvas, spot.x, spot.y)
+      if distraction == :click_and_leave { tab.click(canvas) }
+      tab.hover("Play")
+    }
+  }
+
+  wait(100ms)
+}
+
+// A dive on the nest gives figures that tell one place from the next.
+fn ending_after(tab: BrowserTab, is_tapped: Bool, distractions: [Distraction]) -> List<Text> {
+  tab.resize(480, 300)
+  for button in ["Hunt", "Pause", "Zoom in"] { tab.click(button) }
+  if is_tapped {
+    tap_pixel(tab, spot)
+  } else {
+    for _ in 0..16 { tab.press("left") }
+    for _ in 0..10 { tab.press("up") }
+  }
+
+  for distraction in distractions { distract(tab, distraction) }
+  tab.click("Play")
+  tab.key_down("space")
+  wait(4s)
+  tab.key_up("space")
+  ending = gauge(tab) + figures(tab)
+  tab.click("Give up")
+  ending
+}
+
+// Each hunt takes seconds, so this draws a few orders in place of a parameter's 200.
+test "whatever else is done in the pause, a hunt ends up as if the hornet had only been sent" {
+  set_time_limit(6m)
+  is_tapped = each(false, true)
+  tab = open_world(has_touch_screen: true)
+  undisturbed = ending_after(tab, is_tapped, [])
+  expect undisturbed[6] != "0"
+
+  var rng = random.new(if is_tapped { 1 } else { 2 }), distractions = Distraction.all.list()
+  for _ in 0..3 {
+    rng.shuffle(edit distractions)
+    expect ending_after(tab, is_tapped, distractions) == undisturbed
+  }
 }
