@@ -58,7 +58,8 @@ These are **proved** of a hunt.
 - **Strength is accounted for.** It's always 100, plus what loads gave, less what flying, diving and waves took, and stays from 0 to 100. It rises only in a step in which a forager is robbed.
 - **Each step is charged as the rules say:** 1 a second for flying, 5 more for a held dive, and 2 for a knock, or what's left. A load then gives 25, or what fits. The hunt's loads go up just when the world's stolen ones do. That one wave is one knock is only tested.
 - **A hunt ends once,** won at the sixth load, and otherwise lost at 0 strength. After that its figures never change, its steps rob nobody, and the hornet is sent away with no dive, whatever the viewer asks. That the page takes no other steps until the card is left is only tested.
-- **The hornet never raids by itself in a hunt,** and a hunt takes no step during a pause. That it hovers where it was last sent is only tested, and today a zoom or a resize in a pause can change that place (REVIEWS.md, bug 1).
+- **The hornet never raids by itself in a hunt,** and a hunt takes no step during a pause.
+- **Zooming never changes where the hornet was sent,** or what's held for a dive. Nor do Space, waiting or a loss of the focus move that place. Once fingers count as a pinch, none of them sends it, and a mouse that leaves takes back only its own pointing since the last step. Finding the place under a tap or an arrow, that a resize or a change of view leaves it alone, and that the hornet hovers there, are only tested.
 - **The card's costs are fair.** Each is within a point of the exact one, and after a loss with no load they come to 100. The cost that's chosen for advice is the greatest as shown, and the earliest on a tie. The gauge's number is rounded up.
 - **Only a faster win replaces the best time,** and a faster one always does. Working out a hunt's time in tenths of a second, and saving and reading the best, are only tested.
 
@@ -87,7 +88,7 @@ These are **only tested.**
 
 - Nothing in the world moves during a pause, and the panel's figures are those of the moment shown. Only Revive and Hunt change it, and only Play or P starts it again.
 - A pause changes nothing but when things happen. Play makes up no lost time, and paused time doesn't count toward the 15 seconds for which a hornet hovers.
-- The pointer and the keys are still heard, so after Play the hornet goes where they now send it, and dives only if one is still held. Pressing Pause or Play never begins a dive.
+- The pointer and the keys are still heard, so after Play the hornet goes where they now send it, or in a hunt where they last sent it, and dives only if one is still held. Pressing Pause or Play never begins a dive.
 - P does nothing with Ctrl, Alt or Meta, or while the Guide is open. Holding it counts as one press.
 - A viewer who has asked for reduced motion sees no wave until they choose to play.
 
@@ -108,6 +109,7 @@ These are **only tested.**
 - The hornet starts with 100 strength, which stops at 0 and at 100. Flying costs 1 a second, a held dive 5 a second more, and each knock from a wave 2. A stolen load gives 25, or as much as fits.
 - Its strength is always 100, plus what loads gave, less what flying, diving and waves took. Only a stolen load raises it.
 - It never raids by itself. Left alone, or during a pinch, it hovers where it was last sent. A pause costs neither strength nor time, and opening the Guide pauses a hunt until Play.
+- A tap or an arrow key sends it to a place in the world. During a pause, no zoom, pinch or resize moves or cancels that, and neither finger of a pinch sends it, even if the other is on a button. A mouse that leaves the picture before Play doesn't move it, even if it clicked or Space is held.
 - The sixth load wins. At 0 strength the hunt is lost, but a load that's stolen at that very moment counts first. The hornet then flies off, and the colony goes on.
 - A hunt ends once. After that its result never changes, and nothing is robbed until the viewer leaves the card.
 - The same steering at the same moments gives the same result, whatever came before, and however the hunt was paused.
@@ -131,7 +133,7 @@ These are **only tested.**
 - A hunt's hornet starts at (44, 53), by the nest's lower right, in every window. That's the one corner that's out of the bees' sight and always in view, though the panel or the window's edge can hide its tail.
 - A knock is a wave's push. A wave that comes within about a quarter of a second of the last one's passing gives no push, and costs nothing.
 - The card's costs are whole numbers, rounded so that their sum is right, and the advice goes by those. Times are compared to the tenth, so two that read the same are a tie. A first win is called a new best.
-- In a hunt, zooming and resizing don't move the hornet. The first finger of a pinch does send it, as any touch does, if the world steps before the second lands. A repeat of Space never begins a dive there.
+- While a hunt is playing, the first finger of a pinch does send the hornet, as any touch does, if the world steps before the second lands. A repeat of Space never begins a dive there.
 - The ring is drawn only in a hunt. P still pauses while the card is up.
 
 ## The code

@@ -68,9 +68,7 @@ task play {
     if is_reviving { world.revive() }
 
     graphics.resize_to_display(canvas)
-    camera =
-      controls.camera(scene.whole_nest(F32(max(canvas.width, 1)) / F32(max(canvas.height, 1))))
-
+    camera = controls.camera(F64(canvas.width), F64(canvas.height))
     advance(edit world, edit unspent_ms, elapsed_ms, controls.playback, camera)
     hunting.record_result()
     blend.approach(@chosen_lens, F32(elapsed_ms / 1000.0))
@@ -107,8 +105,8 @@ fn advance(
   if playback != :playing { return }
   unspent_ms = min(unspent_ms + elapsed_ms, 6.25 * step_ms)
   while unspent_ms >= step_ms {
-    if hunting.current?.sent_to is some(last_sent) {
-      hunting.step(edit world, controls.hunt_steering(camera, last_sent))
+    if hunting.current is not none {
+      hunting.step(edit world, controls.hunt_steering())
     } else {
       world.step(controls.steering(camera))
     }
@@ -127,7 +125,11 @@ view Page() {
     on.keyup={controls.lift_key(event)}
     on.wheel={refuse_pinch(event)}
   >
-    <div role="presentation" on.click={if event.click_count > 0 { controls.focus_nest() }}>
+    <div
+      role="presentation"
+      on.click={if event.click_count > 0 { controls.focus_nest() }}
+      on.pointerdown={controls.press_anywhere(event)}
+    >
       <canvas
         id={controls.canvas_id}
         role="img"

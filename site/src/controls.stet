@@ -1,5 +1,6 @@
 // What the viewer is doing: where they're sending the hornet, how closely they're looking, and
 // whether they've paused or asked to revive the bees.
+import browser
 import shading { Camera2d, Vec2, vec2 }
 import extra/gestures { Motion }
 import extra/zoomable/zoom { Extent, Zoom }
@@ -54,32 +55,42 @@ pub fn leave_hunt() {
   focus_nest()
 }
 
-// The part of the whole view that the viewer has zoomed in on.
-pub fn camera(whole: Camera2d) -> Camera2d {
+// What a picture of this shape shows, as far as the viewer has zoomed in.
+pub fn camera(width: F64, height: F64) -> Camera2d {
+  whole = scene.whole_nest(F32(max(width, 1.0)) / F32(max(height, 1.0)))
   size = whole.size / F32(@magnified.scale)
   middle = whole.top_left + vec2(F32(@magnified.x), F32(@magnified.y)) * whole.size
   Camera2d { top_left: middle - size / 2, size }
 }
 
+fn window_camera() -> Camera2d {
+  (width, height) = Window.size()
+  camera(F64(width), F64(height))
+}
+
 pub fn steering(camera: Camera2d) -> Steering? { @helm.steering(camera) }
 
-pub fn hunt_steering(camera: Camera2d, last_sent: Vec2) -> Steering {
-  @helm.hunt_steering(camera, last_sent)
-}
+pub fn hunt_steering() -> Steering { @helm.hunt_steering() }
 
 // The keys and the zoom buttons start from the aim, which in a hunt has to be where the hornet is.
 fn recall_aim() {
-  hunt = hunting.current else return
-  (width, height) = Window.size()
-  @helm.recall(camera(scene.whole_nest(F32(max(width, 1)) / F32(max(height, 1)))), hunt.sent_to)
+  if hunting.current is not none { @helm.recall(window_camera()) }
 }
 
 pub fn pass_time(seconds: F32) { @helm.pass_time(seconds) }
 
-pub fn press(event: PointerEvent) { @helm.press(event) }
+pub fn press(event: PointerEvent) { @helm.press(event, camera(event.width, event.height)) }
+
+// In a paused hunt, a pinch doesn't send the hornet even if one of its fingers is on a button.
+pub fn press_anywhere(event: PointerEvent) {
+  if hunting.current is none or @playback == :playing { return }
+  pointer = browser.event_of(event.handle)?.as<browser.PointerEvent>() else return
+  if event.touch and not pointer.is_primary { @helm.add_finger() }
+}
 
 pub fn move(event: PointerEvent) {
-  if @helm.move(event) is some(pinch) { magnify(pinch, event.width, event.height) }
+  pinch = @helm.move(event, camera(event.width, event.height)) else return
+  magnify(pinch, event.width, event.height)
 }
 
 pub fn lift(event: PointerEvent) { @helm.lift(event) }
@@ -105,7 +116,7 @@ pub fn press_key(event: KeyEvent) {
   } else if event.key == " " and event.repeat and hunting.current is not none {
     // This Space may have been down since before the hunt, which begins with no dive held.
     event.prevent_default()
-  } else if @helm.press_key(event) {
+  } else if @helm.press_key(event, window_camera()) {
     event.prevent_default()
     focus_nest()
   }
@@ -125,11 +136,16 @@ pub fn turn_wheel(event: PointerEvent) {
 
 // Zooms about the place where the hornet has been sent, so that the keys can look closely anywhere.
 pub fn zoom_by(scale: F64) {
+  claim identical(@helm.destination(), old @helm.destination())
+  claim @helm.is_diving() == old @helm.is_diving()
+
   recall_aim()
   at = @helm.aim_or_middle() * 1000
   magnify(Motion { x: F64(at.x), y: F64(at.y), scale }, 1000.0, 1000.0)
 }
 
 fn magnify(motion: Motion, width: F64, height: F64) {
+  claim identical(@helm, old @helm)
+
   @magnified.follow(motion, Extent.new(width, width), Extent.new(height, height), closest_zoom)
 }

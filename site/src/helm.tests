@@ -17,10 +17,10 @@ fn aims_at(helm: Helm, at: Vec2) -> Bool {
 test "the hornet follows the pointer, dives while it's down, and is let go when it leaves" {
   var helm = Helm.new()
   expect helm.steering(whole) is none
-  _ = helm.move(pointer(100.0, 150.0))
+  _ = helm.move(pointer(100.0, 150.0), whole)
   expect aims_at(helm, vec2(100, 150)) and not is_diving(helm)
-  helm.press(pointer(100.0, 150.0))
-  expect helm.move(pointer(300.0, 50.0)) is none
+  helm.press(pointer(100.0, 150.0), whole)
+  expect helm.move(pointer(300.0, 50.0), whole) is none
   expect aims_at(helm, vec2(300, 50)) and is_diving(helm)
   helm.lift(pointer(300.0, 50.0))
   expect aims_at(helm, vec2(300, 50)) and not is_diving(helm)
@@ -30,31 +30,31 @@ test "the hornet follows the pointer, dives while it's down, and is let go when 
 
 test "in a view that's zoomed in, the hornet goes to what's under the pointer" {
   var helm = Helm.new()
-  _ = helm.move(pointer(100.0, 150.0))
+  _ = helm.move(pointer(100.0, 150.0), whole)
   expect helm.steering(closer)?.target == vec2(-20, 25)
 }
 
 test "only the main button dives" {
   button = each(0..5)
   var helm = Helm.new()
-  helm.press(pointer(100.0, 150.0, button: button))
-  _ = helm.move(pointer(110.0, 150.0))
+  helm.press(pointer(100.0, 150.0, button: button), whole)
+  _ = helm.move(pointer(110.0, 150.0), whole)
   expect is_diving(helm) == (button == 0)
 }
 
 test "two fingers are a pinch, which lets the hornet go" {
   var helm = Helm.new()
-  helm.press(pointer(100.0, 100.0, id: 1))
-  helm.press(pointer(200.0, 100.0, id: 2))
-  expect helm.move(pointer(300.0, 100.0, id: 2))?.scale == 2.0
+  helm.press(pointer(100.0, 100.0, id: 1), whole)
+  helm.press(pointer(200.0, 100.0, id: 2), whole)
+  expect helm.move(pointer(300.0, 100.0, id: 2), whole)?.scale == 2.0
   expect helm.steering(whole) is none
 }
 
 test "a pinch doesn't end a dive with Space" {
   var helm = Helm.new()
-  _ = helm.press_key(space)
-  helm.press(pointer(100.0, 100.0, id: 1))
-  helm.press(pointer(200.0, 100.0, id: 2))
+  _ = helm.press_key(space, whole)
+  helm.press(pointer(100.0, 100.0, id: 1), whole)
+  helm.press(pointer(200.0, 100.0, id: 2), whole)
   expect is_diving(helm)
 }
 
@@ -66,8 +66,8 @@ test "each arrow key nudges the hornet its own way, as far as the window's edge"
     ("ArrowDown", vec2(200, 105), vec2(200, 200)),
   )
   var helm = Helm.new()
-  expect helm.press_key(KeyEvent { key }) and aims_at(helm, first)
-  for _ in 0..30 { _ = helm.press_key(KeyEvent { key }) }
+  expect helm.press_key(KeyEvent { key }, whole) and aims_at(helm, first)
+  for _ in 0..30 { _ = helm.press_key(KeyEvent { key }, whole) }
   expect aims_at(helm, last) and not is_diving(helm)
 }
 
@@ -80,18 +80,18 @@ test "other keys, and keys with Ctrl, Alt or Meta, are left to the browser" {
     KeyEvent { key: "Tab" },
   )
   var helm = Helm.new()
-  expect not helm.press_key(event) and helm.steering(whole) is none
+  expect not helm.press_key(event, whole) and helm.steering(whole) is none
 }
 
 test "a hornet that hovers for 15 seconds is let go, but one that's diving never is" {
   var helm = Helm.new()
-  _ = helm.press_key(space)
+  _ = helm.press_key(space, whole)
   helm.pass_time(100)
   helm.lift_key(space)
   helm.pass_time(14)
-  _ = helm.move(pointer(100.0, 150.0))
+  _ = helm.move(pointer(100.0, 150.0), whole)
   helm.pass_time(14)
-  _ = helm.press_key(KeyEvent { key: "ArrowUp" })
+  _ = helm.press_key(KeyEvent { key: "ArrowUp" }, whole)
   helm.pass_time(14)
   expect aims_at(helm, vec2(100, 145))
   helm.pass_time(2)
@@ -120,18 +120,18 @@ test "it dives just while the main button or Space is held, however they're mixe
   (here, arrow) = (pointer(100.0, 150.0), KeyEvent { key: "ArrowLeft" })
   for act in acts {
     match act {
-      :press => helm.press(here)
-      :press_other => helm.press(PointerEvent { ..here, button: 2 })
-      :move => _ = helm.move(pointer(200.0, 50.0))
+      :press => helm.press(here, whole)
+      :press_other => helm.press(PointerEvent { ..here, button: 2 }, whole)
+      :move => _ = helm.move(pointer(200.0, 50.0), whole)
       :lift => helm.lift(here)
       :lift_main_of_two => helm.lift_button(here)
       :lift_other_of_two => helm.lift_button(PointerEvent { ..here, button: 2 })
       :lose_pointer => helm.lose_pointer(here)
       :leave => helm.leave(here)
-      :press_space => _ = helm.press_key(space)
+      :press_space => _ = helm.press_key(space, whole)
       :lift_space => helm.lift_key(KeyEvent { ..space, ctrl: true })
       :tap_arrow => {
-        _ = helm.press_key(arrow)
+        _ = helm.press_key(arrow, whole)
         helm.lift_key(arrow)
       }
       :lose_focus => helm.lose_focus()
@@ -169,9 +169,9 @@ test "a finger steers and dives only if no other has joined it, however they com
       :put(id) if not down.has(id) => {
         has_pinched = down.size > 0
         down.add(id)
-        helm.press(finger(id, x: x))
+        helm.press(finger(id, x: x), whole)
       }
-      :slide(id) if down.has(id) => _ = helm.move(finger(id, x: x))
+      :slide(id) if down.has(id) => _ = helm.move(finger(id, x: x), whole)
       :raise(id) if down.has(id) => {
         _ = down.swap_remove(id)
         raise(edit helm, id, x: x)
@@ -187,37 +187,95 @@ test "a finger steers and dives only if no other has joined it, however they com
 const sent = vec2(300, 150)
 
 test "in a hunt, the keys steer from where the hornet was sent, and Space dives there" {
-  var helm = Helm.new()
+  var helm = Helm { sent_to: sent }
   for _ in 0..2 {
-    helm.recall(whole, sent)
-    _ = helm.press_key(KeyEvent { key: "ArrowLeft" })
+    helm.recall(whole)
+    _ = helm.press_key(KeyEvent { key: "ArrowLeft" }, whole)
   }
 
-  expect (helm.hunt_steering(whole, sent).target - vec2(280, 150)).length() < 0.01
+  target = helm.hunt_steering().target
+  expect (target - vec2(280, 150)).length() < 0.01
 
   // This view doesn't show the hornet.
-  helm.recall(closer, sent)
-  _ = helm.press_key(space)
-  expect helm.hunt_steering(closer, sent) == Steering { target: sent, is_diving: true }
+  helm.recall(closer)
+  _ = helm.press_key(space, closer)
+  expect helm.hunt_steering() == Steering { target, is_diving: true }
 }
 
 type Neglect = mouse_leaves | long_wait | pinch | nothing
 
 test "in a hunt, a hornet that's left alone stays where it was sent, wherever the view goes" {
   var helm = Helm.new()
-  _ = helm.move(pointer(300.0, 150.0))
-  expect helm.hunt_steering(whole, vec2(0, 0)) == Steering { target: sent }
+  _ = helm.move(pointer(300.0, 150.0), whole)
+  expect helm.hunt_steering() == Steering { target: sent }
 
   match each(Neglect.mouse_leaves, :long_wait, :pinch, :nothing) {
     :mouse_leaves => helm.leave(pointer(400.0, 50.0))
     :long_wait => helm.pass_time(20)
     :pinch => {
-      helm.press(finger(1, x: 100.0))
-      helm.press(finger(2, x: 200.0))
-      _ = helm.move(finger(2, x: 300.0))
+      helm.press(finger(1, x: 100.0), whole)
+      helm.press(finger(2, x: 200.0), whole)
+      _ = helm.move(finger(2, x: 300.0), whole)
     }
     :nothing => {}
   }
 
-  expect helm.hunt_steering(closer, sent) == Steering { target: sent }
+  helm.recall(closer)
+  expect helm.hunt_steering() == Steering { target: sent }
+}
+
+type Gesture = tap | pinch | arrow | mouse_enters | mouse_clicks | mouse_leaves | space | step
+
+test "in a hunt, the hornet goes to the last tap or arrow, unless a mouse has come and is still there" (
+  gestures: List<(Gesture, Bool)>,
+) {
+  var helm = Helm.new(), kept = perch, pointed: Vec2? = none
+  for k, (gesture, is_zoomed) in gestures {
+    (camera, x) = (if is_zoomed { closer } else { whole }, F64(k % 20) * 20.0)
+    there = if is_zoomed { vec2(F32(x) / 10 - 30, 25) } else { vec2(F32(x), 150) }
+    match gesture {
+      :tap => {
+        helm.press(finger(1, x: x), camera)
+        raise(edit helm, 1, x: x)
+        (kept, pointed) = (there, none)
+      }
+      :pinch => {
+        for id in 1..=2 {
+          helm.press(finger(id, x: x), camera)
+          _ = helm.move(finger(id, x: x + 50.0), camera)
+        }
+
+        for id in 1..=2 { raise(edit helm, id) }
+      }
+      :arrow => {
+        helm.recall(whole)
+        _ = helm.press_key(KeyEvent { key: "ArrowDown" }, whole)
+        from = pointed else kept
+        (kept, pointed) = (vec2(max(from.x, 0), min(from.y + 5, 200)), none)
+      }
+      :mouse_enters => {
+        _ = helm.move(pointer(x, 150.0), camera)
+        pointed = there
+      }
+      :mouse_clicks => {
+        helm.press(pointer(x, 150.0), camera)
+        helm.lift(pointer(x, 150.0))
+        pointed = there
+      }
+      :mouse_leaves => {
+        helm.leave(pointer(x, 150.0))
+        pointed = none
+      }
+      :space => {
+        helm.recall(camera)
+        _ = helm.press_key(space, camera)
+      }
+      :step => {
+        _ = helm.hunt_steering()
+        (kept, pointed) = (pointed else kept, none)
+      }
+    }
+
+    expect (helm.destination() - (pointed else kept)).length() < 0.01
+  }
 }

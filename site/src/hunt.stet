@@ -14,12 +14,7 @@ const colony_seed = 1
 // Every hunt begins in this world.
 pub fn fresh_world() -> World { World.new(colony_seed, hornet_at: perch) }
 
-// `sent_to` is where the viewer last sent the hornet.
-pub type Hunt {
-  pub readonly tally: Tally = Tally.new(),
-  pub readonly sent_to: Vec2 = perch,
-  pub readonly marks: List<Mark> = [],
-}
+pub type Hunt { pub readonly tally: Tally = Tally.new(), pub readonly marks: List<Mark> = [] }
 
 pub fn Hunt.new() -> Hunt { Hunt {} }
 
@@ -53,7 +48,6 @@ pub fn Hunt.step(edit self, edit world: World, steering: Steering) {
     world.step(Steering { target: offstage }, may_rob: false)
   } else {
     world.step(steering)
-    @sent_to = steering.target
     @tally.count(Events {
       is_diving: steering.is_diving,
       is_knocked: world.knocks > knocks,

@@ -56,12 +56,14 @@ test "a pause freezes a wave, and Play goes on as if there had been none" with t
 
 type Act = toggle | tap_left | tap_down | hold_space | lift_space | wait_briefly | wait_long
 
+const camera = scene.whole_nest(1.6)
+
 // A world and its controls, which know nothing of pauses.
 data Twin { world: World, helm: Helm }
 
 fn Twin.run(edit self, tenths: Int) {
   for _ in 0..tenths * 6 {
-    @world.step(@helm.steering(scene.whole_nest(1.6)))
+    @world.step(@helm.steering(camera))
     @helm.pass_time(1.0 / 60.0)
   }
 }
@@ -79,15 +81,15 @@ fn expect_like_twin(acts: [Act]) {
       }
       :tap_left => {
         tab.press("left")
-        _ = twin.helm.press_key(KeyEvent { key: "ArrowLeft" })
+        _ = twin.helm.press_key(KeyEvent { key: "ArrowLeft" }, camera)
       }
       :tap_down => {
         tab.press("down")
-        _ = twin.helm.press_key(KeyEvent { key: "ArrowDown" })
+        _ = twin.helm.press_key(KeyEvent { key: "ArrowDown" }, camera)
       }
       :hold_space => {
         if replace(edit is_held, true) { tab.key_repeat("space") } else { tab.key_down("space") }
-        _ = twin.helm.press_key(KeyEvent { key: " " })
+        _ = twin.helm.press_key(KeyEvent { key: " " }, camera)
       }
       :lift_space => {
         if replace(edit is_held, false) { tab.key_up("space") }
