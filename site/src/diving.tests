@@ -1,6 +1,7 @@
 // What happens to a Space that's held while the buttons and the Guide are used.
+import random
 import test_tabs { BrowserTab, css, wait }
-import ./hunting { gauge }
+import ./hunting { figures, gauge }
 import ./viewing { open_world }
 
 with test_tabs
@@ -15,7 +16,7 @@ fn go_on_holding(tab: BrowserTab, seconds: Int) {
 
 // Unlike `click` and `tap`, this will press a button that's disabled.
 fn press_button(tab: BrowserTab, button: Str, is_tapped: Bool) {
-  if is_tapped { tab.finger_down(button, 10.0, 10.0) } else { tab.hover(button) }
+  if is_tapped { tab.finger_down(button, 14.0, 3.0) } else { tab.point_at(button, 14.0, 3.0) }
   if not is_tapped { tab.pointer_down() }
   tab.key_repeat("space")
   if is_tapped { tab.finger_up() } else { tab.pointer_up() }
@@ -44,6 +45,78 @@ test "a hunt's dive goes on through a view or zoom button, until Space is let go
     tab.key_up("space")
     wait(1s)
     expect gauge(tab)[0] == "Strength 57"
+    tab.click("Give up")
+  }
+}
+
+// Each button that's to leave a dive alone, and the strip round the panel's, where a press may
+// miss.
+fn harmless_targets(tab: BrowserTab) -> List<Text> {
+  var buttons: List<Text> = [
+    "Curtain", "Energy", "Beneath", "Zoom in", "Zoom out", "Show all", css(".pause"),
+  ]
+
+  if tab.is_visible("Revive") { buttons.push("Revive") }
+
+  // The other two are Guide and Hunt.
+  expect tab.count(css("button")) == buttons.size + 2
+  buttons + [css(".buttons")]
+}
+
+// Presses them all, in a drawn order, and calls `check` with the world playing after each.
+fn press_everything(tab: BrowserTab, seed: Int, check: fn()) {
+  var rng = random.new(seed)
+  for is_tapped in [false, true] {
+    var targets = harmless_targets(tab)
+    rng.shuffle(edit targets)
+    for target in targets {
+      if rng.below(2) == 0 { tab.press("p") }
+      press_button(tab, target, is_tapped)
+      if tab.is_visible("Play") { tab.press("p") }
+      check()
+    }
+  }
+}
+
+test "no button but Guide and Hunt ends a dive, clicked or tapped, paused or not, in a hunt or not" {
+  set_time_limit(6m)
+  tab = open_world()
+  tab.resize(960, 600)
+  is_hunting = each(false, true)
+  if is_hunting { tab.click("Hunt") }
+  tab.key_down("space")
+  var strength = 100
+  press_everything(tab, if is_hunting { 1 } else { 2 }, () => if is_hunting {
+    wait(500ms)
+    strength -= 3
+    expect gauge(tab)[0] == "Strength {strength}"
+  })
+
+  // In this long, a dive at the middle of a fresh curtain tires some 200 bees.
+  if not is_hunting {
+    wait(5600ms)
+    expect (figures(tab)[2].to_int() else 0) > 100
+  }
+}
+
+type Ending = leave_window | open_guide | give_up
+
+test "leaving the window, opening the Guide and leaving a hunt still end a dive" {
+  set_time_limit(6m)
+  tab = open_world()
+  for ending in Ending.all {
+    tab.click("Hunt")
+    tab.key_down("space")
+    go_on_holding(tab, 1)
+    match ending {
+      :leave_window => tab.fire_event(css("canvas"), "blur")
+      :open_guide => for button in ["Guide", "Back to the nest", "Play"] { tab.click(button) }
+      :give_up => for button in ["Give up", "Hunt"] { tab.click(button) }
+    }
+
+    go_on_holding(tab, 2)
+    expect gauge(tab)[0] == if ending == :give_up { "Strength 98" } else { "Strength 92" }
+    tab.key_up("space")
     tab.click("Give up")
   }
 }
