@@ -42,7 +42,7 @@ These are **proved** of each step of the world, and of the controls.
 - **The comb gains just the loads that come home,** or as much of them as fits. A load comes home when a forager finishes her dance. One who's robbed has to go back to the flowers before she dances again.
 - **The colony keeps the world's time, and is never told of a hornet in the wrong place.** It's always told of one that's over the nest, and that one is at least as menacing as when it hovers. That it's told of every other hornet that a bee could see, and the rounding of its place to a hundredth of a gap, are only tested.
 - **The controls ask for a dive just while they count the pointer or Space as held,** and never leave the hornet to itself then. Moving or lifting a pointer never begins a dive. Nor does any mouse button but the main one, or a key with Ctrl, Alt or Meta. Aiming, and telling a hold from a pinch, are only tested. Outside a hunt, a pinch leaves the hornet to itself until the last finger is up.
-- **Lifting the pointer doesn't end a dive that Space holds,** nor the other way round. Either dive ends when the picture loses the keyboard's focus, which today it does when a view or zoom button is pressed (REVIEWS.md, bug 2).
+- **Lifting the pointer doesn't end a dive that Space holds,** nor the other way round. Either dive ends when the picture loses the keyboard's focus. Which presses leave it the focus is only tested.
 - **No time passes during a pause.** The world isn't stepped, no time is saved up for later, and none counts toward a hornet's hovering. That nothing but Revive and Hunt changes the world then is only tested.
 - **P is the only shortcut for Pause and Play,** and it doesn't count when it repeats or has Ctrl, Alt or Meta. Switching between them changes neither the aim nor what's held for a dive. That Pause does stop the world, and Play does start it, are only tested.
 
@@ -75,6 +75,7 @@ These are **only tested.**
 - A wave drives the hornet off, so foragers are robbed on a tired patch and not on a fresh curtain. It keeps hold of a forager who's right under it, and drinks one load before it takes another.
 - Ten minutes of the hornet's own raids don't starve the colony. A viewer who never lets up can, and sooner with Revive.
 - The keys still work after a button has been clicked, and after the Guide has closed.
+- A dive that Space holds goes on through a click or a tap on any button but Guide and Hunt, even one that's disabled, in a hunt or outside one, paused or not. Leaving the window, opening the Guide, and starting or leaving a hunt all end it.
 - A dive ends when the main button comes up, even with another still down or a menu open. The tests send the events that Chromium does then, since they can't hold two buttons.
 - The rest of the rules for pausing, below. A page that's paused and played among other keys is compared with a world that never was.
 - The rest of the rules for reviving, below. A revived patch gets its color back, and knocks the hornet back again.

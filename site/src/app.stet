@@ -154,13 +154,13 @@ view Page() {
           <Marks marks={hunt.marks} hornet_at={hornet_at} camera={camera}/>
         }
         <Panel report={@report} playback={controls.playback} has_hunt={hunting.current is not none}>
-          <div class="buttons" on.keydown={keep_space(event)}>
+          <ButtonRow class="buttons">
             <LensPicker chosen={edit @chosen_lens}/>
             <PauseButton playback={controls.playback} on.press={controls.toggle_pause()}/>
             <Guide on.open={if @is_hunting { controls.pause() }} on.close={controls.focus_nest()}/>
-          </div>
+          </ButtonRow>
         </Panel>
-        <div class="hunt-bar" on.keydown={keep_space(event)}>
+        <ButtonRow class="hunt-bar">
           if hunting.current is some(hunt) {
             <Gauge tally={hunt.tally}/>
           } else {
@@ -170,15 +170,15 @@ view Page() {
             is_hunting={@is_hunting}
             on.press={if @is_hunting { controls.leave_hunt() } else { controls.start_hunt() }}
           />
-        </div>
+        </ButtonRow>
         if @chosen_lens == :energy { <EnergyKey/> }
-        <div class="zoom" on.keydown={keep_space(event)}>
+        <ButtonRow class="zoom">
           <buttons.Buttons
             can_zoom_in={controls.magnified.scale < controls.closest_zoom}
             can_zoom_out={controls.magnified.scale > 1.0}
             on.zoom={controls.zoom_by(value)}
           />
-        </div>
+        </ButtonRow>
         if hunting.current is some(hunt) and hunt.is_over() {
           <Card
             tally={hunt.tally}
@@ -194,9 +194,16 @@ view Page() {
   </main>
 }
 
-// Someone who has tabbed to a button expects Space to press it.
-fn keep_space(event: KeyEvent) {
-  if event.key == " " { event.stop_propagation() }
+// Someone who has tabbed to a button expects Space to press it. A click or a tap leaves the focus
+// where it is, since the nest would let go of a held Space if it lost that.
+view ButtonRow(children: view(), ...div) {
+  <div
+    ...
+    on.keydown={if event.key == " " { event.stop_propagation() }}
+    on.mousedown={event.prevent_default()}
+  >
+    children()
+  </div>
 }
 
 // A pinch on a trackpad arrives as the wheel with Ctrl. Like one with fingers, which style.css

@@ -16,7 +16,8 @@ pub view Guide(on.open, on.close) {
 
   <button class="ghost" on.click={open()}>"Guide"</button>
   if @is_open {
-    <dialog.Dialog aria-label="Guide" on.close={close()}>
+    // The row of buttons that this is drawn in would stop its words from being selected.
+    <dialog.Dialog aria-label="Guide" on.close={close()} on.mousedown={event.stop_propagation()}>
       <h2>"Things to try"</h2>
       <ul class="tips">
         <Tip name="Hover over the nest.">

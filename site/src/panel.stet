@@ -42,17 +42,14 @@ view Figure(name: Str, amount: Str) {
   <div><dt>{name}</dt><dd>{amount}</dd></div>
 }
 
-// A click leaves the focus where it is, since the nest would let go of a held Space if it lost
-// that.
 pub view PauseButton(playback: Playback, on.press) {
-  <button class="pause" on.mousedown={event.prevent_default()} on.click={on.press()}>
+  <button class="pause" on.click={on.press()}>
     if playback == :playing { "Pause" } else { "Play" }
   </button>
 }
 
-// Like Pause, it leaves the focus where it is.
 pub view ReviveButton(on.press) {
-  <button class="revive" on.mousedown={event.prevent_default()} on.click={on.press()}>
+  <button class="revive" on.click={on.press()}>
     <span>"Revive"</span>
   </button>
 }
