@@ -120,3 +120,28 @@ test "leaving the window, opening the Guide and leaving a hunt still end a dive"
     tab.click("Give up")
   }
 }
+
+fn is_guide_open(tab: BrowserTab) -> Bool { tab.is_visible("Things to try") }
+
+test "the Guide stays open when a Space from before is let go, and closes for the next" {
+  set_time_limit(6m)
+  tab = open_world()
+  is_hunting = each(false, true)
+  if is_hunting { tab.click("Hunt") }
+  tab.key_down("space")
+  go_on_holding(tab, 1)
+  tab.click("Guide")
+  go_on_holding(tab, 1)
+  tab.key_up("space")
+  expect is_guide_open(tab)
+
+  tab.key_down("space")
+  go_on_holding(tab, 1)
+  tab.key_up("space")
+  expect not is_guide_open(tab)
+  if is_hunting {
+    tab.click("Play")
+    wait(2s)
+    expect gauge(tab) == ["Strength 92", "0 of 6 loads", "3.0 s"]
+  }
+}
