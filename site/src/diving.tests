@@ -145,3 +145,61 @@ test "the Guide stays open when a Space from before is let go, and closes for th
     expect gauge(tab) == ["Strength 92", "0 of 6 loads", "3.0 s"]
   }
 }
+
+type Hold = space | mouse | finger
+type Opening = click | tap | enter
+
+// The presses are brief, since a browser takes a short touch for a tap on what's under it by then.
+test "no press that began on the nest closes the Guide, however that was opened" {
+  set_time_limit(6m)
+  var rng = random.new(1)
+  tab = open_world()
+  tab.resize(960, 600)
+  for hold in Hold.all {
+    // The pointer that's holding a dive can't also press Guide.
+    for opening in Opening.all.filter(way => hold == :space or way == :enter) {
+      for is_over_exit in [false, true] {
+        at = if is_over_exit { guide_exit(tab) } else { (20.0, 200.0) }
+        if hold == :mouse { tab.point_at(css("canvas"), at.0, at.1) }
+        match hold {
+          :space => tab.key_down("space")
+          :mouse => tab.pointer_down()
+          :finger => tab.finger_down(css("canvas"), at.0, at.1)
+        }
+
+        match opening {
+          :click => tab.click("Guide")
+          :tap => tab.tap("Guide")
+          :enter => tab.press_in("Guide", "enter")
+        }
+
+        for _ in 0..rng.below(3) + 1 {
+          if rng.below(3) == 0 { tab.press("tab") }
+          if hold == :space { tab.key_repeat("space") }
+        }
+
+        match hold {
+          :space => tab.key_up("space")
+          :mouse => tab.pointer_up()
+          :finger => tab.finger_up()
+        }
+
+        expect is_guide_open(tab)
+
+        // A new press on that spot does close it.
+        guide = tab.bounding_box(css("dialog"))
+        tab.finger_down(css("dialog"), at.0 - guide.x, at.1 - guide.y)
+        tab.finger_up()
+        expect not is_guide_open(tab)
+      }
+    }
+  }
+}
+
+// A point of the window where the Guide's button comes up.
+fn guide_exit(tab: BrowserTab) -> (F64, F64) {
+  tab.click("Guide")
+  box = tab.bounding_box("Back to the nest")
+  tab.press("escape")
+  (box.x + 20.0, box.y + 10.0)
+}
