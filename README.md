@@ -76,6 +76,7 @@ These are **only tested.**
 - Ten minutes of the hornet's own raids don't starve the colony. A viewer who never lets up can, and sooner with Revive.
 - The keys still work after a button has been clicked, and after the Guide has closed.
 - A dive that Space holds goes on through a click or a tap on any button but Guide and Hunt, even one that's disabled, in a hunt or outside one, paused or not. Leaving the window, opening the Guide, and starting or leaving a hunt all end it.
+- A Space, a mouse or a finger that's still down from a dive doesn't close the Guide. Only a press that begins after it opened does.
 - A dive ends when the main button comes up, even with another still down or a menu open. The tests send the events that Chromium does then, since they can't hold two buttons.
 - The rest of the rules for pausing, below. A page that's paused and played among other keys is compared with a world that never was.
 - The rest of the rules for reviving, below. A revived patch gets its color back, and knocks the hornet back again.

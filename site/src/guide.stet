@@ -4,8 +4,12 @@ import widgets/dialog
 pub view Guide(on.open, on.close) {
   var is_open = false
 
+  // What's still held from a dive mustn't close it, so it heeds only what's pressed after it opens.
+  var has_been_pressed = false
+  var has_had_space = false
+
   fn open() {
-    @is_open = true
+    (@is_open, @has_been_pressed, @has_had_space) = (true, false, false)
     on.open()
   }
 
@@ -14,10 +18,25 @@ pub view Guide(on.open, on.close) {
     on.close()
   }
 
+  fn press_key(event: KeyEvent) {
+    if event.key != " " { return }
+    if not event.repeat { @has_had_space = true }
+    if not @has_had_space { event.prevent_default() }
+  }
+
+  // A click that's made by a key has a count of 0.
+  fn is_meant(click: PointerEvent) -> Bool { @has_been_pressed or click.click_count == 0 }
+
   <button class="ghost" on.click={open()}>"Guide"</button>
   if @is_open {
-    // The row of buttons that this is drawn in would stop its words from being selected.
-    <dialog.Dialog aria-label="Guide" on.close={close()} on.mousedown={event.stop_propagation()}>
+    // The row of buttons round this prevents a mousedown, which would stop words being selected.
+    <dialog.Dialog
+      aria-label="Guide"
+      on.close={close()}
+      on.keydown={press_key(event)}
+      on.pointerdown={@has_been_pressed = true}
+      on.mousedown={event.stop_propagation()}
+    >
       <h2>"Things to try"</h2>
       <ul class="tips">
         <Tip name="Hover over the nest.">
@@ -50,7 +69,7 @@ pub view Guide(on.open, on.close) {
         "The arrow keys move the hornet too, and Space makes it dive. P, or the Pause button, stops the world and starts it again. Outside a hunt, R, or the Revive button, gives the bees their energy back at once, for as long as the honey lasts."
       </p>
       <div class="guide-exit">
-        <button class="primary" on.click={close()}>"Back to the nest"</button>
+        <button class="primary" on.click={if is_meant(event) { close() }}>"Back to the nest"</button>
       </div>
     </dialog.Dialog>
   }
