@@ -16,7 +16,7 @@ It's written in Stet, and needs a browser that has WebGPU.
     stet run      # serves it at http://127.0.0.1:8080
     stet prove    # proves the rules
     stet test     # runs the tests, some of them in Chromium. --scripts adds those in test/
-    python3 slow/contrast.py    # measures contrast, in a little over a minute
+    python3 slow/contrast.py    # the full check of contrast, in about a minute
 
 ## The rules
 
@@ -83,7 +83,7 @@ These are **only tested.**
 - The rest of the rules for hunting, below. The same steering gives the same result on a new page, and on one that's been used and is paused along the way. A chase that dives between waves can win, and one that holds its dive loses.
 - No pinch magnifies the page, and a drag scrolls the Guide. test/pinch.py tries every part of the page in a plain Chromium, with emulated fingers and an emulated trackpad.
 - The panel, the gauge, the buttons at the top, the card and the Guide fit screens from 320 pixels wide. Revive, Hunt, the zoom buttons and the key are level, except under 561 pixels wide, where Revive and Hunt have a row of their own. With the whole nest shown, no word, button or gauge covers a bee of the curtain at 960 by 600, 1280 by 760 or 390 by 780. On a smaller screen the panel can cover the nest's foot.
-- The words of the panel, the gauge and the Revive and Hunt buttons have a contrast of at least 4.5 to 1, even over a wave. slow/contrast.py measures that in screenshots, and has to be run by hand.
+- The words of the panel, the gauge and the Revive and Hunt buttons have a contrast of at least 4.5 to 1, even over a wave. test/contrast.py measures that in two screenshots, one watching and one hunting, and always runs with the scripts. slow/contrast.py is the full check, with each layout of the panel, and is run by hand.
 - The picture shows the bees, waves, tired patch, trades, hornet, foragers, honey, tree and sky, and the panel and controls work. The tests run in Chromium and draw on a software GPU, so the frame rate on a real one hasn't been measured.
 
 ## Pausing
