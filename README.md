@@ -130,6 +130,8 @@ These are **only tested.**
 - **A pinch never magnifies the page,** wherever it begins, with fingers or on a trackpad. On the nest it zooms the nest, and elsewhere it doesn't zoom at all. The wheel with Ctrl counts as a pinch, since that's how a trackpad sends one. The browser's own zoom still works from its menu and its keys.
 - A dive doesn't begin while another button of the mouse is already down.
 - A forager can be robbed only as she dances, and not in the air.
+- The layout is made for the browser's usual font size. With a larger one, the gauge and the Energy key can overflow or overlap on a small screen.
+- Under forced colors, as in Windows' high contrast, the Energy key has no scale.
 - Reduced motion is read once, as the page opens. After Play, the waves flash as they do for anyone.
 - Honey that doesn't fit in a full comb is never gathered.
 - A hunt's hornet starts at (44, 53), by the nest's lower right, in every window. That's the one corner that's out of the bees' sight and always in view, though the panel or the window's edge can hide its tail.
