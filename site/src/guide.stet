@@ -69,7 +69,9 @@ pub view Guide(on.open, on.close) {
         "The arrow keys move the hornet too, and Space makes it dive. P, or the Pause button, stops the world and starts it again. Outside a hunt, R, or the Revive button, gives the bees their energy back at once, for as long as the honey lasts."
       </p>
       <div class="guide-exit">
-        <button class="primary" on.click={if is_meant(event) { close() }}>"Back to the nest"</button>
+        <button class="primary" on.click={if is_meant(event) { close() }}>
+          "Back to the nest"
+        </button>
       </div>
     </dialog.Dialog>
   }
