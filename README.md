@@ -59,7 +59,7 @@ These are **proved** of a hunt.
 - **Each step is charged as the rules say:** 1 a second for flying, 5 more for a held dive, and 2 for a knock, or what's left. A load then gives 25, or what fits. The hunt's loads go up just when the world's stolen ones do. That one wave is one knock is only tested.
 - **A hunt ends once,** won at the sixth load, and otherwise lost at 0 strength. After that its figures never change, its steps rob nobody, and the hornet is sent away with no dive, whatever the viewer asks. That the page takes no other steps until the card is left is only tested.
 - **The hornet never raids by itself in a hunt,** and a hunt takes no step during a pause.
-- **Zooming never changes where the hornet was sent,** or what's held for a dive. Nor do Space, waiting or a loss of the focus move that place. Once fingers count as a pinch, none of them sends it, and a mouse that leaves takes back only its own pointing since the last step. Finding the place under a tap or an arrow, that a resize or a change of view leaves it alone, and that the hornet hovers there, are only tested.
+- **A change of zoom never moves the place where the hornet was sent, or ends a dive that Space holds.** Space, waiting and a loss of the focus don't move that place either. Once fingers count as a pinch, none of them sends the hornet, and a mouse that leaves takes back only its own pointing since the last step. Finding the place under a tap or an arrow and telling a tap from a pinch are only tested. So is that a resize or a change of view leaves the place alone, and that the hornet hovers there.
 - **The card's costs are fair.** Each is within a point of the exact one, and after a loss with no load they come to 100. The cost that's chosen for advice is the greatest as shown, and the earliest on a tie. The gauge's number is rounded up.
 - **Only a faster win replaces the best time,** and a faster one always does. Working out a hunt's time in tenths of a second, and saving and reading the best, are only tested.
 

@@ -1,5 +1,7 @@
 # Reviews
 
+Bugs 1 to 5 have since been fixed, and the owner has answered the questions. README.md says what holds today.
+
 ## 2027-01-09, at a313c57
 
 Two bugs, both in steering a hunt. I found no break of SPEC.md's rules, no panic and no lost best time. The page was tried in Chromium with a software GPU, and the long runs on the world alone.
