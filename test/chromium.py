@@ -40,11 +40,14 @@ class Tab:
         target = self.send("Target.createTarget", url="about:blank")
         self.session = self.send("Target.attachToTarget", flatten=True, **target)
 
-    def send(self, method, **params):
+    def post(self, method, **params):
         self.last_id += 1
         message = {"id": self.last_id, "method": method, "params": params, **self.session}
         self.browser.stdin.write(json.dumps(message).encode() + b"\0")
         self.browser.stdin.flush()
+
+    def send(self, method, **params):
+        self.post(method, **params)
         while True:
             while b"\0" not in self.unread:
                 more = self.browser.stdout.read1()
@@ -78,7 +81,9 @@ class Tab:
         self.send("Input.dispatchTouchEvent", type=kind, touchPoints=points)
 
     def tap(self, selector):
-        self.touch("touchStart", self.middle_of(selector))
+        """It doesn't wait with the finger down, since a busy page would make that a long press."""
+        x, y = self.middle_of(selector)
+        self.post("Input.dispatchTouchEvent", type="touchStart", touchPoints=[{"x": x, "y": y}])
         self.touch("touchEnd")
 
     def key(self, kind, key, code):

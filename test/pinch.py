@@ -4,6 +4,7 @@
 A page test undoes the browser's zoom when the last finger lifts, so this runs outside one.
 """
 import sys
+import time
 
 sys.dont_write_bytecode = True
 from chromium import open_phone
@@ -25,6 +26,12 @@ PLACES = """(() => {
 })()"""
 
 
+def lift(tab):
+    """The fingers rest first. Otherwise they'd begin a fling, and the next tap would only stop it."""
+    time.sleep(0.1)
+    tab.touch("touchEnd")
+
+
 def spread(tab, x, y):
     """Both fingers land by one place, and one of them slides toward the farther side."""
     way = 1 if x < WIDTH / 2 else -1
@@ -32,7 +39,7 @@ def spread(tab, x, y):
     tab.touch("touchStart", (x, y), (x + way * 2, y))
     for gap in (60, 120, 180):
         tab.touch("touchMove", (x, y), (x + way * gap, y))
-    tab.touch("touchEnd")
+    lift(tab)
 
 
 def spread_on_trackpad(tab, x, y):
@@ -46,14 +53,14 @@ def spread_about(tab, x, y):
     tab.touch("touchStart", (x - 50, y), (x + 50, y))
     for half in (58, 66, 74, 82):
         tab.touch("touchMove", (x - half, y), (x + half, y))
-    tab.touch("touchEnd")
+    lift(tab)
 
 
 def drag_up(tab, x, y):
     tab.touch("touchStart", (x, y))
     for rise in (30, 60, 90):
         tab.touch("touchMove", (x, y - rise))
-    tab.touch("touchEnd")
+    lift(tab)
 
 
 def expect_unmagnified(tab, screen, gesture, place):
