@@ -14,7 +14,6 @@ import ./panel { EnergyKey, LensPicker, Panel, PauseButton, ReviveButton }
 import ./picture
 import ./playback { Playback }
 import ./report { Report }
-import ./scene
 import ./world { World, step_seconds }
 
 // The seed is fixed, so that a test can run a twin of the page's world.

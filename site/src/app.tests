@@ -3,6 +3,7 @@ import test_tabs { BoundingBox, BrowserTab, becomes_true, css, open_tab, wait }
 import ./comb
 import ./hornet { Steering }
 import ./mote
+import ./scene
 import ./viewing {
   color_near, color_of, has_hornet, holds, is_amber, is_hornet, look, look_away, open_world,
   point_at, shows_near,
