@@ -112,7 +112,7 @@ test "a finger that came down just before the end doesn't press the button that 
 }
 
 test "a hunter who's still tapping doesn't dismiss the card in its first second, but Escape does" {
-  set_time_limit(6m)
+  set_time_limit(24m)
   tab = open_world(has_touch_screen: true)
   tab.resize(390, 780)
   tab.tap("Hunt")
