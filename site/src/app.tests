@@ -3,6 +3,7 @@ import test_tabs { BoundingBox, BrowserTab, becomes_true, css, open_tab, wait }
 import ./comb
 import ./hornet { Steering }
 import ./mote
+import ./reading { figures, figures_of, first_figures, is_guide_open, loads_home }
 import ./scene
 import ./viewing {
   color_near, color_of, has_hornet, holds, is_amber, is_hornet, look, look_away, open_world,
@@ -135,7 +136,7 @@ test "the panel's figures and caption follow the hornet's first raid" {
   tab = open_world()
   wait(100ms)
   expect tab.texts(css("dt")) == ["Honey", "Bees", "Tired", "Trades", "Loads home", "Stolen"]
-  expect tab.texts(css("dd")) == ["75%", "8,006", "0", "0", "0", "0"]
+  expect figures(tab) == first_figures
   expect tab.texts(css(".news")) == ["All is quiet. Foragers bring nectar home, and dance."]
 
   wait(52s)
@@ -144,10 +145,12 @@ test "the panel's figures and caption follow the hornet's first raid" {
   var twin = World.new(world_seed), recent = List<List<Text>>()
   for step in 0..53 * world.steps_per_second {
     twin.step(none)
-    if step > 51 * world.steps_per_second { recent.push(lines_of(Report.of(twin))) }
+    if step > 51 * world.steps_per_second {
+      recent.push(figures_of(twin) + ["{Report.of(twin).news.caption}"])
+    }
   }
 
-  expect recent.has(tab.texts(css("dd")) + tab.texts(css(".news")))
+  expect recent.has(figures(tab) + tab.texts(css(".news")))
   expect twin.loads_stolen > 0
 }
 
@@ -158,16 +161,11 @@ test "a minute ends with the same figures in a window of any shape" {
     tab = open_world()
     tab.resize(width, height)
     wait(60s)
-    endings.push(tab.texts(css("dd")))
+    endings.push(figures(tab))
     tab.close()
   }
 
   expect endings[0][4] != "0" and endings[1] == endings[0] and endings[2] == endings[0]
-}
-
-fn lines_of(seen: Report) -> List<Text> {
-  counts = [seen.bees, seen.tired, seen.trades, seen.delivered, seen.stolen]
-  ["{seen.honey_percent}%"] + counts.map(count => count.with_commas()) + ["{seen.news.caption}"]
 }
 
 fn is_honey(color: Rgb) -> Bool { color.r > 180 and color.r > color.b * 2 }
@@ -207,7 +205,7 @@ test "the honey reaches farther down the comb as foragers fill it" {
   tab.pointer_down()
   wait(55s)
   look(tab)
-  expect tab.texts(css("dd"))[0] == "100%" and is_honey(color_near(tab, low, radius: 2))
+  expect figures(tab)[0] == "100%" and is_honey(color_near(tab, low, radius: 2))
 }
 
 test "the Energy lens shows rested bees as green, and spent ones as violet" {
@@ -327,21 +325,21 @@ test "the world is drawn again after the GPU is lost, and carries on from where 
   tab = open_world()
   point_at(tab, vec2(-60, 50))
   wait(8s)
-  loads = tab.texts(css("dd"))[4].to_int() else 0
+  loads = loads_home(tab)
   tab.lose_gpu(missing_for: 1s)
   wait(3s)
   look(tab)
   expect is_amber(color_near(tab, vec2(0, 25), radius: 4))
-  expect loads > 0 and (tab.texts(css("dd"))[4].to_int() else 0) >= loads
+  expect loads > 0 and loads_home(tab) >= loads
 }
 
 test "the guide opens and closes" {
   set_time_limit(6m)
   tab = open_world()
   tab.click("Guide")
-  expect tab.is_visible("Things to try") and tab.count(css(".tips li")) == 5
+  expect is_guide_open(tab) and tab.count(css(".tips li")) == 5
   tab.click("Back to the nest")
-  expect not tab.is_visible("Things to try")
+  expect not is_guide_open(tab)
 }
 
 test "the panel fits a phone, and leaves the nest clear" {
@@ -387,10 +385,10 @@ test "on any screen, all of the panel shows, its figures stay apart, and the gui
     window = tab.bounding_box(css("canvas"))
     expect tab.bounding_boxes(css("button, .news, dt, dd")).all(box => holds(window, box))
 
-    figures = tab.bounding_boxes(css("dd"))
-    for k in 1..figures.size {
-      widened = BoundingBox { ..figures[k - 1], width: figures[k - 1].width + 6.0 }
-      expect not widened.overlaps(figures[k])
+    amounts = tab.bounding_boxes(css("dd"))
+    for k in 1..amounts.size {
+      widened = BoundingBox { ..amounts[k - 1], width: amounts[k - 1].width + 6.0 }
+      expect not widened.overlaps(amounts[k])
     }
 
     tab.tap("Guide")

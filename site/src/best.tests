@@ -1,7 +1,6 @@
 import test_tabs { BrowserTab, css, wait }
-import ./card { dive_until_lost }
 import ./gauge { seconds_of }
-import ./hunting { perform, rehearse }
+import ./playing { dive_until_lost, perform, rehearse }
 import ./tally { Events }
 import ./viewing { open_world }
 

@@ -2,42 +2,21 @@ import random
 import shading { vec2 }
 import test_tabs { BrowserTab, css, role, wait }
 import ./hunt { perch }
-import ./hunting { figures, gauge }
-import ./viewing { has_hornet, holds, look, open_world, pixel_in, pixel_of, point_at, tap_pixel }
+import ./playing { dive_until_lost, lost_by_diving }
+import ./reading { card_words, figures, gauge_words }
+import ./viewing { has_hornet, holds, look, open_world, pixel_of, point_at, tap_pixel }
 
 with test_tabs
-
-pub fn card(tab: BrowserTab) -> List<Text> { tab.texts(css(".result :is(h2, .score, dt, dd)")) }
-
-const lost_by_diving: List<Text> = [
-  "The hunt is lost",
-  "0 of 6 loads in 16.7 s",
-  "Flying",
-  "17",
-  "Diving",
-  "83",
-  "Waves",
-  "0",
-]
-
-// Space is still down at the end.
-pub fn dive_until_lost(tab: BrowserTab) {
-  tab.key_down("space")
-  wait(16600ms)
-  expect not tab.is_visible(css(".result"))
-  wait(100ms)
-  expect card(tab) == lost_by_diving
-}
 
 test "a hunt that's left alone is lost at 100 seconds, with advice about flying" {
   set_time_limit(6m)
   tab = open_world()
   tab.click("Hunt")
   wait(103s)
-  expect card(tab)
+  expect card_words(tab)
     == ["The hunt is lost", "0 of 6 loads in 100.0 s", "Flying", "100", "Diving", "0", "Waves", "0"]
   expect tab.has_text(css(".advice"), "Flying took the most")
-  expect gauge(tab) == ["Low 0", "0 of 6 loads", "100.0 s"]
+  expect gauge_words(tab) == ["Low 0", "0 of 6 loads", "100.0 s"]
   look(tab)
   expect not has_hornet(tab, perch)
 
@@ -61,15 +40,15 @@ test "a Space that's still held presses neither button, even one that has the fo
   }
 
   tab.key_up("space")
-  expect card(tab) == lost_by_diving
+  expect card_words(tab) == lost_by_diving
 
   tab.press_in("Hunt again", "space")
-  expect gauge(tab) == ["Strength 100", "0 of 6 loads", "0.0 s"]
+  expect gauge_words(tab) == ["Strength 100", "0 of 6 loads", "0.0 s"]
   wait(2s)
-  expect gauge(tab)[0] == "Strength 98" and not tab.is_visible(css(".result"))
+  expect gauge_words(tab)[0] == "Strength 98" and not tab.is_visible(css(".result"))
   tab.key_down("space")
   wait(2s)
-  expect gauge(tab)[0] == "Strength 86"
+  expect gauge_words(tab)[0] == "Strength 86"
 }
 
 test "a mouse that's still held presses neither button when it's let go over one" {
@@ -81,11 +60,11 @@ test "a mouse that's still held presses neither button when it's let go over one
   wait(18s)
   tab.point_at(each("Hunt again", "Just watch"), 20.0, 10.0)
   tab.pointer_up()
-  expect card(tab) == lost_by_diving
+  expect card_words(tab) == lost_by_diving
 
   tab.click("Hunt again")
   wait(2s)
-  expect gauge(tab) == ["Strength 98", "0 of 6 loads", "2.0 s"]
+  expect gauge_words(tab) == ["Strength 98", "0 of 6 loads", "2.0 s"]
 }
 
 // A browser takes a short touch for a tap on whatever is under the finger as it's lifted.
@@ -104,7 +83,7 @@ test "a finger that came down just before the end doesn't press the button that 
   tab.finger_down(css("canvas"), box.x + 20.0, box.y + 10.0)
   wait(100ms)
   tab.finger_up()
-  expect card(tab) == lost_by_diving
+  expect card_words(tab) == lost_by_diving
 
   wait(1s)
   tab.tap("Just watch")
@@ -116,7 +95,7 @@ test "a hunter who's still tapping doesn't dismiss the card in its first second,
   tab = open_world(has_touch_screen: true)
   tab.resize(390, 780)
   tab.tap("Hunt")
-  edge = pixel_in(tab, vec2(-8, 46))
+  edge = pixel_of(vec2(-8, 46), window: vec2(390, 780))
   for _ in 0..100 {
     tap_pixel(tab, edge)
     wait(500ms)
@@ -140,7 +119,7 @@ test "a hunter who's still tapping doesn't dismiss the card in its first second,
   tab.press("p")
   for delay in [400ms, 1100ms] {
     tab.tap("Hunt again")
-    expect card(tab) == lost_by_diving
+    expect card_words(tab) == lost_by_diving
     wait(delay)
   }
 
@@ -209,7 +188,7 @@ test "Just watch and Escape go back to the same colony, and P still pauses it be
   wait(100ms)
   paused = figures(tab)
   wait(3s)
-  expect paused != at_the_end and figures(tab) == paused and card(tab) == lost_by_diving
+  expect paused != at_the_end and figures(tab) == paused and card_words(tab) == lost_by_diving
 
   if each(false, true) { tab.press("escape") } else { tab.click("Just watch") }
   wait(100ms)

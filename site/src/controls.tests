@@ -1,18 +1,12 @@
 import shading { vec2 }
 import test_tabs { BrowserTab, becomes_true, css, wait }
+import ./reading { is_guide_open, is_paused, tired_soon }
 import ./viewing { open_world, pixel_of, point_at }
 
 with test_tabs
 
 // The keys first aim at the middle of the window, which shows this place.
 const middle = vec2(0, 27)
-
-// In this long, a dive at the middle of a fresh curtain tires some 200 bees, and hovering tires
-// none.
-fn tired_soon(tab: BrowserTab) -> Int {
-  wait(5600ms)
-  tab.texts(css("dd"))[2].to_int() else panic("the panel shows a count")
-}
 
 test "a dive with Space goes on while the pointer moves" {
   set_time_limit(6m)
@@ -150,7 +144,7 @@ test "Space dives once the guide has closed, and doesn't open it again" {
   set_time_limit(6m)
   tab = open_world()
   tab.click("Guide")
-  expect tab.is_visible("Things to try")
+  expect is_guide_open(tab)
   match each(Closing.by_click, :by_enter, :by_escape) {
     :by_click => tab.click("Back to the nest")
     :by_enter => tab.press_in("Back to the nest", "enter")
@@ -160,7 +154,7 @@ test "Space dives once the guide has closed, and doesn't open it again" {
   tab.key_down("space")
   expect tired_soon(tab) > 100
   tab.key_up("space")
-  expect not tab.is_visible("Things to try")
+  expect not is_guide_open(tab)
 }
 
 test "while the guide is open, the keys are its own" {
@@ -170,7 +164,7 @@ test "while the guide is open, the keys are its own" {
   tab.key_down("space")
   expect tired_soon(tab) == 0
   tab.key_up("space")
-  expect not tab.is_visible("Things to try")
+  expect not is_guide_open(tab)
 }
 
 test "Space presses a button that Tab has reached, until an arrow key goes back to the nest" {
@@ -188,8 +182,6 @@ test "Space presses a button that Tab has reached, until an arrow key goes back 
   tab.key_down("space")
   expect tired_soon(tab) > 100
 }
-
-fn is_paused(tab: BrowserTab) -> Bool { tab.is_visible("Play") and not tab.is_visible("Pause") }
 
 test "P pauses once however long it's held, and not with Ctrl, Alt or Meta" {
   set_time_limit(6m)

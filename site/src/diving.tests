@@ -1,18 +1,11 @@
 // What happens to a Space that's held while the buttons and the Guide are used.
 import random
 import test_tabs { BrowserTab, css, wait }
-import ./hunting { figures, gauge }
+import ./playing { go_on_holding }
+import ./reading { gauge_words, is_guide_open, tired_soon }
 import ./viewing { open_world }
 
 with test_tabs
-
-// A held Space repeats, as on a real keyboard.
-fn go_on_holding(tab: BrowserTab, seconds: Int) {
-  for _ in 0..seconds {
-    tab.key_repeat("space")
-    wait(1s)
-  }
-}
 
 // Unlike `click` and `tap`, this will press a button that's disabled.
 fn press_button(tab: BrowserTab, button: Str, is_tapped: Bool) {
@@ -40,11 +33,11 @@ test "a hunt's dive goes on through a view or zoom button, until Space is let go
     go_on_holding(tab, 2)
     for button in buttons { press_button(tab, button, is_tapped) }
     go_on_holding(tab, 5)
-    expect gauge(tab)[0] == "Strength 58"
+    expect gauge_words(tab)[0] == "Strength 58"
 
     tab.key_up("space")
     wait(1s)
-    expect gauge(tab)[0] == "Strength 57"
+    expect gauge_words(tab)[0] == "Strength 57"
     tab.click("Give up")
   }
 }
@@ -89,14 +82,10 @@ test "no button but Guide and Hunt ends a dive, clicked or tapped, paused or not
   press_everything(tab, if is_hunting { 1 } else { 2 }, () => if is_hunting {
     wait(500ms)
     strength -= 3
-    expect gauge(tab)[0] == "Strength {strength}"
+    expect gauge_words(tab)[0] == "Strength {strength}"
   })
 
-  // In this long, a dive at the middle of a fresh curtain tires some 200 bees.
-  if not is_hunting {
-    wait(5600ms)
-    expect (figures(tab)[2].to_int() else 0) > 100
-  }
+  if not is_hunting { expect tired_soon(tab) > 100 }
 }
 
 type Ending = leave_window | open_guide | give_up
@@ -115,13 +104,11 @@ test "leaving the window, opening the Guide and leaving a hunt still end a dive"
     }
 
     go_on_holding(tab, 2)
-    expect gauge(tab)[0] == if ending == :give_up { "Strength 98" } else { "Strength 92" }
+    expect gauge_words(tab)[0] == if ending == :give_up { "Strength 98" } else { "Strength 92" }
     tab.key_up("space")
     tab.click("Give up")
   }
 }
-
-fn is_guide_open(tab: BrowserTab) -> Bool { tab.is_visible("Things to try") }
 
 test "the Guide stays open when a Space from before is let go, and closes for the next" {
   set_time_limit(6m)
@@ -142,7 +129,7 @@ test "the Guide stays open when a Space from before is let go, and closes for th
   if is_hunting {
     tab.click("Play")
     wait(2s)
-    expect gauge(tab) == ["Strength 92", "0 of 6 loads", "3.0 s"]
+    expect gauge_words(tab) == ["Strength 92", "0 of 6 loads", "3.0 s"]
   }
 }
 

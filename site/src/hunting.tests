@@ -1,17 +1,13 @@
 import shading { Rgb, Vec2, vec2 }
 import test_tabs { BrowserTab, css, wait }
 import ./gauge { seconds_of }
-import ./hunt { chase, perch }
-import ./report { Report }
-import ./scene
+import ./hunt { perch }
+import ./playing { perform, rehearse }
+import ./reading { figures, figures_of, first_figures, flash_warning, gauge_words }
 import ./tally { Cost }
 import ./viewing { color_near, has_hornet, holds, look, look_away, open_world, pixel_of, point_at }
 
 with test_tabs
-
-pub fn gauge(tab: BrowserTab) -> List<Text> { tab.texts(css(".gauge > span")) }
-
-pub fn figures(tab: BrowserTab) -> List<Text> { tab.texts(css(".figures dd")) }
 
 fn hornet_is_at(tab: BrowserTab, at: Vec2) -> Bool {
   look(tab)
@@ -28,13 +24,13 @@ test "Hunt starts on a new colony with the whole nest shown, and the hornet wait
   expect figures(tab)[3] != "0" and figures(tab)[5] != "0" and not tab.is_visible(css(".gauge"))
 
   tab.click("Hunt")
-  expect gauge(tab) == ["Strength 100", "0 of 6 loads", "0.0 s"]
+  expect gauge_words(tab) == ["Strength 100", "0 of 6 loads", "0.0 s"]
   expect tab.is_visible("Give up") and tab.is_disabled("Zoom out")
   wait(100ms)
-  expect figures(tab) == ["75%", "8,006", "0", "0", "0", "0"]
+  expect figures(tab) == first_figures
 
   wait(29900ms)
-  expect gauge(tab) == ["Strength 70", "0 of 6 loads", "30.0 s"]
+  expect gauge_words(tab) == ["Strength 70", "0 of 6 loads", "30.0 s"]
   expect tab.has_text(css(".news"), "All is quiet") and hornet_is_at(tab, perch)
 }
 
@@ -44,7 +40,7 @@ test "Space dives where the hornet is, and below 25 the gauge warns by a word an
   tab.press_in("Hunt", each("enter", "space"))
   tab.key_down("space")
   wait(10s)
-  expect gauge(tab) == ["Strength 40", "0 of 6 loads", "10.0 s"]
+  expect gauge_words(tab) == ["Strength 40", "0 of 6 loads", "10.0 s"]
   expect tab.attribute(css(".meter"), "aria-valuenow") == "40"
   (meter, filled) = (tab.bounding_box(css(".meter")), tab.bounding_box(css(".meter div")))
   expect (filled.width / meter.width - 0.4).abs() < 0.01
@@ -52,9 +48,9 @@ test "Space dives where the hornet is, and below 25 the gauge warns by a word an
 
   tab.key_repeat("space")
   wait(2400ms)
-  expect gauge(tab)[0] == "Strength 25" and not tab.is_visible(css(".gauge svg"))
+  expect gauge_words(tab)[0] == "Strength 25" and not tab.is_visible(css(".gauge svg"))
   wait(200ms)
-  expect gauge(tab)[0] == "Low 24" and tab.is_visible(css(".gauge svg"))
+  expect gauge_words(tab)[0] == "Low 24" and tab.is_visible(css(".gauge svg"))
 }
 
 test "a Space that's been held since before the hunt doesn't dive, even when it repeats" {
@@ -64,7 +60,7 @@ test "a Space that's been held since before the hunt doesn't dive, even when it 
   tab.click("Hunt")
   tab.key_repeat("space")
   wait(2s)
-  expect gauge(tab)[0] == "Strength 98"
+  expect gauge_words(tab)[0] == "Strength 98"
 }
 
 test "the keys steer from the perch, and from wherever the mouse left the hornet" {
@@ -118,10 +114,7 @@ test "Give up goes back to watching the same colony, and the hornet to its own r
   var twin = fresh_world()
   for _ in 0..15 * 60 { twin.step(Steering { target: perch }) }
   for _ in 0..30 * 60 { twin.step(none) }
-  seen = Report.of(twin)
-  counts = [seen.bees, seen.tired, seen.trades, seen.delivered, seen.stolen]
-  expect seen.trades > 0
-  expect figures(tab) == ["{seen.honey_percent}%"] + counts.map(count => count.with_commas())
+  expect twin.trades > 0 and figures(tab) == figures_of(twin)
 }
 
 test "the Guide explains the hunt, and pauses one until Play" {
@@ -137,11 +130,11 @@ test "the Guide explains the hunt, and pauses one until Play" {
   wait(60s)
   tab.click("Back to the nest")
   wait(1s)
-  expect tab.is_visible("Play") and gauge(tab) == ["Strength 90", "0 of 6 loads", "10.0 s"]
+  expect tab.is_visible("Play") and gauge_words(tab) == ["Strength 90", "0 of 6 loads", "10.0 s"]
 
   tab.click("Play")
   wait(5s)
-  expect gauge(tab) == ["Strength 85", "0 of 6 loads", "15.0 s"]
+  expect gauge_words(tab) == ["Strength 85", "0 of 6 loads", "15.0 s"]
   tab.click("Give up")
   tab.click("Guide")
   expect tab.texts(css(".pause")) == ["Pause"]
@@ -155,57 +148,15 @@ test "with reduced motion, a hunt waits for Play, and the hint gives its goal" {
   tab.click("Guide")
   tab.click("Back to the nest")
   wait(30s)
-  expect tab.is_visible("Paused, because the waves flash. Play starts them.")
-  expect gauge(tab) == ["Strength 100", "0 of 6 loads", "0.0 s"]
-  expect figures(tab) == ["75%", "8,006", "0", "0", "0", "0"]
+  expect tab.is_visible(flash_warning)
+  expect gauge_words(tab) == ["Strength 100", "0 of 6 loads", "0.0 s"]
+  expect figures(tab) == first_figures
   expect tab.texts(css(".hint")) == ["Steal 6 loads before your strength runs out."]
 
   window = tab.bounding_box(css("canvas"))
   for part in [css(".gauge"), "Play", "Give up", "Guide"] {
     expect holds(window, tab.bounding_box(part))
   }
-}
-
-// Where the mouse is, in whole pixels, whether it's down, and for how many frames of six steps.
-pub data Move { at: Vec2, is_down: Bool, frames: Int = 1 }
-
-// Chases dancers at one edge in a twin of the page's hunt, until it's over or `is_enough`. Each
-// move of a tab's mouse is slow, so the mouse stays put while it's near enough to her.
-pub fn rehearse(is_enough: fn(World) -> Bool) -> (List<Move>, Hunt, World) {
-  var moves = List<Move>(), twin = Hunt.new(), world = fresh_world(), at = Vec2.zero()
-  camera = scene.whole_nest(1.6)
-  while not twin.is_over() and not is_enough(world) {
-    asked = chase(world, vec2(-33, 26))
-    if (pixel_of(asked.target) - at).length() > 10 {
-      at = pixel_of(asked.target).map(shading.floor)
-    }
-
-    if edit moves.last() is some(last) and last.at == at and last.is_down == asked.is_diving {
-      last.frames += 1
-    } else {
-      moves.push(Move { at, is_down: asked.is_diving })
-    }
-
-    target = camera.top_left + at / vec2(480, 300) * camera.size
-    for _ in 0..6 { twin.step(edit world, Steering { ..asked, target }) }
-  }
-
-  (moves, twin, world)
-}
-
-// `before_move` gets each move's number.
-pub fn perform(tab: BrowserTab, moves: [Move], before_move: fn(Int)) {
-  var last = Move { at: Vec2.zero(), is_down: false }
-  for number, move in moves {
-    before_move(number)
-    if move.at != last.at { tab.point_at(css("canvas"), move.at.x, move.at.y) }
-    if move.is_down and not last.is_down { tab.pointer_down() }
-    if last.is_down and not move.is_down { tab.pointer_up() }
-    last = move
-    wait(100ms * move.frames)
-  }
-
-  if last.is_down { tab.pointer_up() }
 }
 
 test "the same steering wins in the same way, whatever came before and however it was paused" {
@@ -236,7 +187,7 @@ test "the same steering wins in the same way, whatever came before and however i
   expect tab.texts(css(".score")) == ["6 of 6 loads in {seconds_of(tally.tenths())}"]
   expect tab.texts(css(".spent dd")) == Cost.all.map(cost => "{tally.points_spent(cost)}")
   wait(5s)
-  expect gauge(tab)[0].ends_with(" {tally.points_left()}") and figures(tab)[5] == "6"
+  expect gauge_words(tab)[0].ends_with(" {tally.points_left()}") and figures(tab)[5] == "6"
 }
 
 test "the ring round a held forager is drawn in a hunt, and not while watching" {

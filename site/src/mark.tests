@@ -1,6 +1,6 @@
 import shading { vec2 }
 import test_tabs { css, wait }
-import ./hunting { perform, rehearse }
+import ./playing { perform, rehearse }
 import ./tally { Events }
 import ./viewing { holds, open_world, pixel_of }
 

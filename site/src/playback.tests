@@ -2,21 +2,12 @@ import random
 import shading { Rgb, vec2 }
 import test_tabs { BrowserTab, css, wait }
 import ./helm { Helm }
-import ./report { Report }
+import ./reading { figures, figures_of, first_figures, flash_warning, is_paused }
 import ./scene
 import ./world { World }
 import ./viewing {
   color_near, color_of, has_hornet, holds, is_amber, look, look_away, open_world, point_at,
   scattered,
-}
-
-fn figures(tab: BrowserTab) -> List<Text> { tab.texts(css("dd")) }
-
-fn is_paused(tab: BrowserTab) -> Bool {
-  label = tab.texts(css(".pause"))
-  expect label == ["Play"] or label == ["Pause"]
-  expect tab.has_text(css("footer"), "Paused") == (label == ["Play"])
-  label == ["Play"]
 }
 
 // Pixels from all over the window: the nest, the sky, the leaves and the forest.
@@ -105,9 +96,7 @@ fn expect_like_twin(acts: [Act]) {
 
   if is_playing { tab.press("p") }
   wait(100ms)
-  seen = Report.of(twin.world)
-  counts = [seen.bees, seen.tired, seen.trades, seen.delivered, seen.stolen]
-  expect figures(tab) == ["{seen.honey_percent}%"] + counts.map(count => count.with_commas())
+  expect figures(tab) == figures_of(twin.world)
 }
 
 test "a pause's figures are those of the moment shown" with test_tabs {
@@ -195,21 +184,19 @@ test "the views, zooming, the Guide and resizing all work during a pause, and no
   expect is_paused(tab) and (picture(tab), figures(tab)) == frozen
 }
 
-const warning = "Paused, because the waves flash. Play starts them."
-
 test "with reduced motion the page opens paused, and after Play it's anyone else's world"
     with test_tabs {
   set_time_limit(6m)
   tab = open_world(wants_less_motion: true)
   wait(30s)
-  expect is_paused(tab) and tab.is_visible(warning)
-  expect figures(tab) == ["75%", "8,006", "0", "0", "0", "0"]
+  expect is_paused(tab) and tab.is_visible(flash_warning)
+  expect figures(tab) == first_figures
   expect not picture(tab).any(is_flash) and is_amber(color_near(tab, vec2(0, 25)))
 
   tab.click("Play")
   wait(9s)
   played = (picture(tab), figures(tab))
-  expect not is_paused(tab) and not tab.is_visible(warning) and played.0.any(is_flash)
+  expect not is_paused(tab) and not tab.is_visible(flash_warning) and played.0.any(is_flash)
   tab.close()
 
   other = open_world()
@@ -230,7 +217,7 @@ test "with reduced motion, no other control starts the waves" with test_tabs {
 
   tab.lose_gpu(missing_for: 1s)
   wait(5s)
-  expect tab.is_visible(warning) and tab.has_text(css(".news"), "All is quiet")
+  expect tab.is_visible(flash_warning) and tab.has_text(css(".news"), "All is quiet")
   expect not picture(tab).any(is_flash) and is_amber(color_near(tab, vec2(0, 25)))
 }
 
@@ -241,7 +228,7 @@ test "on any screen, the line about flashing and the buttons are inside the wind
   for (width, height) in [(320, 568), (780, 390), (568, 320), (390, 780), (1280, 760)] {
     tab.resize(width, height)
     window = tab.bounding_box(css("canvas"))
-    expect tab.is_visible(warning)
+    expect tab.is_visible(flash_warning)
     expect [css(".notice"), "Play", "Guide"].all(part => holds(window, tab.bounding_box(part)))
   }
 }

@@ -1,20 +1,13 @@
 import shading { Vec2, vec2 }
 import test_tabs { BrowserTab, css, wait }
-import ./card { card }
 import ./hornet { Steering }
-import ./hunting { figures }
-import ./report { Report }
-import ./scene
-import ./viewing { color_near, is_amber, look, look_away, open_world, pixel_of, point_at }
+import ./reading { card_words, figures, figures_of, first_figures, flash_warning, tired }
+import ./viewing { color_near, is_amber, look, look_away, open_world, pixel_of, place_of, point_at }
 import ./world { World }
 
 with test_tabs
 
 const patch = vec2(-33, 26)
-
-fn tired(tab: BrowserTab) -> Int {
-  figures(tab)[2].replace(",", "").to_int() else panic("the panel shows a count")
-}
 
 // The pointer is still down at the end.
 fn dive_at_patch(tab: BrowserTab) {
@@ -65,8 +58,8 @@ test "with reduced motion, R starts nothing, and on a rested colony it changes n
     tab = open_world(wants_less_motion: true)
     wait(100ms)
     for _ in 0..presses { press(tab, "r") }
-    expect tab.is_visible("Paused, because the waves flash. Play starts them.")
-    expect figures(tab) == ["75%", "8,006", "0", "0", "0", "0"]
+    expect tab.is_visible(flash_warning)
+    expect figures(tab) == first_figures
     tab.click("Play")
     wait(30s)
     endings.push(figures(tab))
@@ -144,15 +137,8 @@ test "in a pause, Revive brings back the patch's color and the figures at once, 
 fn patch_pixel() -> Vec2 { pixel_of(patch).map(shading.floor) }
 
 fn run_at_patch(edit twin: World, seconds: Int, is_diving: Bool) {
-  camera = scene.whole_nest(1.6)
-  target = camera.top_left + patch_pixel() / vec2(480, 300) * camera.size
+  target = place_of(patch_pixel())
   for _ in 0..seconds * 60 { twin.step(Steering { target, is_diving }) }
-}
-
-fn figures_of(twin: World) -> List<Text> {
-  seen = Report.of(twin)
-  counts = [seen.bees, seen.tired, seen.trades, seen.delivered, seen.stolen]
-  ["{seen.honey_percent}%"] + counts.map(count => count.with_commas())
 }
 
 type Pressing = by_click | by_tap | by_key
@@ -223,7 +209,7 @@ test "in a hunt and behind its card there's no Revive, and R does nothing" {
     tab.pointer_up()
     press(tab, "p")
     paused = figures(tab)
-    endings.push(card(tab) + paused)
+    endings.push(card_words(tab) + paused)
     if is_pressing { press(tab, "r") }
     expect figures(tab) == paused
 

@@ -2,8 +2,8 @@
 import random
 import shading { Vec2, vec2 }
 import test_tabs { BrowserTab, css, wait }
-import ./hunting { figures, gauge }
-import ./viewing { has_hornet, look, open_world, pixel_in, tap_pixel }
+import ./reading { figures, gauge_words }
+import ./viewing { has_hornet, look, open_world, pixel_of, tap_pixel }
 
 with test_tabs
 
@@ -20,7 +20,7 @@ fn hunt_for_a_second(width: Int, height: Int, has_touch_screen: Bool = true) -> 
 fn strength_after_playing(tab: BrowserTab) -> Text {
   tab.click("Play")
   wait(5s)
-  gauge(tab)[0]
+  gauge_words(tab)[0]
 }
 
 // The first finger has moved, and a frame has passed, by the time that the second lands.
@@ -59,7 +59,7 @@ test "a pinch doesn't cancel a tap" {
   set_time_limit(6m)
   tab = hunt_for_a_second(390, 780)
   tab.tap("Pause")
-  tap_pixel(tab, pixel_in(tab, nest))
+  tap_pixel(tab, pixel_of(nest, window: vec2(390, 780)))
   pinch(tab, vec2(100, 150))
   expect not tab.is_disabled("Zoom out")
   expect strength_after_playing(tab) == "Strength 82"
@@ -69,7 +69,7 @@ test "a mouse that leaves the picture before Play doesn't move the hornet" {
   set_time_limit(6m)
   tab = hunt_for_a_second(960, 600, has_touch_screen: false)
   tab.click("Pause")
-  at = pixel_in(tab, nest)
+  at = pixel_of(nest, window: vec2(960, 600))
   tab.point_at(css("canvas"), at.x, at.y)
   expect strength_after_playing(tab) == "Strength 94"
 }
@@ -132,7 +132,7 @@ fn ending_after(tab: BrowserTab, is_tapped: Bool, distractions: [Distraction]) -
   tab.key_down("space")
   wait(4s)
   tab.key_up("space")
-  ending = gauge(tab) + figures(tab)
+  ending = gauge_words(tab) + figures(tab)
   tab.click("Give up")
   ending
 }

@@ -6,6 +6,7 @@ import ./scene
 
 const width = 480
 const height = 300
+const small_window = vec2(width, height)
 
 pub fn open_world(has_touch_screen: Bool = false, wants_less_motion: Bool = false) -> BrowserTab {
   tab = open_blank_tab()
@@ -19,22 +20,20 @@ pub fn open_world(has_touch_screen: Bool = false, wants_less_motion: Bool = fals
   tab
 }
 
-// The pixel that shows a place in the world.
-pub fn pixel_of(at: Vec2) -> Vec2 {
-  camera = scene.whole_nest(F32(width) / height)
-  (at - camera.top_left) / camera.size * vec2(width, height)
+// The pixel that shows a place in the world, with the whole nest shown.
+pub fn pixel_of(at: Vec2, window: Vec2 = small_window) -> Vec2 {
+  camera = scene.whole_nest(window.x / window.y)
+  (at - camera.top_left) / camera.size * window
+}
+
+// The place in the world that a pixel of the small window shows, which is where a twin is sent.
+pub fn place_of(pixel: Vec2) -> Vec2 {
+  camera = scene.whole_nest(small_window.x / small_window.y)
+  camera.top_left + pixel / small_window * camera.size
 }
 
 pub fn point_at(tab: BrowserTab, at: Vec2) {
   tab.point_at(css("canvas"), pixel_of(at).x, pixel_of(at).y)
-}
-
-// The pixel that shows a place in a window of any size, with the whole nest shown.
-pub fn pixel_in(tab: BrowserTab, at: Vec2) -> Vec2 {
-  window = tab.bounding_box(css("canvas"))
-  size = vec2(F32(window.width), F32(window.height))
-  camera = scene.whole_nest(size.x / size.y)
-  (at - camera.top_left) / camera.size * size
 }
 
 pub fn tap_pixel(tab: BrowserTab, pixel: Vec2) {
