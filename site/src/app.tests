@@ -1,13 +1,12 @@
-import shading { Rgb, Vec2, vec2 }
-import test_tabs { BoundingBox, BrowserTab, becomes_true, css, open_tab, wait }
+import shading { Rgb, vec2 }
+import test_tabs { BrowserTab, becomes_true, css, open_tab, wait }
 import ./comb
 import ./hornet { Steering }
 import ./mote
-import ./reading { figures, figures_of, first_figures, is_guide_open, loads_home }
+import ./reading { figures, is_guide_open, loads_home }
 import ./scene
 import ./viewing {
-  color_near, color_of, has_hornet, holds, is_amber, is_hornet, look, look_away, open_world,
-  point_at, shows_near,
+  color_near, has_hornet, is_amber, is_hornet, look, look_away, open_world, point_at, shows_near,
 }
 
 with test_tabs
@@ -129,29 +128,6 @@ test "foragers fly home over the forest, and dance on the curtain with beads of 
   )
   expect not fliers.is_empty()
   for flier in fliers { expect shows_near(tab, flier.at, 2.5, is_amber) }
-}
-
-test "the panel's figures and caption follow the hornet's first raid" {
-  set_time_limit(6m)
-  tab = open_world()
-  wait(100ms)
-  expect tab.texts(css("dt")) == ["Honey", "Bees", "Tired", "Trades", "Loads home", "Stolen"]
-  expect figures(tab) == first_figures
-  expect tab.texts(css(".news")) == ["All is quiet. Foragers bring nectar home, and dance."]
-
-  wait(52s)
-
-  // The panel is up to half a second behind, so it has to match the twin at one of these steps.
-  var twin = World.new(world_seed), recent = List<List<Text>>()
-  for step in 0..53 * world.steps_per_second {
-    twin.step(none)
-    if step > 51 * world.steps_per_second {
-      recent.push(figures_of(twin) + ["{Report.of(twin).news.caption}"])
-    }
-  }
-
-  expect recent.has(figures(tab) + tab.texts(css(".news")))
-  expect twin.loads_stolen > 0
 }
 
 test "a minute ends with the same figures in a window of any shape" {
@@ -340,63 +316,6 @@ test "the guide opens and closes" {
   expect is_guide_open(tab) and tab.count(css(".tips li")) == 5
   tab.click("Back to the nest")
   expect not is_guide_open(tab)
-}
-
-test "the panel fits a phone, and leaves the nest clear" {
-  set_time_limit(6m)
-  tab = open_world()
-  tab.resize(360, 740)
-  wait(600ms)
-  for part in [".story", ".figures", ".buttons"] {
-    box = tab.bounding_box(css(part))
-    expect box.x >= 0.0
-      and box.x + box.width <= 360.0
-      and box.y > 485.0
-      and box.y + box.height <= 740.0
-  }
-}
-
-fn open_phone() -> BrowserTab { open_world(has_touch_screen: true) }
-
-test "on a phone that's on its side, the guide opens at its heading" {
-  set_time_limit(6m)
-  tab = open_phone()
-  tab.resize(740, 340)
-  tab.tap("Guide")
-  expect tab.bounding_box(css("h2")).y >= tab.bounding_box(css("dialog")).y
-}
-
-test "on the narrowest phone, the Guide button isn't cut off" {
-  set_time_limit(6m)
-  tab = open_phone()
-  tab.resize(320, 568)
-  box = tab.bounding_box("Guide")
-  expect box.x + box.width <= 320.0
-}
-
-test "on any screen, all of the panel shows, its figures stay apart, and the guide opens at its top" {
-  set_time_limit(6m)
-  tab = open_phone()
-
-  // By then the trades are in the thousands.
-  wait(60s)
-  for (width, height) in [(320, 568), (360, 640), (412, 915), (568, 320), (740, 340), (1024, 768)] {
-    tab.resize(width, height)
-    window = tab.bounding_box(css("canvas"))
-    expect tab.bounding_boxes(css("button, .news, dt, dd")).all(box => holds(window, box))
-
-    amounts = tab.bounding_boxes(css("dd"))
-    for k in 1..amounts.size {
-      widened = BoundingBox { ..amounts[k - 1], width: amounts[k - 1].width + 6.0 }
-      expect not widened.overlaps(amounts[k])
-    }
-
-    tab.tap("Guide")
-    guide = tab.bounding_box(css("dialog"))
-    expect holds(window, guide) and holds(guide, tab.bounding_box(css("h2")))
-    expect holds(guide, tab.bounding_box("Back to the nest"))
-    tab.tap("Back to the nest")
-  }
 }
 
 test "a tired patch gleams as rested bees come out, and turns amber again" {

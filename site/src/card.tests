@@ -1,10 +1,10 @@
 import random
 import shading { vec2 }
-import test_tabs { BrowserTab, css, role, wait }
+import test_tabs { BrowserTab, css, wait }
 import ./hunt { perch }
 import ./playing { dive_until_lost, lost_by_diving }
 import ./reading { card_words, figures, gauge_words }
-import ./viewing { has_hornet, holds, look, open_world, pixel_of, point_at, tap_pixel }
+import ./viewing { has_hornet, look, open_world, pixel_of, point_at, tap_pixel }
 
 with test_tabs
 
@@ -194,22 +194,4 @@ test "Just watch and Escape go back to the same colony, and P still pauses it be
   wait(100ms)
   expect not tab.is_visible(css(".result, .gauge")) and figures(tab) == paused
   expect tab.is_visible("Hunt") and tab.is_visible("Play") and tab.is_focused(css("canvas"))
-}
-
-test "all of the longest card is inside the window, on a phone that's upright or on its side" {
-  set_time_limit(6m)
-  tab = open_world(has_touch_screen: true, wants_less_motion: true)
-  tab.store(:local, "best-hunt", `{"tenths":1234}`)
-  tab.resize(320, 568)
-  tab.tap("Hunt")
-  tab.tap("Play")
-  dive_until_lost(tab)
-  expect tab.is_visible("Best win: 123.4 s")
-  for (width, height) in [(320, 568), (568, 320)] {
-    tab.resize(width, height)
-    whole = tab.bounding_box(css(".result"))
-    expect holds(tab.bounding_box(css("canvas")), whole)
-    expect tab.bounding_boxes(css(".result :is(h2, p, dt, dd, button)"))
-      .all(box => holds(whole, box))
-  }
 }

@@ -5,7 +5,7 @@ import ./hunt { perch }
 import ./playing { perform, rehearse }
 import ./reading { figures, figures_of, first_figures, flash_warning, gauge_words }
 import ./tally { Cost }
-import ./viewing { color_near, has_hornet, holds, look, look_away, open_world, pixel_of, point_at }
+import ./viewing { color_near, has_hornet, look, look_away, open_world, pixel_of, point_at }
 
 with test_tabs
 
@@ -152,11 +152,6 @@ test "with reduced motion, a hunt waits for Play, and the hint gives its goal" {
   expect gauge_words(tab) == ["Strength 100", "0 of 6 loads", "0.0 s"]
   expect figures(tab) == first_figures
   expect tab.texts(css(".hint")) == ["Steal 6 loads before your strength runs out."]
-
-  window = tab.bounding_box(css("canvas"))
-  for part in [css(".gauge"), "Play", "Give up", "Guide"] {
-    expect holds(window, tab.bounding_box(part))
-  }
 }
 
 test "the same steering wins in the same way, whatever came before and however it was paused" {

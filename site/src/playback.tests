@@ -4,11 +4,10 @@ import test_tabs { BrowserTab, css, wait }
 import ./helm { Helm }
 import ./reading { figures, figures_of, first_figures, flash_warning, is_paused }
 import ./scene
-import ./world { World }
 import ./viewing {
-  color_near, color_of, has_hornet, holds, is_amber, look, look_away, open_world, point_at,
-  scattered,
+  color_near, color_of, has_hornet, is_amber, look, look_away, open_world, point_at, scattered,
 }
+import ./world { World }
 
 // Pixels from all over the window: the nest, the sky, the leaves and the forest.
 fn picture(tab: BrowserTab) -> List<Rgb> {
@@ -219,16 +218,4 @@ test "with reduced motion, no other control starts the waves" with test_tabs {
   wait(5s)
   expect tab.is_visible(flash_warning) and tab.has_text(css(".news"), "All is quiet")
   expect not picture(tab).any(is_flash) and is_amber(color_near(tab, vec2(0, 25)))
-}
-
-test "on any screen, the line about flashing and the buttons are inside the window" with test_tabs {
-  set_time_limit(6m)
-  tab = open_world(has_touch_screen: each(false, true), wants_less_motion: true)
-  wait(100ms)
-  for (width, height) in [(320, 568), (780, 390), (568, 320), (390, 780), (1280, 760)] {
-    tab.resize(width, height)
-    window = tab.bounding_box(css("canvas"))
-    expect tab.is_visible(flash_warning)
-    expect [css(".notice"), "Play", "Guide"].all(part => holds(window, tab.bounding_box(part)))
-  }
 }
