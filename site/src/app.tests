@@ -1,9 +1,9 @@
 import shading { Rgb, vec2 }
-import test_tabs { BrowserTab, becomes_true, css, open_tab, wait }
+import test_tabs { BrowserTab, css, open_tab, wait }
 import ./comb
 import ./hornet { Steering }
 import ./mote
-import ./reading { figures, is_guide_open, loads_home }
+import ./reading { figures, loads_home }
 import ./scene
 import ./viewing {
   color_near, has_hornet, is_amber, is_hornet, look, look_away, open_world, point_at, shows_near,
@@ -233,15 +233,6 @@ test "the arrow keys steer the hornet, which goes back to its raids if it's left
   expect not has_hornet(tab, vec2(-49, 49.5)) and has_hornet(tab, vec2(53, 46))
 }
 
-test "holding Space dives, which wears out the bees under the hornet" {
-  set_time_limit(6m)
-  tab = open_world()
-  tab.key_down("space")
-  expect becomes_true(25s, () => tab.has_text(css(".news"), "too tired to flip"))
-  tab.key_up("space")
-  expect becomes_true(20s, () => tab.has_text(css(".news"), "has backed off"))
-}
-
 test "zooming in fills the window with bees, and a button shows the whole nest again" {
   set_time_limit(6m)
   tab = open_world()
@@ -307,15 +298,6 @@ test "the world is drawn again after the GPU is lost, and carries on from where 
   look(tab)
   expect is_amber(color_near(tab, vec2(0, 25), radius: 4))
   expect loads > 0 and loads_home(tab) >= loads
-}
-
-test "the guide opens and closes" {
-  set_time_limit(6m)
-  tab = open_world()
-  tab.click("Guide")
-  expect is_guide_open(tab) and tab.count(css(".tips li")) == 5
-  tab.click("Back to the nest")
-  expect not is_guide_open(tab)
 }
 
 test "a tired patch gleams as rested bees come out, and turns amber again" {

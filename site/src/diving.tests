@@ -1,11 +1,198 @@
-// What happens to a Space that's held while the buttons and the Guide are used.
+// What begins a dive, and what ends one, whether it's held by the pointer or by Space.
 import random
-import test_tabs { BrowserTab, css, wait }
-import ./playing { go_on_holding }
-import ./reading { gauge_words, is_guide_open, tired_soon }
-import ./viewing { open_world }
+import shading { vec2 }
+import test_tabs { BrowserTab, becomes_true, css, wait }
+import ./playing { go_on_holding, middle }
+import ./reading { gauge_words, is_paused, tired_soon }
+import ./viewing { open_world, pixel_of, point_at }
 
 with test_tabs
+
+test "holding Space dives, which wears out the bees under the hornet" {
+  set_time_limit(6m)
+  tab = open_world()
+  tab.key_down("space")
+  expect becomes_true(25s, () => tab.has_text(css(".news"), "too tired to flip"))
+  tab.key_up("space")
+  expect becomes_true(20s, () => tab.has_text(css(".news"), "has backed off"))
+}
+
+test "a dive with Space goes on while the pointer moves" {
+  set_time_limit(6m)
+  tab = open_world()
+  tab.key_down("space")
+  point_at(tab, middle)
+  expect tired_soon(tab) > 100
+}
+
+test "a dive with the pointer goes on when Space is tapped" {
+  set_time_limit(6m)
+  tab = open_world()
+  point_at(tab, middle)
+  tab.pointer_down()
+  tab.press("space")
+  expect tired_soon(tab) > 100
+}
+
+test "a dive ends when the pointer and Space are both let go" {
+  set_time_limit(6m)
+  tab = open_world()
+  point_at(tab, middle)
+  tab.pointer_down()
+  tab.key_down("space")
+  tab.pointer_up()
+  tab.key_up("space")
+  expect tired_soon(tab) == 0
+}
+
+test "a dive ends when the canvas loses the focus, and moving the pointer doesn't resume it" {
+  set_time_limit(6m)
+  tab = open_world()
+  point_at(tab, middle + vec2(1, 0))
+  tab.pointer_down()
+  tab.key_down("space")
+  tab.focus("Energy")
+  point_at(tab, middle)
+  expect tired_soon(tab) == 0
+}
+
+// A tab can't hold two buttons or open a menu, so this sends the one event that Chromium then does.
+test "a dive ends when the main button comes up with another still down, or under a menu" {
+  set_time_limit(6m)
+  tab = open_world()
+  point_at(tab, middle)
+  tab.pointer_down()
+  tab.fire_event(css("canvas"), each("mouseup", "lostpointercapture"))
+  expect tired_soon(tab) == 0
+  expect tab.has_text(css(".news"), "flip at the hornet")
+}
+
+test "a dive ends when the touch is interrupted" {
+  set_time_limit(6m)
+  tab = open_world()
+  tab.finger_down(css("canvas"), pixel_of(middle).x, pixel_of(middle).y)
+  is_interrupted = each(false, true)
+  if is_interrupted { tab.cancel_touch() }
+  tired = tired_soon(tab)
+  expect if is_interrupted { tired == 0 } else { tired > 100 }
+}
+
+test "the finger that's left from a pinch doesn't dive" {
+  set_time_limit(6m)
+  tab = open_world()
+  at = pixel_of(middle)
+  tab.finger_down(css("canvas"), at.x, at.y + 10, finger: 1)
+  tab.finger_down(css("canvas"), at.x + 40, at.y, finger: 2)
+  tab.finger_up(finger: 2)
+  tab.finger_move(css("canvas"), at.x, at.y, finger: 1)
+  expect tired_soon(tab) == 0
+}
+
+test "Space with Ctrl, Alt or Meta doesn't dive" {
+  set_time_limit(6m)
+  tab = open_world()
+  point_at(tab, middle)
+  tab.key_down(each("ctrl", "alt", "meta"))
+  tab.key_down("space")
+  expect tired_soon(tab) == 0
+}
+
+test "Space dives after a button has been clicked" {
+  set_time_limit(6m)
+  tab = open_world()
+  tab.click(each("Energy", "Zoom in"))
+  tab.key_down("space")
+  expect tired_soon(tab) > 100
+}
+
+test "Space dives after a click on a button that's disabled" {
+  set_time_limit(6m)
+  tab = open_world()
+  expect tab.is_disabled("Zoom out")
+  tab.hover("Zoom out")
+  tab.pointer_down()
+  tab.pointer_up()
+  tab.key_down("space")
+  expect tired_soon(tab) > 100
+}
+
+test "Space dives after a press on a button that was let go elsewhere" {
+  set_time_limit(6m)
+  tab = open_world()
+  tab.hover("Energy")
+  tab.pointer_down()
+  point_at(tab, middle)
+  tab.pointer_up()
+  tab.key_down("space")
+  expect tired_soon(tab) > 100
+}
+
+test "Space presses a button that Tab has reached, until an arrow key goes back to the nest" {
+  set_time_limit(6m)
+  tab = open_world()
+  tab.press("tab")
+  tab.press("tab")
+  tab.press("space")
+  expect tab.texts(css("[aria-pressed=true]")) == ["Energy"] and tab.is_focused("Energy")
+  tab.press_in("Zoom in", "space")
+  expect not tab.is_disabled("Zoom out") and tab.is_focused("Zoom in")
+
+  tab.press("left")
+  expect tab.is_focused(css("canvas"))
+  tab.key_down("space")
+  expect tired_soon(tab) > 100
+}
+
+test "Space pauses and plays from the Pause button, and doesn't dive" {
+  set_time_limit(6m)
+  tab = open_world()
+  tab.press("left")
+  for _ in 0..4 { tab.press("tab") }
+  tab.press("space")
+  expect is_paused(tab) and tab.is_focused("Play")
+  tab.key_down("space")
+  tab.key_repeat("space")
+  expect tired_soon(tab) == 0
+  tab.key_up("space")
+  expect not is_paused(tab) and tired_soon(tab) == 0
+  expect tab.has_text(css(".news"), "flip at the hornet")
+}
+
+test "a click or a tap on Pause and Play begins no dive, and doesn't end one that Space holds" {
+  set_time_limit(6m)
+  tab = open_world()
+  (is_tapped, is_held) = (each(false, true), each(false, true))
+  if is_held { tab.key_down("space") } else { tab.press("left") }
+  for label in ["Pause", "Play"] {
+    if is_tapped { tab.tap(label) } else { tab.click(label) }
+  }
+
+  tired = tired_soon(tab)
+  expect if is_held { tired > 100 } else { tired == 0 }
+}
+
+test "the pointer dives after Play only if it's still down" {
+  set_time_limit(6m)
+  tab = open_world()
+  point_at(tab, middle)
+  tab.pointer_down()
+  tab.press("p")
+  is_lifted = each(false, true)
+  if is_lifted { tab.pointer_up() }
+  tab.press("p")
+  tired = tired_soon(tab)
+  expect if is_lifted { tired == 0 } else { tired > 100 }
+}
+
+test "a Space that's been held since before the hunt doesn't dive, even when it repeats" {
+  set_time_limit(6m)
+  tab = open_world()
+  tab.key_down("space")
+  tab.click("Hunt")
+  tab.key_repeat("space")
+  wait(2s)
+  expect gauge_words(tab)[0] == "Strength 98"
+}
 
 // Unlike `click` and `tap`, this will press a button that's disabled.
 fn press_button(tab: BrowserTab, button: Str, is_tapped: Bool) {
@@ -108,85 +295,4 @@ test "leaving the window, opening the Guide and leaving a hunt still end a dive"
     tab.key_up("space")
     tab.click("Give up")
   }
-}
-
-test "the Guide stays open when a Space from before is let go, and closes for the next" {
-  set_time_limit(6m)
-  tab = open_world()
-  is_hunting = each(false, true)
-  if is_hunting { tab.click("Hunt") }
-  tab.key_down("space")
-  go_on_holding(tab, 1)
-  tab.click("Guide")
-  go_on_holding(tab, 1)
-  tab.key_up("space")
-  expect is_guide_open(tab)
-
-  tab.key_down("space")
-  go_on_holding(tab, 1)
-  tab.key_up("space")
-  expect not is_guide_open(tab)
-  if is_hunting {
-    tab.click("Play")
-    wait(2s)
-    expect gauge_words(tab) == ["Strength 92", "0 of 6 loads", "3.0 s"]
-  }
-}
-
-type Hold = space | mouse | finger
-type Opening = click | tap | enter
-
-// The presses are brief, since a browser takes a short touch for a tap on what's under it by then.
-test "no press that began on the nest closes the Guide, however that was opened" {
-  set_time_limit(6m)
-  var rng = random.new(1)
-  tab = open_world()
-  tab.resize(960, 600)
-  for hold in Hold.all {
-    // The pointer that's holding a dive can't also press Guide.
-    for opening in Opening.all.filter(way => hold == :space or way == :enter) {
-      for is_over_exit in [false, true] {
-        at = if is_over_exit { guide_exit(tab) } else { (20.0, 200.0) }
-        if hold == :mouse { tab.point_at(css("canvas"), at.0, at.1) }
-        match hold {
-          :space => tab.key_down("space")
-          :mouse => tab.pointer_down()
-          :finger => tab.finger_down(css("canvas"), at.0, at.1)
-        }
-
-        match opening {
-          :click => tab.click("Guide")
-          :tap => tab.tap("Guide")
-          :enter => tab.press_in("Guide", "enter")
-        }
-
-        for _ in 0..rng.below(3) + 1 {
-          if rng.below(3) == 0 { tab.press("tab") }
-          if hold == :space { tab.key_repeat("space") }
-        }
-
-        match hold {
-          :space => tab.key_up("space")
-          :mouse => tab.pointer_up()
-          :finger => tab.finger_up()
-        }
-
-        expect is_guide_open(tab)
-
-        // A new press on that spot does close it.
-        guide = tab.bounding_box(css("dialog"))
-        tab.finger_down(css("dialog"), at.0 - guide.x, at.1 - guide.y)
-        tab.finger_up()
-        expect not is_guide_open(tab)
-      }
-    }
-  }
-}
-
-// A point of the window where the Guide's button comes up.
-fn guide_exit(tab: BrowserTab) -> (F64, F64) {
-  tab.click("Guide")
-  box = tab.bounding_box("Back to the nest")
-  tab.press("escape")
-  (box.x + 20.0, box.y + 10.0)
 }

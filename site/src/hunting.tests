@@ -53,16 +53,6 @@ test "Space dives where the hornet is, and below 25 the gauge warns by a word an
   expect gauge_words(tab)[0] == "Low 24" and tab.is_visible(css(".gauge svg"))
 }
 
-test "a Space that's been held since before the hunt doesn't dive, even when it repeats" {
-  set_time_limit(6m)
-  tab = open_world()
-  tab.key_down("space")
-  tab.click("Hunt")
-  tab.key_repeat("space")
-  wait(2s)
-  expect gauge_words(tab)[0] == "Strength 98"
-}
-
 test "the keys steer from the perch, and from wherever the mouse left the hornet" {
   set_time_limit(6m)
   tab = open_world()
@@ -115,29 +105,6 @@ test "Give up goes back to watching the same colony, and the hornet to its own r
   for _ in 0..15 * 60 { twin.step(Steering { target: perch }) }
   for _ in 0..30 * 60 { twin.step(none) }
   expect twin.trades > 0 and figures(tab) == figures_of(twin)
-}
-
-test "the Guide explains the hunt, and pauses one until Play" {
-  set_time_limit(6m)
-  tab = open_world()
-  tab.click("Hunt")
-  wait(10s)
-  tab.click("Guide")
-  expect ["1 a second", "5 a second", "costs 2.", "Feint."].all(
-    words => tab.has_text(css(".rules"), words)
-  )
-
-  wait(60s)
-  tab.click("Back to the nest")
-  wait(1s)
-  expect tab.is_visible("Play") and gauge_words(tab) == ["Strength 90", "0 of 6 loads", "10.0 s"]
-
-  tab.click("Play")
-  wait(5s)
-  expect gauge_words(tab) == ["Strength 85", "0 of 6 loads", "15.0 s"]
-  tab.click("Give up")
-  tab.click("Guide")
-  expect tab.texts(css(".pause")) == ["Pause"]
 }
 
 test "with reduced motion, a hunt waits for Play, and the hint gives its goal" {

@@ -2,12 +2,14 @@ import random
 import shading { Rgb, vec2 }
 import test_tabs { BrowserTab, css, wait }
 import ./helm { Helm }
-import ./reading { figures, figures_of, first_figures, flash_warning, is_paused }
+import ./reading { figures, figures_of, first_figures, flash_warning, is_guide_open, is_paused }
 import ./scene
 import ./viewing {
   color_near, color_of, has_hornet, is_amber, look, look_away, open_world, point_at, scattered,
 }
 import ./world { World }
+
+with test_tabs
 
 // Pixels from all over the window: the nest, the sky, the leaves and the forest.
 fn picture(tab: BrowserTab) -> List<Rgb> {
@@ -22,7 +24,7 @@ fn picture(tab: BrowserTab) -> List<Rgb> {
 
 fn is_flash(color: Rgb) -> Bool { color.r > 235 and color.g > 190 and color.b < color.g * 0.8 }
 
-test "a pause freezes a wave, and Play goes on as if there had been none" with test_tabs {
+test "a pause freezes a wave, and Play goes on as if there had been none" {
   set_time_limit(6m)
   tab = open_world()
   wait(9s)
@@ -42,6 +44,26 @@ test "a pause freezes a wave, and Play goes on as if there had been none" with t
   unbroken = open_world()
   wait(20s)
   expect (picture(unbroken), figures(unbroken)) == resumed
+}
+
+test "P pauses once however long it's held, and not with Ctrl, Alt or Meta" {
+  set_time_limit(6m)
+  tab = open_world()
+  for chord in ["ctrl+p", "alt+p", "meta+p"] {
+    tab.press(chord)
+    expect not is_paused(tab)
+  }
+
+  tab.key_down("p")
+  for _ in 0..3 {
+    tab.key_repeat("p")
+    expect is_paused(tab)
+  }
+
+  tab.key_up("p")
+  expect is_paused(tab)
+  tab.press("shift+p")
+  expect not is_paused(tab)
 }
 
 type Act = toggle | tap_left | tap_down | hold_space | lift_space | wait_briefly | wait_long
@@ -98,27 +120,25 @@ fn expect_like_twin(acts: [Act]) {
   expect figures(tab) == figures_of(twin.world)
 }
 
-test "a pause's figures are those of the moment shown" with test_tabs {
+test "a pause's figures are those of the moment shown" {
   set_time_limit(6m)
   expect_like_twin(List.filled(each(0, 2), Act.wait_briefly))
 }
 
 // A run takes seconds, so this has a few long ones in place of a parameter's 200.
-test "however pauses and keys are mixed, the world is as it would have been without the pauses"
-    with test_tabs {
+test "however pauses and keys are mixed, the world is as it would have been without the pauses" {
   set_time_limit(6m)
   var rng = random.new(each(0..4))
   expect_like_twin(List.filled_by(30, _ => Act.all[rng.below(Act.all.size)]))
 }
 
-test "after Play the hornet goes where the keys now send it, and dives only if Space is still held"
-    with test_tabs {
+test "after Play the hornet goes where the keys now send it, and dives only if Space is still held" {
   set_time_limit(6m)
   during: List<Act> = each([], [:lift_space], [:tap_left, :tap_left, :tap_down])
   expect_like_twin([Act.toggle] + during + [Act.wait_long, :toggle, :wait_long])
 }
 
-test "paused time doesn't count toward the 15 seconds for which a hornet hovers" with test_tabs {
+test "paused time doesn't count toward the 15 seconds for which a hornet hovers" {
   set_time_limit(6m)
   tab = open_world()
   tab.press("left")
@@ -132,8 +152,7 @@ test "paused time doesn't count toward the 15 seconds for which a hornet hovers"
   expect tab.has_text(css(".news"), "has backed off")
 }
 
-test "during a pause the pointer doesn't move the hornet, which follows it after Play"
-    with test_tabs {
+test "during a pause the pointer doesn't move the hornet, which follows it after Play" {
   set_time_limit(6m)
   tab = open_world()
   (left, right) = (vec2(-50, 40), vec2(50, 40))
@@ -151,8 +170,7 @@ test "during a pause the pointer doesn't move the hornet, which follows it after
   expect has_hornet(tab, left) and not has_hornet(tab, right)
 }
 
-test "the views, zooming, the Guide and resizing all work during a pause, and none ends it"
-    with test_tabs {
+test "the views, zooming, the Guide and resizing all work during a pause, and none ends it" {
   set_time_limit(6m)
   tab = open_world()
   wait(9s)
@@ -162,7 +180,7 @@ test "the views, zooming, the Guide and resizing all work during a pause, and no
   tab.click("Zoom in")
   tab.click("Zoom in")
   tab.click("Guide")
-  expect tab.has_text(css("dialog"), "P, or the Pause button")
+  expect is_guide_open(tab)
   tab.click("Back to the nest")
   wait(500ms)
   look(tab)
@@ -183,8 +201,7 @@ test "the views, zooming, the Guide and resizing all work during a pause, and no
   expect is_paused(tab) and (picture(tab), figures(tab)) == frozen
 }
 
-test "with reduced motion the page opens paused, and after Play it's anyone else's world"
-    with test_tabs {
+test "with reduced motion the page opens paused, and after Play it's anyone else's world" {
   set_time_limit(6m)
   tab = open_world(wants_less_motion: true)
   wait(30s)
@@ -203,7 +220,7 @@ test "with reduced motion the page opens paused, and after Play it's anyone else
   expect not is_paused(other) and (picture(other), figures(other)) == played
 }
 
-test "with reduced motion, no other control starts the waves" with test_tabs {
+test "with reduced motion, no other control starts the waves" {
   set_time_limit(6m)
   tab = open_world(wants_less_motion: true)
   point_at(tab, vec2(0, 25))

@@ -7,6 +7,9 @@ import ./reading { card_words }
 import ./viewing { pixel_of, place_of }
 import ./world { World }
 
+// The keys first aim at the middle of the window, which shows this place.
+pub const middle = vec2(0, 27)
+
 // A held Space repeats, as on a real keyboard.
 pub fn go_on_holding(tab: BrowserTab, seconds: Int) {
   for _ in 0..seconds {

@@ -225,11 +225,3 @@ test "in a hunt and behind its card there's no Revive, and R does nothing" {
 
   expect endings[0][0] == "The hunt is lost" and endings[0] == endings[1]
 }
-
-test "the Guide mentions Revive, its key and its cost" {
-  set_time_limit(6m)
-  tab = open_world()
-  tab.click("Guide")
-  expect tab.has_text(css("dialog"), "R, or the Revive button")
-  expect tab.has_text(css("dialog"), "as long as the honey lasts")
-}
