@@ -1,7 +1,7 @@
 // The page as a whole: its GPU, and how it keeps time.
 import shading { vec2 }
 import test_tabs { open_tab, wait }
-import ./reading { figures, loads_home }
+import ./reading { figures, gauge_words, loads_home }
 import ./viewing { color_near, is_amber, look, open_world, point_at }
 
 with test_tabs
@@ -26,14 +26,23 @@ test "the world is drawn again after the GPU is lost, and carries on from where 
 
 test "a minute ends with the same figures in a window of any shape" {
   set_time_limit(6m)
-  var endings = List<List<Text>>()
   for (width, height) in [(1280, 760), (1920, 480), (400, 1200)] {
     tab = open_world()
     tab.resize(width, height)
     wait(60s)
-    endings.push(figures(tab))
+    expect figures(tab) == ["97%", "8,006", "472", "3,410", "167", "3"]
     tab.close()
   }
+}
 
-  expect endings[0][4] != "0" and endings[1] == endings[0] and endings[2] == endings[0]
+test "a hidden tab's time isn't made up" {
+  set_time_limit(6m)
+  tab = open_world()
+  tab.click("Hunt")
+  wait(5s)
+  tab.hide()
+  wait(60s)
+  tab.show()
+  wait(5s)
+  expect gauge_words(tab)[0] == "Strength 90"
 }

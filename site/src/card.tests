@@ -2,8 +2,8 @@ import random
 import shading { vec2 }
 import test_tabs { BrowserTab, css, wait }
 import ./hunt { perch }
-import ./playing { dive_until_lost, lost_by_diving }
-import ./reading { card_words, figures, gauge_words }
+import ./playing { dive_until_lost, go_on_holding, lost_by_diving }
+import ./reading { card_words, figures, first_figures, gauge_words, is_paused }
 import ./viewing { has_hornet, look, open_world, pixel_of, point_at, tap_pixel }
 
 with test_tabs
@@ -49,6 +49,32 @@ test "a Space that's still held presses neither button, even one that has the fo
   tab.key_down("space")
   wait(2s)
   expect gauge_words(tab)[0] == "Strength 86"
+}
+
+test "a Space that goes down on the heading doesn't press the button that Tab then reaches" {
+  set_time_limit(6m)
+  tab = open_world()
+  tab.click("Hunt")
+  dive_until_lost(tab)
+  tab.key_up("space")
+  tab.key_down("space")
+  tab.press("tab")
+  go_on_holding(tab, 2)
+  tab.key_up("space")
+  expect tab.is_focused("Hunt again") and card_words(tab) == lost_by_diving
+}
+
+test "keys work at once, so P, Tab and Enter start a hunt that waits for Play" {
+  set_time_limit(6m)
+  tab = open_world()
+  tab.click("Hunt")
+  dive_until_lost(tab)
+  tab.key_up("space")
+  for key in ["p", "tab", "enter"] { tab.press(key) }
+  expect not tab.is_visible(css(".result")) and is_paused(tab)
+  wait(3s)
+  expect gauge_words(tab) == ["Strength 100", "0 of 6 loads", "0.0 s"]
+  expect figures(tab) == first_figures
 }
 
 test "a mouse that's still held presses neither button when it's let go over one" {

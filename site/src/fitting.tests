@@ -224,3 +224,28 @@ test "all of the longest card is inside the window, on a phone that's upright or
       .all(box => holds(whole, box))
   }
 }
+
+test "a hunt's title, button and news give way at just the sizes that are too small for them" {
+  set_time_limit(6m)
+  tab = open_world()
+  tab.click("Hunt")
+  wait(100ms)
+  for (width, height, has_title) in [
+    (761, 700, true), (761, 451, true), (760, 700, false), (761, 450, false),
+  ] {
+    tab.resize(width, height)
+    expect tab.is_visible(css("h1")) == has_title
+  }
+
+  for (width, top) in [(560, 4.0), (561, 24.0)] {
+    tab.resize(width, 700)
+    expect tab.bounding_box("Give up").y == top
+  }
+
+  tab.resize(600, 650)
+  expect tab.is_visible(css(".news"))
+  tab.press("p")
+  expect not tab.is_visible(css(".news"))
+  tab.resize(600, 651)
+  expect tab.is_visible(css(".news"))
+}

@@ -170,3 +170,15 @@ fn guide_exit(tab: BrowserTab) -> (F64, F64) {
   tab.press("escape")
   (box.x + 20.0, box.y + 10.0)
 }
+
+test "a Space that goes down on the Guide's words scrolls them for as long as it's held" {
+  set_time_limit(6m)
+  tab = open_world()
+  tab.click("Guide")
+  tab.click(css("h2"))
+  tab.key_down("space")
+  wait(1s)
+  top = tab.bounding_box(css("h2")).y
+  go_on_holding(tab, 2)
+  expect tab.bounding_box(css("h2")).y < top
+}

@@ -96,3 +96,13 @@ test "a tired patch isn't called an opening while waves still drive the hornet o
 
   expect frights_on_tired_patch > 0
 }
+
+test "a world that's left alone has these figures after a minute, and after six" {
+  set_time_limit(2m)
+  var world = World.new(1)
+  for (minutes, expected) in [(1, [97, 472, 3410, 167, 3]), (5, [99, 743, 26_458, 968, 20])] {
+    for _ in 0..minutes * 60 * 60 { world.step(none) }
+    seen = Report.of(world)
+    expect [seen.honey_percent, seen.tired, seen.trades, seen.delivered, seen.stolen] == expected
+  }
+}

@@ -1,7 +1,8 @@
-// Where a hunt's hornet goes when it's sent during a pause.
+// Where a hunt's hornet goes when it's sent, above all during a pause.
 import random
 import shading { Vec2, vec2 }
 import test_tabs { BrowserTab, css, wait }
+import ./playing { go_on_holding }
 import ./reading { figures, gauge_words }
 import ./viewing { has_hornet, look, open_world, pixel_of, tap_pixel }
 
@@ -63,6 +64,35 @@ test "a pinch doesn't cancel a tap" {
   pinch(tab, vec2(100, 150))
   expect not tab.is_disabled("Zoom out")
   expect strength_after_playing(tab) == "Strength 82"
+}
+
+test "while a hunt plays, a pinch's first finger sends the hornet, unless both land at once" {
+  set_time_limit(6m)
+  (is_staggered, strength) = each((true, "Strength 82"), (false, "Strength 94"))
+  tab = hunt_for_a_second(390, 780)
+  at = pixel_of(nest, window: vec2(390, 780))
+  tab.finger_down(css("canvas"), at.x, at.y, finger: 1)
+  if is_staggered { wait(100ms) }
+  tab.finger_down(css("canvas"), at.x + 40, at.y, finger: 2)
+  if not is_staggered { wait(100ms) }
+  for finger in 1..=2 { tab.finger_up(finger: finger) }
+  wait(5s)
+  expect gauge_words(tab)[0] == strength
+}
+
+test "with Space held, a mouse sends the hornet if P ends the pause, and not if it leaves for Play" {
+  set_time_limit(6m)
+  (is_clicked, strength) = each((true, "Strength 69"), (false, "Strength 63"))
+  tab = hunt_for_a_second(960, 600, has_touch_screen: false)
+  tab.click("Pause")
+  tab.key_down("space")
+
+  // A real mouse is at a whole pixel, and a third of one is enough to change the count of knocks.
+  at = pixel_of(nest, window: vec2(960, 600)).map(shading.floor)
+  tab.point_at(css("canvas"), at.x, at.y)
+  if is_clicked { tab.click("Play") } else { tab.press("p") }
+  go_on_holding(tab, 5)
+  expect gauge_words(tab)[0] == strength
 }
 
 test "a mouse that leaves the picture before Play doesn't move the hornet" {

@@ -58,3 +58,27 @@ test "the wheel and a pinch both zoom in" {
   tab.finger_move(css("canvas"), 340.0, 100.0, finger: 2)
   expect not tab.is_disabled("Zoom out")
 }
+
+test "Hunt keeps the view and shows the whole nest, and Give up keeps both the view and the zoom" {
+  set_time_limit(6m)
+  tab = open_world()
+  for button in ["Energy", "Zoom in", "Hunt"] { tab.click(button) }
+  expect tab.texts(css("[aria-pressed=true]")) == ["Energy"] and tab.is_disabled("Zoom out")
+  for button in ["Zoom in", "Give up"] { tab.click(button) }
+  expect tab.texts(css("[aria-pressed=true]")) == ["Energy"] and tab.is_enabled("Zoom out")
+}
+
+test "the wheel with Ctrl zooms in over the nest, and not over the Guide" {
+  set_time_limit(6m)
+  tab = open_world()
+  tab.click("Guide")
+  tab.key_down("ctrl")
+  tab.scroll_by(css("dialog"), 0.0, -200.0)
+  tab.key_up("ctrl")
+  tab.click("Back to the nest")
+  expect tab.is_disabled("Zoom out")
+
+  tab.key_down("ctrl")
+  tab.scroll_by(css("canvas"), 0.0, -200.0)
+  expect tab.is_enabled("Zoom out")
+}
