@@ -9,49 +9,32 @@ import struct
 import subprocess
 import sys
 import zlib
+from collections import namedtuple
 
 LEAST_CONTRAST = 4.5
-WORDS = (
-    "h1, p:not(:empty), dt, dd, .buttons button, .key span, .gauge > span,"
-    " .hunt:not(.primary) span, .revive span"
-)
 
-# This button's word is dark on light, unlike the others.
-DARK_WORDS = ".hunt.primary span"
+# The canvas is greener than this where a wave is passing.
+WAVE_GREEN = 170
 
-OPENING = (
-    'tab = open_world(); tab.resize(960, 600); for _ in 0..3 { tab.click("Zoom in") }; wait(8s)'
-)
-
-HUNTING = (
-    'tab.click("Hunt"); tab.point_at(css("canvas"), 480.0, 300.0); wait(100ms)'
-    '; for _ in 0..3 { tab.click("Zoom in") }; tab.key_down("space"); wait(2s)'
-)
-
-# The steps before each picture.
-SHOTS = ["wait(0s)", HUNTING]
-
-SHOOT = 'look(tab); tab.screenshot("contrast-%d"); look_away(tab)'
-
-# Lists each word's box, how green the canvas is behind it, and whether it's dark.
-MEASURE = """for box in tab.bounding_boxes(css("%s")) {
-behind = tab.color_at(css("canvas"), box.x + box.width / 2.0, box.y + box.height / 2.0)
-out.add("<%d {box.x} {box.y} {box.width} {box.height} {behind.g} %d>") }"""
+Word = namedtuple("Word", "picture box is_dark is_on_wave")
 
 
-def find_words(shots):
-    steps = [OPENING, 'var out = ""']
-    for shot, before in enumerate(shots):
-        steps += [before, SHOOT % shot]
-        for is_dark, words in enumerate([WORDS, DARK_WORDS] if shot == 0 else [WORDS]):
-            steps += (MEASURE % (words, shot, is_dark)).replace("{\n", "{ ").splitlines()
-    line = "; ".join(steps + ["out"])
-    command = ["stet", "eval", "site/src/app.stet", "-v", "--for", "10m", line]
+def find_words(shoot):
+    """Runs that function of site/src/contrast.tests, which saves the pictures."""
+    command = ["stet", "eval", "site/src/contrast.tests", "-v", "--for", "10m", f"{shoot}()"]
     printed = subprocess.run(command, stdout=subprocess.PIPE, text=True, check=True).stdout
-    found = re.findall(r"<(\d[\d. -]+)>", printed)
+    found = re.findall(r"<([a-z-]+) ([\d. -]+) (light|dark) (\d+)>", printed)
     if not found:
         sys.exit(printed)
-    return [[round(float(number)) for number in word.split()] for word in found]
+    return [
+        Word(
+            picture=f"tmp/screenshots/contrast-{name}.png",
+            box=[round(float(number)) for number in box.split()],
+            is_dark=ink == "dark",
+            is_on_wave=int(green) > WAVE_GREEN,
+        )
+        for name, box, ink, green in found
+    ]
 
 
 def read_rows(path):
@@ -102,17 +85,17 @@ def contrast(rows, x, y, width, height, is_dark):
     return (light + 0.05) / (dark + 0.05)
 
 
-def check(shots):
-    words = find_words(shots)
-    pictures = [read_rows(f"tmp/screenshots/contrast-{shot}.png") for shot in range(len(shots))]
-    least, shot, box = min(
-        (contrast(pictures[shot], *box, is_dark), shot, box) for shot, *box, _, is_dark in words
+def check(shoot):
+    words = find_words(shoot)
+    rows = {picture: read_rows(picture) for picture in {word.picture for word in words}}
+    least, worst = min(
+        (contrast(rows[word.picture], *word.box, word.is_dark), word) for word in words
     )
-    on_waves = sum(green > 170 for *_, green, _ in words)
+    on_waves = sum(word.is_on_wave for word in words)
     print(f"{len(words)} words, {on_waves} of them on a wave.")
-    print(f"The least contrast is {least:.2f}, at {box} in tmp/screenshots/contrast-{shot}.png.")
+    print(f"The least contrast is {least:.2f}, at {worst.box} in {worst.picture}.")
     sys.exit(0 if least >= LEAST_CONTRAST and on_waves > 0 else 1)
 
 
 if __name__ == "__main__":
-    check(SHOTS)
+    check("shoot_watching_and_hunting")
