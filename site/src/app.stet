@@ -104,12 +104,7 @@ fn advance(
   if playback != :playing { return }
   unspent_ms = min(unspent_ms + elapsed_ms, 6.25 * step_ms)
   while unspent_ms >= step_ms {
-    if hunting.current is not none {
-      hunting.step(edit world, controls.hunt_steering())
-    } else {
-      world.step(controls.steering(camera))
-    }
-
+    hunting.step(edit world, controls.steering(camera))
     controls.pass_time(step_seconds)
     unspent_ms -= step_ms
   }
@@ -127,7 +122,7 @@ view Page() {
     <div
       role="presentation"
       on.click={if event.click_count > 0 { controls.focus_nest() }}
-      on.pointerdown={controls.press_anywhere(event)}
+      on.pointerdown={controls.catch_pinch_in_paused_hunt(event)}
     >
       <canvas
         id={controls.canvas_id}

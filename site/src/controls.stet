@@ -13,7 +13,7 @@ import ./scene
 pub const closest_zoom = 6.0
 pub const canvas_id = "nest"
 
-var helm = Helm.new()
+var helm = Helm.for_watching()
 pub var magnified = Zoom.new()
 pub var playback = Playback.new(Window.matches_media("(prefers-reduced-motion: reduce)"))
 var is_revival_due = false
@@ -45,13 +45,13 @@ pub fn take_revival() -> Bool {
 // Nothing that the viewer did before a hunt carries over into it, except a pause.
 pub fn start_hunt() {
   hunting.start()
-  (@helm, @magnified) = (Helm.new(), Zoom.new())
+  (@helm, @magnified) = (Helm.for_hunt(), Zoom.new())
   focus_nest()
 }
 
 pub fn leave_hunt() {
   hunting.leave()
-  @helm = Helm.new()
+  @helm = Helm.for_watching()
   focus_nest()
 }
 
@@ -70,19 +70,12 @@ fn window_camera() -> Camera2d {
 
 pub fn steering(camera: Camera2d) -> Steering? { @helm.steering(camera) }
 
-pub fn hunt_steering() -> Steering { @helm.hunt_steering() }
-
-// The keys and the zoom buttons start from the aim, which in a hunt has to be where the hornet is.
-fn recall_aim() {
-  if hunting.current is not none { @helm.recall(window_camera()) }
-}
-
 pub fn pass_time(seconds: F32) { @helm.pass_time(seconds) }
 
 pub fn press(event: PointerEvent) { @helm.press(event, camera(event.width, event.height)) }
 
 // In a paused hunt, a pinch doesn't send the hornet even if one of its fingers is on a button.
-pub fn press_anywhere(event: PointerEvent) {
+pub fn catch_pinch_in_paused_hunt(event: PointerEvent) {
   if hunting.current is none or @playback == :playing { return }
   pointer = browser.event_of(event.handle)?.as<browser.PointerEvent>() else return
   if event.touch and not pointer.is_primary { @helm.add_finger() }
@@ -106,19 +99,16 @@ pub fn press_key(event: KeyEvent) {
   claim toggle_pause.calls.size == if is_plain and event.key is "p" | "P" { 1 } else { 0 }
   claim ask_to_revive.calls.size == if is_plain and event.key is "r" | "R" { 1 } else { 0 }
 
-  recall_aim()
   if is_pause_key(event) {
     event.prevent_default()
     toggle_pause()
   } else if event.key is "r" | "R" and is_plain_press(event) {
     event.prevent_default()
     ask_to_revive()
-  } else if event.key == " " and event.repeat and hunting.current is not none {
-    // This Space may have been down since before the hunt, which begins with no dive held.
-    event.prevent_default()
-  } else if @helm.press_key(event, window_camera()) {
-    event.prevent_default()
-    focus_nest()
+  } else {
+    key_use = @helm.press_key(event, window_camera())
+    if key_use != :left_to_browser { event.prevent_default() }
+    if key_use == :steered { focus_nest() }
   }
 }
 
@@ -136,11 +126,9 @@ pub fn turn_wheel(event: PointerEvent) {
 
 // Zooms about the place where the hornet has been sent, so that the keys can look closely anywhere.
 pub fn zoom_by(scale: F64) {
-  claim identical(@helm.destination(), old @helm.destination())
-  claim @helm.is_diving() == old @helm.is_diving()
+  claim identical(@helm, old @helm)
 
-  recall_aim()
-  at = @helm.aim_or_middle() * 1000
+  at = @helm.spot(window_camera()) * 1000
   magnify(Motion { x: F64(at.x), y: F64(at.y), scale }, 1000.0, 1000.0)
 }
 

@@ -15,7 +15,7 @@ fn aims_at(helm: Helm, at: Vec2) -> Bool {
 }
 
 test "the hornet follows the pointer, dives while it's down, and is let go when it leaves" {
-  var helm = Helm.new()
+  var helm = Helm.for_watching()
   expect helm.steering(whole) is none
   _ = helm.move(pointer(100.0, 150.0), whole)
   expect aims_at(helm, vec2(100, 150)) and not is_diving(helm)
@@ -29,21 +29,21 @@ test "the hornet follows the pointer, dives while it's down, and is let go when 
 }
 
 test "in a view that's zoomed in, the hornet goes to what's under the pointer" {
-  var helm = Helm.new()
+  var helm = Helm.for_watching()
   _ = helm.move(pointer(100.0, 150.0), whole)
   expect helm.steering(closer)?.target == vec2(-20, 25)
 }
 
 test "only the main button dives" {
   button = each(0..5)
-  var helm = Helm.new()
+  var helm = Helm.for_watching()
   helm.press(pointer(100.0, 150.0, button: button), whole)
   _ = helm.move(pointer(110.0, 150.0), whole)
   expect is_diving(helm) == (button == 0)
 }
 
 test "two fingers are a pinch, which lets the hornet go" {
-  var helm = Helm.new()
+  var helm = Helm.for_watching()
   helm.press(pointer(100.0, 100.0, id: 1), whole)
   helm.press(pointer(200.0, 100.0, id: 2), whole)
   expect helm.move(pointer(300.0, 100.0, id: 2), whole)?.scale == 2.0
@@ -51,7 +51,7 @@ test "two fingers are a pinch, which lets the hornet go" {
 }
 
 test "a pinch doesn't end a dive with Space" {
-  var helm = Helm.new()
+  var helm = Helm.for_watching()
   _ = helm.press_key(space, whole)
   helm.press(pointer(100.0, 100.0, id: 1), whole)
   helm.press(pointer(200.0, 100.0, id: 2), whole)
@@ -65,8 +65,8 @@ test "each arrow key nudges the hornet its own way, as far as the window's edge"
     ("ArrowUp", vec2(200, 95), vec2(200, 0)),
     ("ArrowDown", vec2(200, 105), vec2(200, 200)),
   )
-  var helm = Helm.new()
-  expect helm.press_key(KeyEvent { key }, whole) and aims_at(helm, first)
+  var helm = Helm.for_watching()
+  expect helm.press_key(KeyEvent { key }, whole) == :steered and aims_at(helm, first)
   for _ in 0..30 { _ = helm.press_key(KeyEvent { key }, whole) }
   expect aims_at(helm, last) and not is_diving(helm)
 }
@@ -79,12 +79,12 @@ test "other keys, and keys with Ctrl, Alt or Meta, are left to the browser" {
     KeyEvent { key, meta: true },
     KeyEvent { key: "Tab" },
   )
-  var helm = Helm.new()
-  expect not helm.press_key(event, whole) and helm.steering(whole) is none
+  var helm = Helm.for_watching()
+  expect helm.press_key(event, whole) == :left_to_browser and helm.steering(whole) is none
 }
 
 test "a hornet that hovers for 15 seconds is let go, but one that's diving never is" {
-  var helm = Helm.new()
+  var helm = Helm.for_watching()
   _ = helm.press_key(space, whole)
   helm.pass_time(100)
   helm.lift_key(space)
@@ -116,7 +116,7 @@ type Act =
 test "it dives just while the main button or Space is held, however they're mixed" (
   acts: List<Act>,
 ) {
-  var helm = Helm.new(), has_button = false, has_space = false
+  var helm = Helm.for_watching(), has_button = false, has_space = false
   (here, arrow) = (pointer(100.0, 150.0), KeyEvent { key: "ArrowLeft" })
   for act in acts {
     match act {
@@ -162,7 +162,7 @@ fn raise(edit helm: Helm, id: Int, x: F64 = 100.0) {
 test "a finger steers and dives only if no other has joined it, however they come and go" (
   touches: List<Touch>,
 ) {
-  var helm = Helm.new(), down = Set<Int>(), has_pinched = false
+  var helm = Helm.for_watching(), down = Set<Int>(), has_pinched = false
   for k, touch in touches {
     x = F64(k % 20) * 20.0
     match touch {
@@ -186,28 +186,39 @@ test "a finger steers and dives only if no other has joined it, however they com
 
 const sent = vec2(300, 150)
 
-test "in a hunt, the keys steer from where the hornet was sent, and Space dives there" {
-  var helm = Helm { sent_to: sent }
-  for _ in 0..2 {
-    helm.recall(whole)
-    _ = helm.press_key(KeyEvent { key: "ArrowLeft" }, whole)
-  }
+// The steering that a step of a hunt goes by.
+fn take_step(edit helm: Helm, camera: Camera2d) -> Steering {
+  asked = helm.steering(camera) else panic("a hunt's hornet is never left to itself")
+  helm.pass_time(1.0 / 60.0)
+  asked
+}
 
-  target = helm.hunt_steering().target
+test "in a hunt, the keys steer from where the hornet was sent, and Space dives there" {
+  var helm = Helm { target: :in_world(Course { sent_to: sent }) }
+  for _ in 0..2 { _ = helm.press_key(KeyEvent { key: "ArrowLeft" }, whole) }
+
+  target = take_step(edit helm, whole).target
   expect (target - vec2(280, 150)).length() < 0.01
 
   // This view doesn't show the hornet.
-  helm.recall(closer)
   _ = helm.press_key(space, closer)
-  expect helm.hunt_steering() == Steering { target, is_diving: true }
+  expect take_step(edit helm, closer) == Steering { target, is_diving: true }
+}
+
+test "a Space that repeats begins a dive while the viewer is watching, and never in a hunt" {
+  is_hunting = each(false, true)
+  var helm = if is_hunting { Helm.for_hunt() } else { Helm.for_watching() }
+  key_use = helm.press_key(KeyEvent { ..space, repeat: true }, whole)
+  expect (key_use, is_diving(helm))
+    == if is_hunting { (:swallowed, false) } else { (:steered, true) }
 }
 
 type Neglect = mouse_leaves | long_wait | pinch | nothing
 
 test "in a hunt, a hornet that's left alone stays where it was sent, wherever the view goes" {
-  var helm = Helm.new()
+  var helm = Helm.for_hunt()
   _ = helm.move(pointer(300.0, 150.0), whole)
-  expect helm.hunt_steering() == Steering { target: sent }
+  expect take_step(edit helm, whole) == Steering { target: sent }
 
   match each(Neglect.mouse_leaves, :long_wait, :pinch, :nothing) {
     :mouse_leaves => helm.leave(pointer(400.0, 50.0))
@@ -220,8 +231,7 @@ test "in a hunt, a hornet that's left alone stays where it was sent, wherever th
     :nothing => {}
   }
 
-  helm.recall(closer)
-  expect helm.hunt_steering() == Steering { target: sent }
+  expect take_step(edit helm, closer) == Steering { target: sent }
 }
 
 type Gesture = tap | pinch | arrow | mouse_enters | mouse_clicks | mouse_leaves | space | step
@@ -229,7 +239,7 @@ type Gesture = tap | pinch | arrow | mouse_enters | mouse_clicks | mouse_leaves 
 test "in a hunt, the hornet goes to the last tap or arrow, unless a mouse has come and is still there" (
   gestures: List<(Gesture, Bool)>,
 ) {
-  var helm = Helm.new(), kept = perch, pointed: Vec2? = none
+  var helm = Helm.for_hunt(), kept = perch, pointed: Vec2? = none
   for k, (gesture, is_zoomed) in gestures {
     (camera, x) = (if is_zoomed { closer } else { whole }, F64(k % 20) * 20.0)
     there = if is_zoomed { vec2(F32(x) / 10 - 30, 25) } else { vec2(F32(x), 150) }
@@ -248,7 +258,6 @@ test "in a hunt, the hornet goes to the last tap or arrow, unless a mouse has co
         for id in 1..=2 { raise(edit helm, id) }
       }
       :arrow => {
-        helm.recall(whole)
         _ = helm.press_key(KeyEvent { key: "ArrowDown" }, whole)
         from = pointed else kept
         (kept, pointed) = (vec2(max(from.x, 0), min(from.y + 5, 200)), none)
@@ -266,16 +275,13 @@ test "in a hunt, the hornet goes to the last tap or arrow, unless a mouse has co
         helm.leave(pointer(x, 150.0))
         pointed = none
       }
-      :space => {
-        helm.recall(camera)
-        _ = helm.press_key(space, camera)
-      }
+      :space => { _ = helm.press_key(space, camera) }
       :step => {
-        _ = helm.hunt_steering()
+        _ = take_step(edit helm, camera)
         (kept, pointed) = (pointed else kept, none)
       }
     }
 
-    expect (helm.destination() - (pointed else kept)).length() < 0.01
+    expect aims_at(helm, pointed else kept)
   }
 }

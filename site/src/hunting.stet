@@ -29,8 +29,12 @@ pub fn take_fresh_world() -> World? {
   if replace(edit @is_world_due, false) { fresh_world() } else { none }
 }
 
-pub fn step(edit world: World, steering: Steering) {
-  if edit @current is some(hunt) { hunt.step(edit world, steering) }
+pub fn step(edit world: World, steering: Steering?) {
+  if edit @current is some(hunt) {
+    hunt.step(edit world, steering else panic("a hunt's helm always steers"))
+  } else {
+    world.step(steering)
+  }
 }
 
 // Enters a hunt for the best time, once, when it has ended.

@@ -84,7 +84,9 @@ fn Twin.run(edit self, tenths: Int) {
 // It begins with a dive, after which the figures change in almost every tick.
 fn expect_like_twin(acts: [Act]) {
   tab = open_world()
-  var twin = Twin { world: World.new(1), helm: Helm.new() }, is_playing = true, is_held = false
+  var twin = Twin { world: World.new(1), helm: Helm.for_watching() }
+  var is_playing = true
+  var is_held = false
   for act in [Act.hold_space, :wait_long] + acts {
     match act {
       :toggle => {
