@@ -32,8 +32,6 @@ var chosen_lens = Lens.curtain
 // Where a hunt's last frame had the hornet, and what it showed.
 var framing: (Vec2, Camera2d)? = none
 
-live is_hunting = hunting.current is some(hunt) and not hunt.is_over()
-
 // A browser may take its GPU away, as after a long sleep, and then have none for a while.
 task find_gpu {
   loop {
@@ -69,10 +67,10 @@ task play {
     graphics.resize_to_display(canvas)
     camera = controls.camera(F64(canvas.width), F64(canvas.height))
     advance(edit world, edit unspent_ms, elapsed_ms, controls.playback, camera)
-    hunting.record_result()
+    hunting.finish_if_over()
     blend.approach(@chosen_lens, F32(elapsed_ms / 1000.0))
-    picture.draw(canvas, world, camera, blend, @is_hunting)
-    if hunting.current is not none { @framing = (world.hornet.at, camera) }
+    picture.draw(canvas, world, camera, blend, hunting.stage is :hunting(_))
+    if hunting.stage is not :watching { @framing = (world.hornet.at, camera) }
 
     // Figures that change on every frame can't be read, but a pause's have to be exact, and a
     // revival's have to show at once.
@@ -104,7 +102,13 @@ fn advance(
   if playback != :playing { return }
   unspent_ms = min(unspent_ms + elapsed_ms, 6.25 * step_ms)
   while unspent_ms >= step_ms {
-    hunting.step(edit world, controls.steering(camera))
+    steering = controls.steering(camera)
+    if hunting.stage is :watching {
+      world.step(steering)
+    } else {
+      hunting.step(edit world, steering else panic("a hunt's helm always steers"))
+    }
+
     controls.pass_time(step_seconds)
     unspent_ms -= step_ms
   }
@@ -144,25 +148,33 @@ view Page() {
       if @has_gpu == false {
         <p class="no-gpu">"This page needs WebGPU."</p>
       } else {
-        if hunting.current is some(hunt) and @framing is some((hornet_at, camera)) {
+        if hunting.stage is :hunting(hunt) | :at_card(hunt, _)
+            and @framing is some((hornet_at, camera)) {
           <Marks marks={hunt.marks} hornet_at={hornet_at} camera={camera}/>
         }
-        <Panel report={@report} playback={controls.playback} has_hunt={hunting.current is not none}>
+        <Panel
+          report={@report}
+          playback={controls.playback}
+          is_watching={hunting.stage is :watching}
+        >
           <ButtonRow class="buttons">
             <LensPicker chosen={edit @chosen_lens}/>
             <PauseButton playback={controls.playback} on.press={controls.toggle_pause()}/>
-            <Guide on.open={if @is_hunting { controls.pause() }} on.close={controls.focus_nest()}/>
+            <Guide
+              on.open={if hunting.stage is :hunting(_) { controls.pause() }}
+              on.close={controls.focus_nest()}
+            />
           </ButtonRow>
         </Panel>
         <ButtonRow class="hunt-bar">
-          if hunting.current is some(hunt) {
-            <Gauge tally={hunt.tally}/>
-          } else {
-            <ReviveButton on.press={controls.ask_to_revive()}/>
+          match hunting.stage {
+            :watching => <ReviveButton on.press={controls.ask_to_revive()}/>
+            :hunting(hunt) | :at_card(hunt, _) => <Gauge tally={hunt.tally}/>
           }
           <HuntButton
-            is_hunting={@is_hunting}
-            on.press={if @is_hunting { controls.leave_hunt() } else { controls.start_hunt() }}
+            is_hunting={hunting.stage is :hunting(_)}
+            on.start={controls.start_hunt()}
+            on.give_up={controls.leave_hunt()}
           />
         </ButtonRow>
         if @chosen_lens == :energy { <EnergyKey/> }
@@ -173,11 +185,11 @@ view Page() {
             on.zoom={controls.zoom_by(value)}
           />
         </ButtonRow>
-        if hunting.current is some(hunt) and hunt.is_over() {
+        if hunting.stage is :at_card(hunt, is_new_best) {
           <Card
             tally={hunt.tally}
             best_tenths={hunting.best_tenths}
-            is_new_best={hunting.is_new_best}
+            is_new_best={is_new_best}
             on.again={controls.start_hunt()}
             on.watch={controls.leave_hunt()}
             on.pause={controls.toggle_pause()}

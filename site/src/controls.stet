@@ -28,18 +28,18 @@ pub fn pause() { @playback = @playback.stopped() }
 
 // The next frame does the reviving. A hunt allows none until its card has been left.
 pub fn ask_to_revive() {
-  claim @is_revival_due == (old @is_revival_due or hunting.current is none)
+  claim @is_revival_due == (old @is_revival_due or hunting.stage is :watching)
   claim identical(@helm, old @helm) and identical(@magnified, old @magnified)
   claim @playback == old @playback
 
-  if hunting.current is none { @is_revival_due = true }
+  if hunting.stage is :watching { @is_revival_due = true }
 }
 
 // One that was asked for just before a hunt began is dropped.
 pub fn take_revival() -> Bool {
-  claim result == (old @is_revival_due and hunting.current is none) and not @is_revival_due
+  claim result == (old @is_revival_due and hunting.stage is :watching) and not @is_revival_due
 
-  replace(edit @is_revival_due, false) and hunting.current is none
+  replace(edit @is_revival_due, false) and hunting.stage is :watching
 }
 
 // Nothing that the viewer did before a hunt carries over into it, except a pause.
@@ -76,7 +76,7 @@ pub fn press(event: PointerEvent) { @helm.press(event, camera(event.width, event
 
 // In a paused hunt, a pinch doesn't send the hornet even if one of its fingers is on a button.
 pub fn catch_pinch_in_paused_hunt(event: PointerEvent) {
-  if hunting.current is none or @playback == :playing { return }
+  if hunting.stage is :watching or @playback == :playing { return }
   pointer = browser.event_of(event.handle)?.as<browser.PointerEvent>() else return
   if event.touch and not pointer.is_primary { @helm.add_finger() }
 }

@@ -7,8 +7,12 @@ import ./tally { Tally, full_strength, loads_to_win }
 // A mark is this many gaps to one side of the hornet's middle.
 const clearance: F32 = 6
 
-pub view HuntButton(is_hunting: Bool, on.press) {
-  <button class="hunt" class.primary={not is_hunting} on.click={on.press()}>
+pub view HuntButton(is_hunting: Bool, on.start, on.give_up) {
+  <button
+    class="hunt"
+    class.primary={not is_hunting}
+    on.click={if is_hunting { on.give_up() } else { on.start() }}
+  >
     <span>
       if is_hunting { "Give up" } else { "Hunt" }
     </span>

@@ -4,12 +4,12 @@ import ./lens { Lens }
 import ./playback { Playback }
 import ./report { Report }
 
-pub view Panel(report: Report?, playback: Playback, has_hunt: Bool, children: view()) {
-  <footer class="panel" class.hunting={has_hunt}>
+pub view Panel(report: Report?, playback: Playback, is_watching: Bool, children: view()) {
+  <footer class="panel" class.hunting={not is_watching}>
     <div class="story">
       <div class="title"><h1>"The Shimmering Curtain"</h1></div>
       if report is some(latest) { <p class="news">{latest.news.caption}</p> }
-      if has_hunt {
+      if not is_watching {
         <p class="hint goal">"Steal 6 loads before your strength runs out."</p>
       } else if playback == :playing {
         <p class="hint for-mouse">
