@@ -7,12 +7,13 @@ import extra/zoomable/buttons
 import ./card { Card }
 import ./controls
 import ./gauge { Gauge, HuntButton, Marks }
-import ./guide { Guide }
+import ./guide { Guide, GuideButton }
 import ./hunting
 import ./lens { Blend, Lens }
 import ./panel { EnergyKey, LensPicker, Panel, PauseButton, ReviveButton }
 import ./picture
 import ./playback { Playback }
+import ./presses { is_by_key }
 import ./report { Report }
 import ./world { World, step_seconds }
 
@@ -114,8 +115,8 @@ fn advance(
   }
 }
 
-// The keys are heard here, so that they work wherever the focus is. A click that's made by a key
-// has a count of 0, and leaves the focus on its button.
+// The keys are heard here, so that they work wherever the focus is. A key that presses a button
+// leaves the focus there.
 view Page() {
   <main
     class="dark"
@@ -125,7 +126,7 @@ view Page() {
   >
     <div
       role="presentation"
-      on.click={if event.click_count > 0 { controls.focus_nest() }}
+      on.click={if not is_by_key(event) { controls.focus_nest() }}
       on.pointerdown={controls.catch_pinch_in_paused_hunt(event)}
     >
       <canvas
@@ -148,56 +149,66 @@ view Page() {
       if @has_gpu == false {
         <p class="no-gpu">"This page needs WebGPU."</p>
       } else {
-        if hunting.stage is :hunting(hunt) | :at_card(hunt, _)
-            and @framing is some((hornet_at, camera)) {
-          <Marks marks={hunt.marks} hornet_at={hornet_at} camera={camera}/>
-        }
-        <Panel
-          report={@report}
-          playback={controls.playback}
-          is_watching={hunting.stage is :watching}
-        >
-          <ButtonRow class="buttons">
-            <LensPicker chosen={edit @chosen_lens}/>
-            <PauseButton playback={controls.playback} on.press={controls.toggle_pause()}/>
-            <Guide
-              on.open={if hunting.stage is :hunting(_) { controls.pause() }}
-              on.close={controls.focus_nest()}
-            />
-          </ButtonRow>
-        </Panel>
-        <ButtonRow class="hunt-bar">
-          match hunting.stage {
-            :watching => <ReviveButton on.press={controls.ask_to_revive()}/>
-            :hunting(hunt) | :at_card(hunt, _) => <Gauge tally={hunt.tally}/>
-          }
-          <HuntButton
-            is_hunting={hunting.stage is :hunting(_)}
-            on.start={controls.start_hunt()}
-            on.give_up={controls.leave_hunt()}
-          />
-        </ButtonRow>
-        if @chosen_lens == :energy { <EnergyKey/> }
-        <ButtonRow class="zoom">
-          <buttons.Buttons
-            can_zoom_in={controls.magnified.scale < controls.closest_zoom}
-            can_zoom_out={controls.magnified.scale > 1.0}
-            on.zoom={controls.zoom_by(value)}
-          />
-        </ButtonRow>
-        if hunting.stage is :at_card(hunt, is_new_best) {
-          <Card
-            tally={hunt.tally}
-            best_tenths={hunting.best_tenths}
-            is_new_best={is_new_best}
-            on.again={controls.start_hunt()}
-            on.watch={controls.leave_hunt()}
-            on.pause={controls.toggle_pause()}
-          />
-        }
+        <Overlay/>
       }
     </div>
   </main>
+}
+
+// All that lies over the picture.
+view Overlay() {
+  var is_guide_open = false
+
+  fn open_guide() {
+    @is_guide_open = true
+    if hunting.stage is :hunting(_) { controls.pause() }
+  }
+
+  fn close_guide() {
+    @is_guide_open = false
+    controls.focus_nest()
+  }
+
+  if hunting.stage is :hunting(hunt) | :at_card(hunt, _) and @framing is some((hornet_at, camera)) {
+    <Marks marks={hunt.marks} hornet_at={hornet_at} camera={camera}/>
+  }
+  <Panel report={@report} playback={controls.playback} is_watching={hunting.stage is :watching}>
+    <ButtonRow class="buttons">
+      <LensPicker chosen={edit @chosen_lens}/>
+      <PauseButton playback={controls.playback} on.press={controls.toggle_pause()}/>
+      <GuideButton on.press={open_guide()}/>
+    </ButtonRow>
+  </Panel>
+  <ButtonRow class="hunt-bar">
+    match hunting.stage {
+      :watching => <ReviveButton on.press={controls.ask_to_revive()}/>
+      :hunting(hunt) | :at_card(hunt, _) => <Gauge tally={hunt.tally}/>
+    }
+    <HuntButton
+      is_hunting={hunting.stage is :hunting(_)}
+      on.start={controls.start_hunt()}
+      on.give_up={controls.leave_hunt()}
+    />
+  </ButtonRow>
+  if @chosen_lens == :energy { <EnergyKey/> }
+  <ButtonRow class="zoom">
+    <buttons.Buttons
+      can_zoom_in={controls.magnified.scale < controls.closest_zoom}
+      can_zoom_out={controls.magnified.scale > 1.0}
+      on.zoom={controls.zoom_by(value)}
+    />
+  </ButtonRow>
+  if hunting.stage is :at_card(hunt, is_new_best) {
+    <Card
+      tally={hunt.tally}
+      best_tenths={hunting.best_tenths}
+      is_new_best={is_new_best}
+      on.again={controls.start_hunt()}
+      on.watch={controls.leave_hunt()}
+      on.pause={controls.toggle_pause()}
+    />
+  }
+  if @is_guide_open { <Guide on.close={close_guide()}/> }
 }
 
 // Someone who has tabbed to a button expects Space to press it. A click or a tap leaves the focus

@@ -3,28 +3,22 @@ import browser
 import widgets/dialog
 import ./gauge { loads_of, seconds_of }
 import ./playback { is_pause_key }
+import ./presses { Presses }
 import ./tally { Cost, Tally }
 
-const deaf_ms = 1000.0
-
-// The card comes up under the hunter's hands. So its heading takes the focus, in place of a button,
-// and its buttons heed only a click or a tap that began on the card, after its first second.
+// The card comes up under the hunter's hands, so its heading takes the focus in place of a button.
 pub view Card(tally: Tally, best_tenths: Int?, is_new_best: Bool, on.again, on.watch, on.pause) {
-  var shown_at = window.performance.now()
-  var is_press_heeded = false
+  var heard = Presses.unasked(window.performance.now())
   live is_won = tally.outcome() == :won
-
-  // A click that's made by a key has a count of 0.
-  fn is_meant(click: PointerEvent) -> Bool { @is_press_heeded or click.click_count == 0 }
 
   // A button that took the focus from an ignored press would take the hunter's Space too.
   fn keep_focus(event: PointerEvent) {
-    if not @is_press_heeded { event.prevent_default() }
+    if not @heard.is_pointer_heeded { event.prevent_default() }
   }
 
   // No key leaves a dialog, and the waves still have to stop for P.
   fn press_key(event: KeyEvent) {
-    if event.key == " " and event.repeat { event.prevent_default() }
+    @heard.hear_key(event)
     if is_pause_key(event) { on.pause() }
   }
 
@@ -33,7 +27,7 @@ pub view Card(tally: Tally, best_tenths: Int?, is_new_best: Bool, on.again, on.w
     aria-labelledby="verdict"
     aria-describedby="account"
     on.close={on.watch()}
-    on.pointerdown={@is_press_heeded = event.time_stamp - @shown_at >= deaf_ms}
+    on.pointerdown={@heard.hear_pointer(event)}
     on.mousedown={keep_focus(event)}
     on.keydown={press_key(event)}
   >
@@ -58,10 +52,10 @@ pub view Card(tally: Tally, best_tenths: Int?, is_new_best: Bool, on.again, on.w
       if not @is_won { <p class="advice">{tally.greatest_cost().advice}</p> }
     </div>
     <div class="choices">
-      <button class="primary" on.click={if is_meant(event) { on.again() }}>
+      <button class="primary" on.click={if @heard.is_meant(event) { on.again() }}>
         "Hunt again"
       </button>
-      <button on.click={if is_meant(event) { on.watch() }}>
+      <button on.click={if @heard.is_meant(event) { on.watch() }}>
         "Just watch"
       </button>
     </div>
