@@ -1,119 +1,14 @@
-// The page: it passes input to the world, steps it 60 times a second, and draws it on each frame.
+// The page, and where each of its parts goes.
 import browser
-import gpu
-import graphics
-import shading { Camera2d, Vec2 }
 import extra/zoomable/buttons
 import ./card { Card }
 import ./controls
 import ./gauge { Gauge, HuntButton, Marks }
 import ./guide { Guide, GuideButton }
 import ./hunting
-import ./lens { Blend, Lens }
 import ./panel { EnergyKey, LensPicker, Panel, PauseButton, ReviveButton }
-import ./picture
-import ./playback { Playback }
 import ./presses { is_by_key }
-import ./report { Report }
-import ./world { World, step_seconds }
-
-// The seed is fixed, so that a test can run a twin of the page's world.
-const world_seed = 1
-const report_every_seconds: F32 = 0.5
-const step_ms = 1000.0 / world.steps_per_second
-
-// A world starts with a little time in hand, so that rounding can't lose a frame its step.
-const head_start_ms = step_ms / 4.0
-
-var screen: HTMLCanvasElement? = none
-var has_gpu: Bool? = none
-var report: Report? = none
-var chosen_lens = Lens.curtain
-
-// Where a hunt's last frame had the hornet, and what it showed.
-var framing: (Vec2, Camera2d)? = none
-
-// A browser may take its GPU away, as after a long sleep, and then have none for a while.
-task find_gpu {
-  loop {
-    @has_gpu = await gpu.start()
-    if @has_gpu == true {
-      await gpu.lost()
-      @has_gpu = none
-    }
-
-    await sleep(2s)
-  }
-}
-
-// The world keeps nothing on the GPU, so it just waits while there's none.
-task play {
-  run while @screen is some(canvas)
-
-  var world = World.new(world_seed), blend = Blend {}
-  var last_frame = await Window.next_frame(), unspent_ms = head_start_ms
-  var next_report: F32 = 0
-  loop {
-    now = await Window.next_frame()
-    elapsed_ms = now - replace(edit last_frame, now)
-    if @has_gpu != true { continue }
-
-    if hunting.take_fresh_world() is some(fresh) {
-      (world, unspent_ms, next_report) = (fresh, head_start_ms, 0)
-    }
-
-    is_reviving = controls.take_revival()
-    if is_reviving { world.revive() }
-
-    graphics.resize_to_display(canvas)
-    camera = controls.camera(F64(canvas.width), F64(canvas.height))
-    advance(edit world, edit unspent_ms, elapsed_ms, controls.playback, camera)
-    hunting.finish_if_over()
-    blend.approach(@chosen_lens, F32(elapsed_ms / 1000.0))
-    picture.draw(canvas, world, camera, blend, hunting.stage is :hunting(_))
-    if hunting.stage is not :watching { @framing = (world.hornet.at, camera) }
-
-    // Figures that change on every frame can't be read, but a pause's have to be exact, and a
-    // revival's have to show at once.
-    if world.time() >= next_report {
-      @report = Report.of(world)
-      next_report += report_every_seconds
-    } else if controls.playback != :playing or is_reviving {
-      @report = Report.of(world)
-    }
-  }
-}
-
-// Steps are all the same length. A hidden tab gets no frames, so the gap is limited.
-fn advance(
-  edit world: World,
-  edit unspent_ms: F64,
-  elapsed_ms: F64,
-  playback: Playback,
-  camera: Camera2d,
-) {
-  // Paused time isn't saved up, and counts neither for the world nor for a hornet that's hovering.
-  claim if playback != :playing {
-    identical(world, old world)
-      and identical(unspent_ms, old unspent_ms)
-      and controls.pass_time never called
-      and hunting.step never called
-  }
-
-  if playback != :playing { return }
-  unspent_ms = min(unspent_ms + elapsed_ms, 6.25 * step_ms)
-  while unspent_ms >= step_ms {
-    steering = controls.steering(camera)
-    if hunting.stage is :watching {
-      world.step(steering)
-    } else {
-      hunting.step(edit world, steering else panic("a hunt's helm always steers"))
-    }
-
-    controls.pass_time(step_seconds)
-    unspent_ms -= step_ms
-  }
-}
+import ./screen
 
 // The keys are heard here, so that they work wherever the focus is. A key that presses a button
 // leaves the focus there.
@@ -135,7 +30,7 @@ view Page() {
         aria-label="A curtain of giant honeybees hangs from a branch. The arrow keys move a hornet over it, and Space makes it dive."
         tabindex="0"
         autofocus
-        on.mount={@screen = element}
+        on.mount={screen.draw_on(element)}
         on.pointerdown={controls.press(event)}
         on.pointermove={controls.move(event)}
         on.pointerup={controls.lift(event)}
@@ -146,7 +41,7 @@ view Page() {
         on.wheel={controls.turn_wheel(event)}
         on.blur={controls.lose_focus()}
       ></canvas>
-      if @has_gpu == false {
+      if screen.has_gpu == false {
         <p class="no-gpu">"This page needs WebGPU."</p>
       } else {
         <Overlay/>
@@ -169,12 +64,17 @@ view Overlay() {
     controls.focus_nest()
   }
 
-  if hunting.stage is :hunting(hunt) | :at_card(hunt, _) and @framing is some((hornet_at, camera)) {
+  if hunting.stage is :hunting(hunt) | :at_card(hunt, _)
+      and screen.framing is some((hornet_at, camera)) {
     <Marks marks={hunt.marks} hornet_at={hornet_at} camera={camera}/>
   }
-  <Panel report={@report} playback={controls.playback} is_watching={hunting.stage is :watching}>
+  <Panel
+    report={screen.report}
+    playback={controls.playback}
+    is_watching={hunting.stage is :watching}
+  >
     <ButtonRow class="buttons">
-      <LensPicker chosen={edit @chosen_lens}/>
+      <LensPicker chosen={controls.lens} on.choose={controls.choose_lens(value)}/>
       <PauseButton playback={controls.playback} on.press={controls.toggle_pause()}/>
       <GuideButton on.press={open_guide()}/>
     </ButtonRow>
@@ -190,7 +90,7 @@ view Overlay() {
       on.give_up={controls.leave_hunt()}
     />
   </ButtonRow>
-  if @chosen_lens == :energy { <EnergyKey/> }
+  if controls.lens == :energy { <EnergyKey/> }
   <ButtonRow class="zoom">
     <buttons.Buttons
       can_zoom_in={controls.magnified.scale < controls.closest_zoom}

@@ -1,5 +1,5 @@
-// What the viewer is doing: where they're sending the hornet, how closely they're looking, and
-// whether they've paused or asked to revive the bees.
+// What the viewer is doing: where they're sending the hornet, which view they've chosen, how
+// closely they're looking, and whether they've paused or asked to revive the bees.
 import browser
 import shading { Camera2d, Vec2, vec2 }
 import extra/gestures { Motion }
@@ -7,6 +7,7 @@ import extra/zoomable/zoom { Extent, Zoom }
 import ./helm { Helm }
 import ./hornet { Steering }
 import ./hunting
+import ./lens { Lens }
 import ./playback { Playback, is_pause_key, is_plain_press }
 import ./scene
 
@@ -14,9 +15,12 @@ pub const closest_zoom = 6.0
 pub const canvas_id = "nest"
 
 var helm = Helm.for_watching()
+pub var lens = Lens.curtain
 pub var magnified = Zoom.new()
 pub var playback = Playback.new(Window.matches_media("(prefers-reduced-motion: reduce)"))
 var is_revival_due = false
+
+pub fn choose_lens(chosen: Lens) { @lens = chosen }
 
 pub fn toggle_pause() {
   claim identical(@helm, old @helm)

@@ -54,10 +54,10 @@ pub view ReviveButton(on.press) {
   </button>
 }
 
-pub view LensPicker(edit chosen: Lens) {
+pub view LensPicker(chosen: Lens, on.choose: Lens) {
   <div class="segmented" role="group" aria-label="View">
     for lens in Lens.all {
-      <button aria-pressed={@chosen == lens} data-tip={lens.explanation} on.click={@chosen = lens}>
+      <button aria-pressed={chosen == lens} data-tip={lens.explanation} on.click={on.choose(lens)}>
         {lens.label}
       </button>
     }
