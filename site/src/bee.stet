@@ -29,8 +29,14 @@ const peckish_energy = 850
 const rested_energy = 900
 const lull = 6 * ticks_per_second
 
-// A watchful bee who sees a threat this great flips again as soon as she can.
+// Each time that a bee's fatigue grows by this much, her pause grows by a tick, up to four. It's
+// tuned so that waves break into a few long spirals, and not into many fragments.
+const fatigue_per_extra_tick = 210
+
+// A watchful bee who sees a threat this great flips again as soon as she can. She waits a tick
+// longer for each step by which it falls short.
 const urgent_threat = 800
+const threat_step = 25
 
 pub const long_ago = -1000
 
@@ -76,8 +82,8 @@ pub fn Bee.signal(self, now: Int) -> Alarm {
   if 1 <= age <= flip_visible_for { max(@alarm - alarm_fade * age, 0) } else { 0 }
 }
 
-// A tired bee needs up to a few ticks longer than her temper's pause.
-fn Bee.pause(self) -> Int { @temper.pause + @fatigue() / 210 }
+// A tired bee needs longer than her temper's pause.
+fn Bee.pause(self) -> Int { @temper.pause + @fatigue() / fatigue_per_extra_tick }
 
 pub fn Bee.is_recovering(self, now: Int) -> Bool { now - @flipped_at < @pause() }
 
@@ -85,7 +91,7 @@ pub fn Bee.is_recovering(self, now: Int) -> Bool { now - @flipped_at < @pause() 
 // She lets the last wave get clear first, for less time the worse the hornet looks.
 pub fn Bee.threat(self, senses: Senses, now: Int) -> Alarm {
   if senses.neighbors > 0 { return max(senses.hornet, senses.neighbors) }
-  patience = @pause() + max(urgent_threat - senses.hornet, 0) / 25
+  patience = @pause() + max(urgent_threat - senses.hornet, 0) / threat_step
   if @temper.is_watchful and now - @flipped_at >= patience { senses.hornet } else { 0 }
 }
 

@@ -4,8 +4,7 @@ import random { Rng }
 import shading { Vec2, direction, mix, sin, smoothstep, vec2 }
 import ./comb
 
-// A load is measured in the honey that it makes.
-pub const load = 17_500
+pub const honey_per_load = 17_500
 
 pub const dance_seconds: F32 = 4.5
 const robbery_seconds: F32 = 0.6

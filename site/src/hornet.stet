@@ -4,7 +4,7 @@ import ./bee
 import ./colony { Colony }
 import ./comb
 import ./layout
-import ./sighting { Sighting }
+import ./sighting { Sighting, sight_range }
 
 const top_speed: F32 = 90
 const hovering_menace: F32 = 720
@@ -13,7 +13,19 @@ const hovering_menace: F32 = 720
 const startling_flips = 14
 const startle_range = 6 * layout.units_per_gap
 const fright_seconds: F32 = 1.3
+
+// One wave takes several ticks to pass, and only its arrival knocks the hornet back. So the fright
+// has to have fallen below this before there's another knock.
+const knockable_fright: F32 = 0.8
+
+// To seize a forager, it has to be this far into a dive, this calm and this close.
+const seizing_dive: F32 = 0.7
+const seizing_fright: F32 = 0.2
 const seizing_range: F32 = 5
+
+// No bee can see a hornet that's this far outside the rim. It's a bee's sight and three gaps more,
+// since `comb.inset` only gives a rough distance.
+const unseen_beyond: F32 = F32(sight_range) / layout.units_per_gap + 3
 
 // Where the hornet is asked to go, and whether to dive at the curtain.
 pub data Steering { target: Vec2, is_diving: Bool = false }
@@ -64,7 +76,7 @@ pub fn Hornet.sighting(self) -> Sighting? {
   // Over the nest, it looks bad enough to move any watchful bee who's ready and within eight gaps.
   claim if comb.covers(@at) { result is some(seen) and seen.menace >= 720 }
 
-  if comb.inset(@at) < -20 { return none }
+  if comb.inset(@at) < -unseen_beyond { return none }
   menace = mix(hovering_menace, bee.full_alarm, @dive)
   Sighting { at: comb.to_point(@at), menace: menace.to_int_clamped(0, bee.full_alarm) }
 }
@@ -75,7 +87,7 @@ pub fn Hornet.can_seize(self, prey: Vec2) -> Bool {
     is_in_dive(self) and @fright < 0.2 and (prey - @at).length() < 5
   }
 
-  @dive > 0.7 and @fright < 0.2 and (prey - @at).length() < seizing_range
+  @dive > seizing_dive and @fright < seizing_fright and (prey - @at).length() < seizing_range
 }
 
 pub fn Hornet.jaws(self) -> Vec2 { @at + @facing * (3.6 - @dive * 0.8) }
@@ -101,8 +113,7 @@ pub fn Hornet.watch(edit self, colony: Colony) -> ignorable Bool {
 
   if flips < startling_flips { return false }
 
-  // One wave takes several ticks to pass, and only its arrival knocks the hornet back.
-  is_knocked = @fright < 0.8
+  is_knocked = @fright < knockable_fright
   if is_knocked {
     @velocity += (away + (@at - comb.center)).normalize_or_zero() * (16 + @dive * 16)
   }

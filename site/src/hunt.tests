@@ -2,13 +2,16 @@ import ./comb
 import ./scene
 import ./tally { Cost }
 
-// The five edges of the ticket's chase.
+// Five places round the rim, at each of which a hunter might tire a patch.
 const edges = [vec2(-33, 26), vec2(20, 36), vec2(31, 19), vec2(-8, 46), vec2(-25, 38)]
 
 // Hovers at an edge, follows any dancer near it, and dives at her between waves.
 pub fn chase(world: World, edge: Vec2) -> Steering {
-  dancers = world.foragers.filter(bee => bee.errand is :dancing(_) and (bee.at - edge).length() < 9)
-  prey = dancers.min_by(bee => (bee.at - edge).length()) else return Steering { target: edge }
+  dancers = world.foragers.filter(
+    forager => forager.errand is :dancing(_) and (forager.at - edge).length() < 9
+  )
+  prey = dancers.min_by(forager => (forager.at - edge).length())
+    else return Steering { target: edge }
   Steering { target: prey.at, is_diving: world.hornet.fright < 0.2 }
 }
 
@@ -77,7 +80,10 @@ test "after a win the hornet flies off whatever it's told, and the colony goes o
 test "a load that's stolen as the strength runs out counts, and one a step later stays with her" {
   set_time_limit(2m)
   var world = fresh_world()
-  while not world.foragers.any(bee => bee.drained > 0.93) { world.step(chase(world, edges[0])) }
+  while not world.foragers.any(forager => forager.drained > 0.93) {
+    world.step(chase(world, edges[0]))
+  }
+
   var trial = copy world, steps_needed = 0
   while trial.loads_stolen == 0 {
     trial.step(chase(trial, edges[0]))
@@ -88,7 +94,7 @@ test "a load that's stolen as the strength runs out counts, and one a step later
   steps_left = if is_in_time { steps_needed } else { steps_needed - 1 }
   var hunt = Hunt.new()
   while hunt.tally.strength > steps_left * 6 { hunt.tally.count(Events {}) }
-  prey = world.foragers.find_where(bee => bee.drained > 0) else panic("it holds one")
+  prey = world.foragers.find_where(forager => forager.drained > 0) else panic("it holds one")
   for _ in 0..steps_needed { hunt.step(edit world, chase(world, edges[0])) }
 
   if is_in_time {

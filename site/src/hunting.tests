@@ -154,8 +154,8 @@ test "the same steering wins in the same way, whatever came before and however i
 
 test "the ring round a held forager is drawn in a hunt, and not while watching" {
   set_time_limit(6m)
-  (moves, _, twin) = rehearse(world => world.foragers.any(bee => bee.drained > 0.5))
-  held = twin.foragers.first_where(bee => bee.drained > 0) else panic("it holds one")
+  (moves, _, twin) = rehearse(world => world.foragers.any(forager => forager.drained > 0.5))
+  held = twin.foragers.first_where(forager => forager.drained > 0) else panic("it holds one")
   tab = open_world()
   tab.click("Hunt")
   perform(tab, moves, _ => {})

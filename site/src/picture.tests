@@ -92,13 +92,13 @@ test "foragers fly home over the forest, and dance on the curtain with beads of 
   wait(8900ms)
   look(tab)
   twin = twin_after(9, Steering { target: vec2(-60, 50) })
-  dancers = twin.foragers.filter(bee => bee.errand is :dancing(seconds) and 1 < seconds < 3)
+  dancers = twin.foragers.filter(forager => forager.errand is :dancing(seconds) and 1 < seconds < 3)
   expect dancers.size >= 3
   for dancer in dancers { expect shows_near(tab, dancer.at, 1.8, is_nectar) }
 
   // Against the green hills, a forager's own amber shows.
   fliers = twin.foragers.filter(
-    bee => comb.inset(bee.at) < -4 and bee.at.x.abs() < 52 and 38 < bee.at.y < 64
+    forager => comb.inset(forager.at) < -4 and forager.at.x.abs() < 52 and 38 < forager.at.y < 64
   )
   expect not fliers.is_empty()
   for flier in fliers { expect shows_near(tab, flier.at, 2.5, is_amber) }
@@ -168,12 +168,12 @@ test "in the Energy view, foragers are still amber against the green" {
   wait(8900ms)
   look(tab)
   twin = twin_after(9, Steering { target: vec2(-60, 50) })
-  on_nest = twin.foragers.filter(bee => comb.inset(bee.at) > 3 and bee.at.y > 4)
+  on_nest = twin.foragers.filter(forager => comb.inset(forager.at) > 3 and forager.at.y > 4)
   expect on_nest.size >= 3
-  for bee in on_nest { expect shows_near(tab, bee.at, 2, is_amber) }
+  for forager in on_nest { expect shows_near(tab, forager.at, 2, is_amber) }
 
   bare = [vec2(-15, 15), vec2(0, 15), vec2(15, 15)].first_where(
-    at => twin.foragers.all(bee => (bee.at - at).length() > 5)
+    at => twin.foragers.all(forager => (forager.at - at).length() > 5)
   )
   expect bare is some(at) and not shows_near(tab, at, 2, is_amber)
 }

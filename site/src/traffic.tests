@@ -13,18 +13,18 @@ test "a robbed forager's nectar is drawn at the hornet's jaws, until it has been
 
 test "each forager who has a load is drawn with one bead of nectar, and the others with none" {
   var world = World.new(1)
-  while not world.foragers.any(bee => bee.errand is :leaving) { world.step(none) }
-  laden = world.foragers.filter(bee => bee.errand is :returning | :dancing(_))
+  while not world.foragers.any(forager => forager.errand is :leaving) { world.step(none) }
+  laden = world.foragers.filter(forager => forager.errand is :returning | :dancing(_))
   beads = motes(world).filter(mote => mote.radius != 0.14)
   expect beads.size == laden.size
-  for k, bee in laden {
-    expect (beads[k].at - bee.at).length() < 1 and beads[k].color == nectar * bee.opacity()
+  for k, forager in laden {
+    expect (beads[k].at - forager.at).length() < 1 and beads[k].color == nectar * forager.opacity()
   }
 }
 
 // How solidly a forager is drawn. Her seed tells her from the others.
-fn opacity_of(bee: Forager, drawn: [Figure]) -> F32 {
-  drawn.first_where(figure => figure.seed == bee.seed)?.opacity else 0
+fn opacity_of(forager: Forager, drawn: [Figure]) -> F32 {
+  drawn.first_where(figure => figure.seed == forager.seed)?.opacity else 0
 }
 
 test "left alone for a minute, a wide or a tall window has no forager pop into view or out of it" {
@@ -34,10 +34,10 @@ test "left alone for a minute, a wide or a tall window has no forager pop into v
     before = figures(world)
     world.step(none)
     after = figures(world)
-    for bee in world.foragers {
-      on_screen = (bee.at - camera.top_left) / camera.size
+    for forager in world.foragers {
+      on_screen = (forager.at - camera.top_left) / camera.size
       if not (0 < on_screen.x < 1 and 0 < on_screen.y < 1) { continue }
-      change = opacity_of(bee, after) - opacity_of(bee, before)
+      change = opacity_of(forager, after) - opacity_of(forager, before)
       if change > 0.1 { appearances += 1 }
       if change < -0.1 { vanishings += 1 }
     }
@@ -63,14 +63,14 @@ test "wherever she is, a forager takes half a second to fade, and her bead fades
     before = figures(world)
     world.step(steering)
     (after, lights) = (figures(world), motes(world))
-    for bee in world.foragers {
-      opacity = opacity_of(bee, after)
-      expect (opacity - opacity_of(bee, before)).abs() <= 1.0 / 30.0
-      if comb.inset(bee.at) > -30 {
+    for forager in world.foragers {
+      opacity = opacity_of(forager, after)
+      expect (opacity - opacity_of(forager, before)).abs() <= 1.0 / 30.0
+      if comb.inset(forager.at) > -30 {
         expect opacity == 1
-      } else if bee.is_laden() {
+      } else if forager.is_laden() {
         expect lights.any(
-          bead => (bead.at - bee.at).length() < 1 and bead.color == nectar * opacity
+          bead => (bead.at - forager.at).length() < 1 and bead.color == nectar * opacity
         )
       }
     }
@@ -87,7 +87,7 @@ test "a ring fills round the forager who's held, and goes when she's freed or ro
   while world.loads_stolen == 0 {
     world.step(none)
     ring = hold_ring(world)
-    held = world.foragers.first_where(bee => bee.drained > 0) else {
+    held = world.foragers.first_where(forager => forager.drained > 0) else {
       expect ring.is_empty()
       if world.loads_stolen == 0 { fills.clear() }
       continue

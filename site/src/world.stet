@@ -5,7 +5,7 @@ import ./bee
 import ./colony { Colony }
 import ./comb
 import ./daylight { Daylight }
-import ./forager { Forager }
+import ./forager { Forager, honey_per_load }
 import ./hornet { Hornet, Steering, is_in_dive }
 import ./instinct { Instinct, offstage }
 import ./layout
@@ -100,7 +100,7 @@ pub fn World.step(edit self, steering: Steering?, may_rob: Bool = true) {
   // The comb gains only the loads that come home, and gains all of them if it has room.
   spec room = max(old @colony.capacity() - old @colony.honey, 0)
   claim @colony.gathered - old @colony.gathered
-    == min((@loads_delivered - old @loads_delivered) * forager.load, room)
+    == min((@loads_delivered - old @loads_delivered) * honey_per_load, room)
 
   // Only a diving hornet robs, and one that the viewer steers doesn't dive until they say so.
   claim @loads_stolen == old @loads_stolen or is_in_dive(@hornet)
@@ -127,9 +127,9 @@ fn World.move_foragers(edit self) {
 
   time = @time()
   night = Daylight.at(time).night
-  for edit bee in @foragers {
-    if bee.step(edit @rng, night, time, step_seconds) {
-      @colony.store(forager.load)
+  for edit forager in @foragers {
+    if forager.step(edit @rng, night, time, step_seconds) {
+      @colony.store(honey_per_load)
       @loads_delivered += 1
     }
   }
@@ -163,13 +163,13 @@ fn World.let_hornet_rob(edit self, may_rob: Bool = true) {
   time = @time()
   is_drinking = @last_robbery is some(robbery) and time - robbery.time < drinking_seconds
   seized = if may_rob { prey_of(@hornet, @foragers) } else { none }
-  for k, edit bee in @foragers {
+  for k, edit forager in @foragers {
     invariant @loads_stolen == old @loads_stolen
       or (@loads_stolen == old @loads_stolen + 1 and seized is some(prey) and prey < k)
 
-    if bee.struggle(edit @rng, seized == k and not is_drinking, step_seconds) {
+    if forager.struggle(edit @rng, seized == k and not is_drinking, step_seconds) {
       @loads_stolen += 1
-      @last_robbery = Robbery { at: bee.at, time }
+      @last_robbery = Robbery { at: forager.at, time }
     }
   }
 }
@@ -177,7 +177,7 @@ fn World.let_hornet_rob(edit self, may_rob: Bool = true) {
 // The nearest dancer in the hornet's reach. One whom it already holds gets some slack, or two who
 // danced side by side would keep freeing each other.
 fn prey_of(hornet: Hornet, foragers: [Forager]) -> Int? {
-  claim (result is none) == not foragers.any(bee => is_in_reach(bee, hornet))
+  claim (result is none) == not foragers.any(forager => is_in_reach(forager, hornet))
   claim if result is some(k) {
     0 <= k < foragers.size
       and is_in_reach(foragers[k], hornet)
@@ -186,7 +186,7 @@ fn prey_of(hornet: Hornet, foragers: [Forager]) -> Int? {
 
   here = comb.to_point(hornet.at)
   var nearest: Int? = none, least = 0
-  for k, bee in foragers {
+  for k, forager in foragers {
     invariant (nearest is none) == not foragers[..k].any(other => is_in_reach(other, hornet))
     invariant if nearest is some(best) {
       0 <= best < k
@@ -201,17 +201,17 @@ fn prey_of(hornet: Hornet, foragers: [Forager]) -> Int? {
       }
     }
 
-    if not is_in_reach(bee, hornet) { continue }
-    slack = if bee.drained > 0 { grip_slack * grip_slack } else { 0 }
-    remoteness = comb.to_point(bee.at).distance_squared(here) - slack
+    if not is_in_reach(forager, hornet) { continue }
+    slack = if forager.drained > 0 { grip_slack * grip_slack } else { 0 }
+    remoteness = comb.to_point(forager.at).distance_squared(here) - slack
     if nearest is none or remoteness < least { (nearest, least) = (k, remoteness) }
   }
 
   nearest
 }
 
-fn is_in_reach(bee: Forager, hornet: Hornet) -> Bool {
-  bee.errand is :dancing(_) and hornet.can_seize(bee.at)
+fn is_in_reach(forager: Forager, hornet: Hornet) -> Bool {
+  forager.errand is :dancing(_) and hornet.can_seize(forager.at)
 }
 
 // Comparing the squares like this allows at most two gaps between the distances themselves.

@@ -53,16 +53,17 @@ test "foragers fill the comb when the colony is left in peace" {
   before = world.colony.honey
   run(edit world, 30, Steering { target: offstage })
   gained = world.colony.honey - before
-  expect gained == world.loads_delivered * forager.load and 60 < world.loads_delivered < 110
+  expect gained == world.loads_delivered * honey_per_load and 60 < world.loads_delivered < 110
 }
 
 // Goes for whichever forager is dancing nearest to the edge, and returns how many were robbed.
 fn hunt(edit world: World, seconds: Int, is_diving: Bool = true) -> Int {
   before = world.loads_stolen
   for _ in 0..seconds * steps_per_second {
-    dancers =
-      world.foragers.filter(bee => bee.errand is :dancing(_) and (bee.at - edge).length() < 9)
-    prey = dancers.min_by(bee => (bee.at - edge).length())
+    dancers = world.foragers.filter(
+      forager => forager.errand is :dancing(_) and (forager.at - edge).length() < 9
+    )
+    prey = dancers.min_by(forager => (forager.at - edge).length())
     world.step(Steering { target: prey?.at else edge, is_diving })
   }
 
@@ -95,7 +96,7 @@ test "a stolen load never reaches the comb" {
   var world = World.new(1)
   before = world.colony.gathered
   expect hunt(edit world, 40) > 0
-  expect world.colony.gathered - before == world.loads_delivered * forager.load
+  expect world.colony.gathered - before == world.loads_delivered * honey_per_load
 }
 
 test "left to itself, the hornet robs in most minutes, and the colony still never runs short" {
@@ -124,11 +125,12 @@ test "a hornet that the viewer lets go of backs out of the bees' sight" {
 // Three foragers dance within reach of a hornet that's diving and unafraid.
 fn feast() -> World {
   var world = World.new(1)
-  while not world.foragers.any(bee => bee.errand is :dancing(_)) {
+  while not world.foragers.any(forager => forager.errand is :dancing(_)) {
     world.step(Steering { target: offstage })
   }
 
-  dancer = world.foragers.first_where(bee => bee.errand is :dancing(_)) else panic("one has landed")
+  dancer = world.foragers.first_where(forager => forager.errand is :dancing(_))
+    else panic("one has landed")
   world.foragers = List.filled(3, dancer)
   world.hornet = Hornet.new(dancer.at)
   for _ in 0..30 {
@@ -148,7 +150,7 @@ test "the hornet robs one forager at a time, and drinks her load before it holds
 
   // A hold takes 36 steps and a drink takes 150, give or take one for rounding.
   expect robbed_at is [first, second] and 36 <= first <= 37 and 185 <= second - first <= 187
-  expect world.foragers.map(bee => bee.is_laden()) == [false, false, true]
+  expect world.foragers.map(forager => forager.is_laden()) == [false, false, true]
   expect world.last_robbery?.at == world.foragers[1].at
 }
 
@@ -157,9 +159,9 @@ fn dancers_apart(gaps: F32) -> (Forager, Forager) {
   var world = World.new(1)
   loop {
     world.move_foragers()
-    dancers = world.foragers.filter(bee => bee.errand is :dancing(_))
+    dancers = world.foragers.filter(forager => forager.errand is :dancing(_))
     for one in dancers {
-      other = dancers.first_where(bee => ((bee.at - one.at).length() - gaps).abs() < 0.1)
+      other = dancers.first_where(forager => ((forager.at - one.at).length() - gaps).abs() < 0.1)
       if other is some(found) { return (copy one, copy found) }
     }
   }
@@ -181,7 +183,7 @@ test "of two dancers within its reach, the hornet robs the one that it dives at"
   world.foragers = [first, second]
   target = each(0, 1)
   pounce(edit world, world.foragers[target].at, 40)
-  expect world.foragers.map(bee => bee.is_laden()) == [target != 0, target != 1]
+  expect world.foragers.map(forager => forager.is_laden()) == [target != 0, target != 1]
 }
 
 test "it keeps hold of one of two who dance side by side, but lets go of a far one for a near one" {
@@ -198,10 +200,11 @@ test "it keeps hold of one of two who dance side by side, but lets go of a far o
 test "a hornet that may not rob lets go of the forager whom it has all but robbed" {
   var world = feast()
   for _ in 0..35 { world.let_hornet_rob() }
-  expect world.foragers.any(bee => bee.drained > 0.95)
+  expect world.foragers.any(forager => forager.drained > 0.95)
 
   for _ in 0..5 { world.let_hornet_rob(may_rob: false) }
-  expect world.loads_stolen == 0 and world.foragers.all(bee => bee.is_laden() and bee.drained == 0)
+  expect world.loads_stolen == 0
+    and world.foragers.all(forager => forager.is_laden() and forager.drained == 0)
 }
 
 test "the world counts a knock each time that the hornet's fright leaps" {
