@@ -46,7 +46,7 @@ pub fn take_revival() -> Bool {
   replace(edit @is_revival_due, false) and hunting.stage is :watching
 }
 
-// Nothing that the viewer did before a hunt carries over into it, except a pause.
+// Nothing that the viewer did before a hunt carries over into it, except a pause and the view.
 pub fn start_hunt() {
   hunting.start()
   (@helm, @magnified) = (Helm.for_hunt(), Zoom.new())

@@ -136,6 +136,7 @@ pub fn Helm.add_finger(edit self) {
   claim identical(self, Helm { ..old self, grip: @grip, target: @target })
   claim identical(@course()?.sent_to, (old self).course()?.sent_to)
   claim identical(@course()?.mouse_at, (old self).course()?.mouse_at)
+  claim if @target is :on_window(_, _) { identical(@target, old @target) }
 
   if @grip == :holding { @begin_pinch() }
 }
